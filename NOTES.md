@@ -1,0 +1,18 @@
+# Notes
+
+## Open questions
+SPEC.md is a brief, so these are decisions that the owner may want to change.
+- **What makes a device established?** Here it takes a chain of vouches, each at least 7 days old, from the account's first device or from one that the team has confirmed. So a thief whom a stolen device vouched for is established after 7 days, unless the team marks one of them as suspect.
+- **How recent is "recently removed"?** Here it's 30 days.
+- **May a removed device object if it's suspect, or depends solely on a suspect?** Here it may not, and it gets bare notices. That also silences the objection of an owner's laptop whose only voucher was the stolen phone.
+- **Does removing a device withdraw its word?** Here it doesn't, or replacing an old phone would demote the new one, and a thief could demote the owner's other devices. Only marking it as suspect does.
+- **What does an objection do?** Here it's saved for the team to act on. It restores and demotes nothing, since the removed device may be the thief's.
+
+## Rules that must always hold
+1. If my device is removed, it hears about it, whoever removed it and however long it's offline.
+2. My device hears about every recovery attempt while it's on the account, and for 30 days after it's removed.
+3. Contact details go only to a device that was established at the attempt, and still is when it's told.
+4. Marking a device as suspect demotes it and those that depend solely on its word, and no others.
+5. A bare notice never contains contact details or an objection code.
+6. Only a recently removed device can object, and only with the code that it was sent.
+7. What the broker has confirmed is never lost or rewritten, even by a crash.
