@@ -1,0 +1,18 @@
+// The small values that requests are made of, with their limits.
+import bytes { Bytes }
+import sha256
+
+const name_characters = ascii_set_where(c => c is 'a'..='z' | '0'..='9' | '.' | '_' | '-')
+
+// The name of an account or a device. There are no capitals, so each name has one spelling.
+pub type Name = Text where 1 <= it.size <= 64 and it.bytes.all(c => name_characters.has(c))
+
+// What a device signs in with. The feed chooses it, so a lost reply can't lock a device out.
+pub type Key = Text where 16 <= it.size <= 128 and it.bytes.all(c => c is '!'..='~')
+
+// All that's saved of a key.
+pub type KeyHash { digest: [u8; 32] }
+
+pub KeyHash is Bytes
+
+pub fn KeyHash.new(key: Key) -> KeyHash { KeyHash { digest: sha256.sha256(key) } }
