@@ -1,13 +1,96 @@
-// One account's devices.
+// One account's devices, and how each event changes them.
 import server/store
+import ./events { Entry }
+import ./refusal { Refusal }
 import ./values { KeyHash, Name }
 
-pub data Device { name: Name, key: KeyHash, added_at: Moment }
+// These quotas never stand in the way of a removal, a suspicion or a recovery attempt.
+pub const max_devices = 1_000
+pub const max_vouches = 4_000
 
-pub type Account { pub readonly devices: List<Device> }
+// The word that one device gave for the device at position `device` in its account.
+pub data Vouch { device: Size, at: Moment }
+
+pub data Device {
+  name: Name,
+  key: KeyHash,
+  vouches_given: List<Vouch> = [],
+  removed_at: Moment? = none,
+}
+
+// A removed device keeps its place, its name and its key, so that it can still be told things and
+// no newcomer can take over its notices.
+pub type Account {
+  pub readonly devices: List<Device> = [],
+  pub readonly event_count: Int = 0,
+  latest_event_at: Moment? = none,
+}
 
 pub Account is store.Row
 
-pub fn Account.new(first_device: Name, key: KeyHash, at: Moment) -> Account {
-  Account { devices: [Device { name: first_device, key, added_at: at }] }
+pub fn Account.new() -> Account { Account {} }
+
+pub fn Account.position_of(self, name: Name) -> Size {
+  @devices.find_where(device => device.name == name) else fail Refusal.no_device
+}
+
+// The account's time doesn't go back past its latest event, even if the clock does.
+pub fn Account.current_time(self, clock: Moment) -> Moment {
+  max(clock, @latest_event_at else clock)
+}
+
+// A made-up event may be dated in the past, but the history has to stay in order.
+pub fn Account.time_of_next_event(self, stated_time: Moment?, clock: Moment) -> Moment {
+  at = stated_time else return @current_time(clock)
+  if at > @current_time(clock) { fail Refusal.future }
+  if @latest_event_at is some(latest) and at < latest { fail Refusal.order }
+  at
+}
+
+// If this fails, discard the account, since part of the event may have been applied.
+pub fn Account.apply(edit self, entry: Entry) {
+  match entry.event {
+    :open(name, key) => {
+      if not @devices.is_empty() { fail Refusal.exists }
+      @add(Device { name, key })
+    }
+    :add(name, key, voucher) => {
+      @add(Device { name, key })
+      if voucher is some(voucher_name) { @vouch(name, voucher_name, entry.at) }
+    }
+    :vouch(name, voucher) => {
+      if @devices.sum(device => device.vouches_given.size) >= max_vouches { fail Refusal.full }
+      @vouch(name, voucher, entry.at)
+    }
+    :remove(name, remover) => {
+      if remover is some(remover_name) { _ = @position_of_present(remover_name) }
+      position = @position_of_present(name)
+      @devices[position].removed_at = entry.at
+    }
+  }
+
+  @event_count += 1
+  @latest_event_at = entry.at
+}
+
+fn Account.position_of_present(self, name: Name) -> Size {
+  position = @position_of(name)
+  if @devices[position].removed_at is not none { fail Refusal.removed }
+  position
+}
+
+fn Account.add(edit self, take device: Device) {
+  if @devices.any(other => other.name == device.name) { fail Refusal.exists }
+  if @devices.size >= max_devices { fail Refusal.full }
+  @devices.push(device)
+}
+
+fn Account.vouch(edit self, name: Name, voucher_name: Name, at: Moment) {
+  device = @position_of_present(name)
+  voucher = @position_of_present(voucher_name)
+  if device == voucher { fail Refusal.same }
+
+  edit vouches = @devices[voucher].vouches_given
+  if vouches.any(vouch => vouch.device == device) { fail Refusal.exists }
+  vouches.push(Vouch { device, at })
 }

@@ -1,6 +1,7 @@
 // Serves the recovery team's feed. An event gets its reply only once it's safely on disk.
 import server/listener
 import server/rules
+import server/store
 import ./protocol { Request }
 import ./refusal { Refusal }
 import ./state { database }
@@ -21,9 +22,16 @@ pub fn serve(edit connection: listener.Connection) {
 
 fn respond(request: Request) -> Text {
   match request {
-    :open(account, device, key) => {
-      database.change(rules.no_caller(), (state, tx) => state.open(account, device, key, tx.now))
-      "OK"
+    :record(account, event, at) => {
+      number =
+        database.change(rules.no_caller(), (state, tx) => state.record(account, event, at, tx.now))
+      "OK {number}"
+    }
+    :history(account, after) => {
+      entries = store.read_state(database.state(), state => state.history_after(account, after))
+      listing(entries.map(((number, entry)) => "{number} {entry.describe()}"))
     }
   }
 }
+
+fn listing(lines: [Text]) -> Text { (["OK {lines.size}"] + lines).join("\n") }

@@ -1,5 +1,5 @@
 // These tests run the real main on a simulated network, disk and clock.
-import server/scenarios { power_loss, set_disk_fault, start, write_bytes }
+import server/scenarios { move_clock, power_loss, set_disk_fault, start, write_bytes }
 
 with scenarios
 
@@ -38,7 +38,7 @@ fn expect_last_reply(connection: Str, lines: Str, expected: Str) {
 
 test "an account is opened once, and survives a power failure" {
   with_server(() => {
-    expect feed("OPEN ann phone {key_of("phone")}") == "OK"
+    expect feed("OPEN ann phone {key_of("phone")}") == "OK 1"
     restart_after_power_loss()
     expect feed("OPEN ann tablet {key_of("tablet")}") == "ERR exists"
   })
@@ -49,7 +49,7 @@ test "only the feed can send events" {
     open = "OPEN ann phone {key_of("phone")}"
     expect_last_reply("guesser", "FEED a-wrong-token-of-some-length\n{open}", "ERR denied")
     expect_last_reply("stranger", open, "ERR unknown")
-    expect feed(open) == "OK"
+    expect feed(open) == "OK 1"
   })
 }
 
@@ -66,5 +66,49 @@ test "an event that can't be saved ends the connection" {
   with_server(() => {
     set_disk_fault(:full)
     expect_last_reply("feed", "OPEN ann phone {key_of("phone")}", "ERR down")
+  })
+}
+
+// ## History
+
+test "the history says which device vouched for which, and when" {
+  with_server(() => {
+    expect feed("AT 2027-01-01T00:00:00Z OPEN ann phone {key_of("phone")}") == "OK 1"
+    expect feed("AT 2027-01-02T00:00:00Z ADD ann laptop {key_of("laptop")} BY phone") == "OK 2"
+    expect feed("AT 2027-01-03T01:00:00+01:00 ADD ann tablet {key_of("tablet")}") == "OK 3"
+    expect feed("AT 2027-01-04T00:00:00Z VOUCH ann tablet BY laptop") == "OK 4"
+    expect feed("AT 2027-01-04T00:00:00Z REMOVE ann phone BY tablet") == "OK 5"
+    expect feed("HISTORY ann") == """
+      OK 5
+      1 2027-01-01T00:00:00.000Z open phone
+      2 2027-01-02T00:00:00.000Z add laptop by phone
+      3 2027-01-03T00:00:00.000Z add tablet
+      4 2027-01-04T00:00:00.000Z vouch tablet by laptop
+      5 2027-01-04T00:00:00.000Z remove phone by tablet
+      """
+    expect feed("HISTORY ann 4") == "OK 1\n5 2027-01-04T00:00:00.000Z remove phone by tablet"
+    expect feed("HISTORY an") == "ERR no_account"
+  })
+}
+
+test "a refused event changes nothing" {
+  with_server(() => {
+    expect feed("ADD ann laptop {key_of("laptop")}") == "ERR no_account"
+    expect feed("OPEN ann phone {key_of("phone")}") == "OK 1"
+    expect feed("ADD ann laptop {key_of("laptop")} BY ghost") == "ERR no_device"
+    expect feed("ADD ann laptop {key_of("laptop")} BY phone") == "OK 2"
+  })
+}
+
+test "the history stays in order, even if the clock is set back" {
+  with_server(() => {
+    expect feed("OPEN ann phone {key_of("phone")}") == "OK 1"
+    expect feed("AT 2027-01-01T00:00:00Z REMOVE ann phone") == "ERR order"
+    expect feed("AT 9999-01-01T00:00:00Z REMOVE ann phone") == "ERR future"
+    expect feed("AT yesterday REMOVE ann phone") == "ERR bad"
+
+    move_clock(-48h)
+    expect feed("REMOVE ann phone") == "OK 2"
+    expect feed("HISTORY ann 1").starts_with("OK 1\n2 2027-03-01T")
   })
 }

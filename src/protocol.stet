@@ -1,4 +1,6 @@
 // Parses the lines that clients send. README.md lists them.
+import time
+import ./events { Event, Number }
 import ./refusal { Refusal }
 import ./values { Key, KeyHash, Name }
 
@@ -8,7 +10,9 @@ pub const max_line_size = 2_048
 pub type Greeting = feed(token: Text)
 
 // What the recovery team's feed may send.
-pub type Request = open(account: Name, device: Name, key: KeyHash)
+pub type Request =
+  | record(account: Name, event: Event, at: Moment?)
+  | history(account: Name, after: Number)
 
 pub fn parse_greeting(line: [u8]) -> Greeting {
   match words_of(line)[..] {
@@ -18,10 +22,28 @@ pub fn parse_greeting(line: [u8]) -> Greeting {
 }
 
 pub fn parse_request(line: [u8]) -> Request {
-  match words_of(line)[..] {
-    ["OPEN", account, device, key] => :open(parse_name(account), parse_name(device), parse_key(key))
+  words = words_of(line)
+  match words[..] {
+    ["HISTORY", account] => :history(parse_name(account), 0)
+    ["HISTORY", account, after] => :history(parse_name(account), parse_number(after))
+    ["AT", at, ..] => parse_record(words[2..], time.parse(at) else fail Refusal.bad)
+    else => parse_record(words, none)
+  }
+}
+
+fn parse_record(words: [Str], at: Moment?) -> Request {
+  event: Event = match words {
+    ["OPEN", _, device, key] => :open(parse_name(device), parse_key(key))
+    ["ADD", _, device, key] => :add(parse_name(device), parse_key(key), none)
+    ["ADD", _, device, key, "BY", voucher] =>
+      :add(parse_name(device), parse_key(key), parse_name(voucher))
+    ["VOUCH", _, device, "BY", voucher] => :vouch(parse_name(device), parse_name(voucher))
+    ["REMOVE", _, device] => :remove(parse_name(device), none)
+    ["REMOVE", _, device, "BY", remover] => :remove(parse_name(device), parse_name(remover))
     else => fail Refusal.unknown
   }
+
+  :record(parse_name(words[1]), event, at)
 }
 
 fn words_of(line: [u8]) -> List<Str> {
@@ -32,3 +54,5 @@ fn words_of(line: [u8]) -> List<Str> {
 fn parse_name(word: Str) -> Name { Name.of(word) else fail Refusal.bad }
 
 fn parse_key(word: Str) -> KeyHash { KeyHash(Key.of(word) else fail Refusal.bad) }
+
+fn parse_number(word: Str) -> Number { word.parse_digits(10) else fail Refusal.bad }

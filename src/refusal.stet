@@ -1,9 +1,16 @@
 // Why a request was refused. The client gets "ERR" and the case's name.
 pub type Refusal =
-  | unknown  // It isn't a command, or has the wrong number of words.
-  | bad      // One of its words is malformed.
-  | denied   // The token or the key is wrong.
-  | exists   // That has been recorded already.
+  | unknown     // It isn't a command, or has the wrong number of words.
+  | bad         // One of its words is malformed.
+  | denied      // The token or the key is wrong.
+  | exists      // That has been recorded already.
+  | no_account  // There's no such account.
+  | no_device   // The account never had such a device.
+  | removed     // The device has been removed.
+  | same        // A device can't vouch for itself.
+  | full        // The account has its quota of devices or vouches.
+  | future      // The event's time hasn't come yet.
+  | order       // The event's time is before that of the account's latest event.
 
 // Such a client may be guessing, or speaking another protocol, so its later lines mustn't run.
 pub fn Refusal.ends_connection(self) -> Bool { self is :unknown | :denied }

@@ -1,0 +1,56 @@
+import ./examples { add, after, key_hash }
+
+fn refusal_of(events: [events.Event]) -> Refusal? {
+  _ = after(events) catch reason { return reason }
+  none
+}
+
+test "a vouch is kept with who gave it, and when" {
+  account = after([add("laptop", "phone"), add("tablet", none), :vouch("tablet", "phone")])
+  expect account.devices[0].vouches_given
+    == [Vouch { device: 1, at: examples.day(0) }, Vouch { device: 2, at: examples.day(0) }]
+}
+
+test "a name is never used again, even after its device is removed" {
+  expect refusal_of([add("phone", none)]) == :exists
+  expect refusal_of([:remove("phone", none), add("phone", none)]) == :exists
+  expect refusal_of([:remove("phone", none), :open("tablet", key_hash("tablet"))]) == :exists
+}
+
+test "a device can't vouch for itself, or twice for another" {
+  expect refusal_of([:vouch("phone", "phone")]) == :same
+  expect refusal_of([add("laptop", "laptop")]) == :same
+  expect refusal_of([add("laptop", "phone"), :vouch("laptop", "phone")]) == :exists
+}
+
+test "a removed device can't vouch, remove, be vouched for or be removed again" {
+  event = each(
+    add("tablet", "laptop"),
+    :vouch("phone", "laptop"),
+    :vouch("laptop", "phone"),
+    :remove("phone", "laptop"),
+    :remove("laptop", "phone"),
+  )
+  expect refusal_of([add("laptop", none), :remove("laptop", "laptop"), event]) == :removed
+}
+
+test "an event can't name a device that was never added" {
+  event = each(add("laptop", "ghost"), :vouch("ghost", "phone"), :remove("phone", "ghost"))
+  expect refusal_of([event]) == :no_device
+}
+
+test "a full account takes no more devices, but one can still be removed" {
+  filling = List.filled_by(max_devices - 1, i => add("device-{i}", "phone"))
+  expect refusal_of(filling + [add("one-more", none)]) == :full
+  expect refusal_of(filling + [:remove("phone", "device-0")]) is none
+}
+
+test "an account with its fill of vouches still takes a new device and its first vouch" {
+  var filling = List.filled_by(130, i => add("device-{i}", none))
+  for i in 0..max_vouches {
+    filling.push(:vouch("device-{i % 50}", "device-{50 + i / 50}"))
+  }
+
+  expect refusal_of(filling + [:vouch("phone", "device-0")]) == :full
+  expect refusal_of(filling + [add("laptop", "phone")]) is none
+}
