@@ -14,6 +14,9 @@ pub data Vouch { device: Size, at: Moment }
 pub data Device {
   name: Name,
   key: KeyHash,
+  joined_alone: Bool,          // Nobody vouched for it when it was added.
+  is_confirmed: Bool = false,  // It opened the account, or the recovery team vouches for it.
+  is_suspect: Bool = false,
   vouches_given: List<Vouch> = [],
   removed_at: Moment? = none,
 }
@@ -52,10 +55,10 @@ pub fn Account.apply(edit self, entry: Entry) {
   match entry.event {
     :open(name, key) => {
       if not @devices.is_empty() { fail Refusal.exists }
-      @add(Device { name, key })
+      @add(Device { name, key, joined_alone: true, is_confirmed: true })
     }
     :add(name, key, voucher) => {
-      @add(Device { name, key })
+      @add(Device { name, key, joined_alone: voucher is none })
       if voucher is some(voucher_name) { @vouch(name, voucher_name, entry.at) }
     }
     :vouch(name, voucher) => {
@@ -66,6 +69,17 @@ pub fn Account.apply(edit self, entry: Entry) {
       if remover is some(remover_name) { _ = @position_of_present(remover_name) }
       position = @position_of_present(name)
       @devices[position].removed_at = entry.at
+    }
+    :confirm(name) => {
+      position = @position_of(name)
+      if @devices[position].is_suspect { fail Refusal.suspect }
+      if @devices[position].is_confirmed { fail Refusal.exists }
+      @devices[position].is_confirmed = true
+    }
+    :suspect(name) => {
+      position = @position_of(name)
+      if @devices[position].is_suspect { fail Refusal.exists }
+      @devices[position].is_suspect = true
     }
   }
 

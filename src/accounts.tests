@@ -54,3 +54,8 @@ test "an account with its fill of vouches still takes a new device and its first
   expect refusal_of(filling + [:vouch("phone", "device-0")]) == :full
   expect refusal_of(filling + [add("laptop", "phone")]) is none
 }
+
+test "suspicion is final" {
+  expect refusal_of([add("laptop", none), :suspect("laptop"), :confirm("laptop")]) == :suspect
+  expect refusal_of([:suspect("phone"), :suspect("phone")]) == :exists
+}

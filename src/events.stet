@@ -6,6 +6,8 @@ pub type Event =
   | add(device: Name, key: KeyHash, voucher: Name?)
   | vouch(device: Name, voucher: Name)
   | remove(device: Name, remover: Name?)
+  | confirm(device: Name)
+  | suspect(device: Name)
 
 // An event's place in its account's history, counting from 1.
 pub type Number = Int
@@ -19,6 +21,8 @@ pub fn Entry.describe(self) -> Text {
     :add(device, _, voucher) => "add {device}{by_phrase(voucher)}"
     :vouch(device, voucher) => "vouch {device} by {voucher}"
     :remove(device, remover) => "remove {device}{by_phrase(remover)}"
+    :confirm(device) => "confirm {device}"
+    :suspect(device) => "suspect {device}"
   }
 
   "{@at} {what}"

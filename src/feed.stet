@@ -2,9 +2,11 @@
 import server/listener
 import server/rules
 import server/store
+import ./accounts { Account }
 import ./protocol { Request }
 import ./refusal { Refusal }
 import ./state { database }
+import ./trust
 
 pub fn serve(edit connection: listener.Connection) {
   connection.send("OK\n")
@@ -27,11 +29,25 @@ fn respond(request: Request) -> Text {
         database.change(rules.no_caller(), (state, tx) => state.record(account, event, at, tx.now))
       "OK {number}"
     }
+    :devices(account) => listing(describe_devices(database.state().account(account), Clock.now()))
     :history(account, after) => {
       entries = store.read_state(database.state(), state => state.history_after(account, after))
       listing(entries.map(((number, entry)) => "{number} {entry.describe()}"))
     }
   }
+}
+
+fn describe_devices(account: Account, clock: Moment) -> List<Text> {
+  var lines = List<Text>()
+  for position, standing in trust.standings(account, account.current_time(clock)) {
+    device = account.devices[position]
+    var line = "{device.name} {standing.name}"
+    if device.is_suspect { line.add(" suspect") }
+    if device.removed_at is not none { line.add(" removed") }
+    lines.push(line)
+  }
+
+  lines
 }
 
 fn listing(lines: [Text]) -> Text { (["OK {lines.size}"] + lines).join("\n") }

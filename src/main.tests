@@ -112,3 +112,21 @@ test "the history stays in order, even if the clock is set back" {
     expect feed("HISTORY ann 1").starts_with("OK 1\n2 2027-03-01T")
   })
 }
+
+// ## Standing
+
+test "the team sees each device's standing change with its verdicts, and with time" {
+  with_server(() => {
+    expect feed("OPEN ann phone {key_of("phone")}") == "OK 1"
+    expect feed("ADD ann laptop {key_of("laptop")} BY phone") == "OK 2"
+    expect feed("DEVICES ann") == "OK 2\nphone established\nlaptop doubtful"
+
+    move_clock(7 * 24h)
+    expect feed("REMOVE ann phone") == "OK 3"
+    expect feed("DEVICES ann") == "OK 2\nphone may_object removed\nlaptop established"
+    expect feed("SUSPECT ann phone") == "OK 4"
+    expect feed("DEVICES ann") == "OK 2\nphone doubtful suspect removed\nlaptop doubtful"
+    expect feed("CONFIRM ann laptop") == "OK 5"
+    expect feed("DEVICES ann") == "OK 2\nphone doubtful suspect removed\nlaptop established"
+  })
+}

@@ -12,6 +12,7 @@ pub type Greeting = feed(token: Text)
 // What the recovery team's feed may send.
 pub type Request =
   | record(account: Name, event: Event, at: Moment?)
+  | devices(account: Name)
   | history(account: Name, after: Number)
 
 pub fn parse_greeting(line: [u8]) -> Greeting {
@@ -24,6 +25,7 @@ pub fn parse_greeting(line: [u8]) -> Greeting {
 pub fn parse_request(line: [u8]) -> Request {
   words = words_of(line)
   match words[..] {
+    ["DEVICES", account] => :devices(parse_name(account))
     ["HISTORY", account] => :history(parse_name(account), 0)
     ["HISTORY", account, after] => :history(parse_name(account), parse_number(after))
     ["AT", at, ..] => parse_record(words[2..], time.parse(at) else fail Refusal.bad)
@@ -40,6 +42,8 @@ fn parse_record(words: [Str], at: Moment?) -> Request {
     ["VOUCH", _, device, "BY", voucher] => :vouch(parse_name(device), parse_name(voucher))
     ["REMOVE", _, device] => :remove(parse_name(device), none)
     ["REMOVE", _, device, "BY", remover] => :remove(parse_name(device), parse_name(remover))
+    ["CONFIRM", _, device] => :confirm(parse_name(device))
+    ["SUSPECT", _, device] => :suspect(parse_name(device))
     else => fail Refusal.unknown
   }
 

@@ -7,6 +7,7 @@ pub type Refusal =
   | no_account  // There's no such account.
   | no_device   // The account never had such a device.
   | removed     // The device has been removed.
+  | suspect     // A suspect can't be confirmed.
   | same        // A device can't vouch for itself.
   | full        // The account has its quota of devices or vouches.
   | future      // The event's time hasn't come yet.
