@@ -81,6 +81,7 @@ pub fn Account.apply(edit self, entry: Entry) {
       if @devices[position].is_suspect { fail Refusal.exists }
       @devices[position].is_suspect = true
     }
+    :recover(_) => {}
   }
 
   @event_count += 1

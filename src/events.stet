@@ -1,5 +1,7 @@
 // What can happen to an account. Its history is a numbered list of these.
-import ./values { KeyHash, Name }
+import ./values { Contact, KeyHash, Name, Origin }
+
+pub data Attempt { contact: Contact, origin: Origin }
 
 pub type Event =
   | open(device: Name, key: KeyHash)
@@ -8,6 +10,7 @@ pub type Event =
   | remove(device: Name, remover: Name?)
   | confirm(device: Name)
   | suspect(device: Name)
+  | recover(Attempt)
 
 // An event's place in its account's history, counting from 1.
 pub type Number = Int
@@ -23,6 +26,7 @@ pub fn Entry.describe(self) -> Text {
     :remove(device, remover) => "remove {device}{by_phrase(remover)}"
     :confirm(device) => "confirm {device}"
     :suspect(device) => "suspect {device}"
+    :recover(attempt) => "recover {attempt.contact} {attempt.origin}"
   }
 
   "{@at} {what}"

@@ -3,6 +3,7 @@ import server/listener
 import server/rules
 import server/store
 import ./accounts { Account }
+import ./notices
 import ./protocol { Request }
 import ./refusal { Refusal }
 import ./state { database }
@@ -25,9 +26,12 @@ pub fn serve(edit connection: listener.Connection) {
 fn respond(request: Request) -> Text {
   match request {
     :record(account, event, at) => {
-      number =
+      recorded =
         database.change(rules.no_caller(), (state, tx) => state.record(account, event, at, tx.now))
-      "OK {number}"
+      told = recorded.audience.map(
+        it => " {it.device}={notices.disclosure(it.standing, it.standing).name}"
+      )
+      "OK {recorded.number}{told.join("")}"
     }
     :devices(account) => listing(describe_devices(database.state().account(account), Clock.now()))
     :history(account, after) => {

@@ -77,7 +77,7 @@ test "the history says which device vouched for which, and when" {
     expect feed("AT 2027-01-02T00:00:00Z ADD ann laptop {key_of("laptop")} BY phone") == "OK 2"
     expect feed("AT 2027-01-03T01:00:00+01:00 ADD ann tablet {key_of("tablet")}") == "OK 3"
     expect feed("AT 2027-01-04T00:00:00Z VOUCH ann tablet BY laptop") == "OK 4"
-    expect feed("AT 2027-01-04T00:00:00Z REMOVE ann phone BY tablet") == "OK 5"
+    expect feed("AT 2027-01-04T00:00:00Z REMOVE ann phone BY tablet") == "OK 5 phone=object"
     expect feed("HISTORY ann") == """
       OK 5
       1 2027-01-01T00:00:00.000Z open phone
@@ -108,7 +108,7 @@ test "the history stays in order, even if the clock is set back" {
     expect feed("AT yesterday REMOVE ann phone") == "ERR bad"
 
     move_clock(-48h)
-    expect feed("REMOVE ann phone") == "OK 2"
+    expect feed("REMOVE ann phone") == "OK 2 phone=object"
     expect feed("HISTORY ann 1").starts_with("OK 1\n2 2027-03-01T")
   })
 }
@@ -122,11 +122,44 @@ test "the team sees each device's standing change with its verdicts, and with ti
     expect feed("DEVICES ann") == "OK 2\nphone established\nlaptop doubtful"
 
     move_clock(7 * 24h)
-    expect feed("REMOVE ann phone") == "OK 3"
+    expect feed("REMOVE ann phone") == "OK 3 phone=object"
     expect feed("DEVICES ann") == "OK 2\nphone may_object removed\nlaptop established"
     expect feed("SUSPECT ann phone") == "OK 4"
     expect feed("DEVICES ann") == "OK 2\nphone doubtful suspect removed\nlaptop doubtful"
     expect feed("CONFIRM ann laptop") == "OK 5"
     expect feed("DEVICES ann") == "OK 2\nphone doubtful suspect removed\nlaptop established"
+  })
+}
+
+// ## Notices
+
+const attempt = "RECOVER ann thief@example.com Firefox in Lisbon"
+
+// Ann has an established phone and laptop, and a thief has just added a device. That's 3 events.
+fn with_intruder(scenario: fn()) {
+  with_server(() => {
+    expect feed("AT 2027-01-01T00:00:00Z OPEN ann phone {key_of("phone")}") == "OK 1"
+    expect feed("AT 2027-01-02T00:00:00Z ADD ann laptop {key_of("laptop")} BY phone") == "OK 2"
+    expect feed("ADD ann thief {key_of("thief")} BY laptop") == "OK 3"
+    scenario()
+  })
+}
+
+test "the feed learns who is told of a recovery attempt, and how much" {
+  with_intruder(() => {
+    expect feed("REMOVE ann phone BY thief") == "OK 4 phone=object"
+    expect feed(attempt) == "OK 5 phone=object laptop=full thief=bare"
+    expect feed("SUSPECT ann laptop") == "OK 6"
+    move_clock(30 * 24h)
+    expect feed(attempt) == "OK 7 laptop=bare thief=bare"
+  })
+}
+
+test "an attempt's details can't hold control characters" {
+  with_intruder(() => {
+    expect feed("RECOVER ann a\u{1b}b@example.com Lisbon") == "ERR bad"
+    expect feed("RECOVER ann a@example.com Lisbon\u{85}NOTICE") == "ERR bad"
+    expect feed("RECOVER ann zoë@example.com São\rPaulo").starts_with("OK 4 ")
+    expect feed("HISTORY ann 3").ends_with(" recover zoë@example.com São Paulo")
   })
 }

@@ -1,8 +1,8 @@
 // Parses the lines that clients send. README.md lists them.
 import time
-import ./events { Event, Number }
+import ./events { Attempt, Event, Number }
 import ./refusal { Refusal }
-import ./values { Key, KeyHash, Name }
+import ./values { Contact, Key, KeyHash, Name, Origin }
 
 pub const max_line_size = 2_048
 
@@ -44,6 +44,10 @@ fn parse_record(words: [Str], at: Moment?) -> Request {
     ["REMOVE", _, device, "BY", remover] => :remove(parse_name(device), parse_name(remover))
     ["CONFIRM", _, device] => :confirm(parse_name(device))
     ["SUSPECT", _, device] => :suspect(parse_name(device))
+    ["RECOVER", _, contact, _, ..] => :recover(Attempt {
+      contact: Contact.of(contact) else fail Refusal.bad,
+      origin: Origin.of(words[3..].join(" ")) else fail Refusal.bad,
+    })
     else => fail Refusal.unknown
   }
 

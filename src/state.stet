@@ -3,15 +3,24 @@ import server/saved_state
 import server/store
 import ./accounts { Account }
 import ./events { Entry, Event, Number }
+import ./notices { Recipient }
 import ./refusal { Refusal }
+import ./trust { Standing }
 import ./values { Name }
 
 // The most rows that one read returns.
 pub const page_size = 100
 
+// That a device is to hear of an event. Its words are chosen when it's read.
+data Notice { standing_at_event: Standing }
+
+// A notice's key is its account, its device and its event's number.
+type NoticeKey = (Name, Name, Number)
+
 pub type State {
   accounts: store.Table<Name, Account> = store.Table(),
   history: store.Table<(Name, Number), Entry, store.OnDisk> = store.Table(),
+  notices: store.Table<NoticeKey, Notice, store.OnDisk> = store.Table(),
 }
 
 pub State is store.Tables
@@ -23,22 +32,46 @@ pub State is saved_state.Stored {
   fn rules(before: State, after: State, edit tx: saved_state.Tx) {
     history_is_fixed = after.history.all_old_rows(before.history, _ => false)
     tx.guard_rule("an event is never changed or removed", history_is_fixed)
+
+    notices_are_fixed = after.notices.all_old_rows(before.notices, _ => false)
+    tx.guard_rule("a notice is never changed or removed", notices_are_fixed)
+
+    removals_are_told = after.accounts.all_changes(before.accounts, (name, was, now) => {
+      old_account = was else return true
+      now is some(account) and after.has_told_removals(name, old_account, account)
+    })
+
+    tx.guard_rule("a device keeps its key, and gets a notice of its removal", removals_are_told)
   }
+}
+
+fn State.has_told_removals(self, name: Name, was: Account, now: Account) -> Bool {
+  for position, old_device in was.devices {
+    device = now.devices.get(position) else return false
+    if device.name != old_device.name or device.key != old_device.key { return false }
+
+    is_newly_removed = device.removed_at != old_device.removed_at
+    if is_newly_removed and not @notices.has((name, device.name, now.event_count)) { return false }
+  }
+
+  true
 }
 
 pub fn State.account(self, name: Name) -> Account {
   @accounts.get(name) else fail Refusal.no_account
 }
 
-// Applies an event, and adds it to the account's history. It happened at `stated_time` if there is
-// one, and otherwise now. If this fails, discard the State.
+pub data Recorded { number: Number, audience: List<Recipient> }
+
+// Applies an event, adds it to the account's history, and saves its notices. It happened at
+// `stated_time` if there is one, and otherwise now. If this fails, discard the State.
 pub fn State.record(
   edit self,
   name: Name,
   event: Event,
   stated_time: Moment?,
   now: Moment,
-) -> Number {
+) -> Recorded {
   var account = if event is :open(..) and not @accounts.has(name) {
     Account()
   } else {
@@ -49,9 +82,16 @@ pub fn State.record(
   account.apply(entry)
 
   number = account.event_count
+  audience = notices.audience(account, entry)
+  for recipient in audience {
+    @notices.insert((name, recipient.device, number), Notice {
+      standing_at_event: recipient.standing,
+    })
+  }
+
   @history.insert((name, number), entry)
   @accounts.put(name, account)
-  number
+  Recorded { number, audience }
 }
 
 pub fn State.history_after(self, name: Name, after: Number) -> List<(Number, Entry)> {

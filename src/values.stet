@@ -10,6 +10,15 @@ pub type Name = Text where 1 <= it.size <= 64 and it.bytes.all(c => name_charact
 // What a device signs in with. The feed chooses it, so a lost reply can't lock a device out.
 pub type Key = Text where 16 <= it.size <= 128 and it.bytes.all(c => c is '!'..='~')
 
+// The e-mail address or phone number that a recovery attempt asks to be sent to.
+pub type Contact = Text where 1 <= it.size <= 320 and is_printable(it) and not it.has(' ')
+
+// Where a recovery attempt came from, in the feed's own words.
+pub type Origin = Text where 1 <= it.size <= 1_000 and is_printable(it)
+
+// With a control character, such as CR, part of a notice could pass for another notice.
+fn is_printable(text: Str) -> Bool { not text.chars.any(c => c.is_unsafe_to_print()) }
+
 // All that's saved of a key.
 pub type KeyHash { digest: [u8; 32] }
 

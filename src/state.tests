@@ -1,0 +1,37 @@
+// These tests break each rule in `State.rules` on purpose, which `State.record` never does.
+import ./examples { add, after, day, key_hash }
+
+// Returns whether the rules allow this edit, to an account whose laptop has been removed.
+fn is_allowed(make_edit: fn(edit State) fails Refusal) -> Bool {
+  var before = State {}
+  for event in [:open("phone", key_hash("phone")), add("laptop", none), :remove("laptop", none)] {
+    _ = before.record("ann", event, none, day(0))
+  }
+
+  var changed = copy before, tx = saved_state.fake_tx("", day(0))
+  make_edit(edit changed)
+  saved_state.run_rules(before, changed, edit tx)
+  tx.broken_rule is none
+}
+
+test "a device can't be removed without a notice" {
+  expect is_allowed(state => {
+    _ = state.record("ann", :remove("phone", none), none, day(0))
+  })
+
+  unannounced = after([add("laptop", none), :remove("laptop", none), :remove("phone", none)])
+  expect not is_allowed(state => state.accounts.put("ann", unannounced))
+}
+
+test "a device can't be forgotten, or given another key" {
+  expect not is_allowed(state => state.accounts.remove("ann"))
+  expect not is_allowed(state => state.accounts.put("ann", after([])))
+
+  rekeyed = after([:add("laptop", key_hash("thief"), none), :remove("laptop", none)])
+  expect not is_allowed(state => state.accounts.put("ann", rekeyed))
+}
+
+test "neither an event nor a notice can be removed" {
+  expect not is_allowed(state => state.history.remove(("ann", 3)))
+  expect not is_allowed(state => state.notices.remove(("ann", "laptop", 3)))
+}
