@@ -37,6 +37,11 @@ pub fn Account.position_of(self, name: Name) -> Size {
   @devices.find_where(device => device.name == name) else fail Refusal.no_device
 }
 
+// Returns whether the account has such a device, with that key. It may have been removed.
+pub fn Account.has_key(self, name: Name, key: KeyHash) -> Bool {
+  @devices.any(device => device.name == name and device.key.matches(key))
+}
+
 // The account's time doesn't go back past its latest event, even if the clock does.
 pub fn Account.current_time(self, clock: Moment) -> Moment {
   max(clock, @latest_event_at else clock)

@@ -32,6 +32,6 @@ pub fn Entry.describe(self) -> Text {
   "{@at} {what}"
 }
 
-fn by_phrase(device: Name?) -> Text {
+pub fn by_phrase(device: Name?) -> Text {
   if device is some(name) { " by {name}" } else { "" }
 }

@@ -10,6 +10,7 @@ import ./state { database }
 import ./trust
 
 pub fn serve(edit connection: listener.Connection) {
+  connection.idle_timeout = forever  // Events may be far apart.
   connection.send("OK\n")
   loop {
     connection.mark_idle()

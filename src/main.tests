@@ -1,5 +1,8 @@
 // These tests run the real main on a simulated network, disk and clock.
-import server/scenarios { move_clock, power_loss, set_disk_fault, start, write_bytes }
+import time
+import server/scenarios {
+  checkpoint, close, move_clock, power_loss, send_sigterm, set_disk_fault, start, wait, write_bytes,
+}
 
 with scenarios
 
@@ -17,6 +20,10 @@ fn send(connection: Str, line: Str) -> Text {
   write_bytes(connection, "{line}\n", 10s).bytes().utf8_lossy().trim_end()
 }
 
+fn receive(connection: Str) -> Text {
+  write_bytes(connection, "", 1s).bytes().utf8_lossy().trim_end()
+}
+
 fn sign_in_feed() { expect send("feed", "FEED {token}") == "OK" }
 
 fn feed(line: Str) -> Text { send("feed", line) }
@@ -26,7 +33,7 @@ fn key_of(device: Str) -> Text { "the-secret-key-of-{device}" }
 fn restart_after_power_loss() {
   power_loss()
   start([])
-  scenarios.close("feed")
+  close("feed")
   sign_in_feed()
 }
 
@@ -161,5 +168,122 @@ test "an attempt's details can't hold control characters" {
     expect feed("RECOVER ann a@example.com Lisbon\u{85}NOTICE") == "ERR bad"
     expect feed("RECOVER ann zoë@example.com São\rPaulo").starts_with("OK 4 ")
     expect feed("HISTORY ann 3").ends_with(" recover zoë@example.com São Paulo")
+  })
+}
+
+// ## Listening
+
+// Connects one of Ann's devices, and returns the notices that were waiting for it.
+fn listen(device: Str, after: Int = 0) -> Text {
+  reply = send(device, "LISTEN ann {device} {key_of(device)} {after}")
+  expect reply.starts_with("OK")
+  reply.trim_prefix("OK").trim()
+}
+
+// Leaves out each notice's first word and its time, and writes CODE for an objection code.
+fn gist(notices: Str) -> List<Text> {
+  notices.lines().map(line => {
+    words = line.words().list()
+    expect words[0] == "NOTICE" and time.parse(words[2]) is not none
+    rest = words[3..].map(word => if word.size == 32 { "CODE" } else { word })
+    "{words[1]} {rest.join(" ")}"
+  })
+}
+
+const full_details = "recovery full thief@example.com Firefox in Lisbon"
+
+test "each listening device is told as much as its standing allows" {
+  with_intruder(() => {
+    for device in ["phone", "laptop", "thief"] { expect listen(device) == "" }
+
+    _ = feed("REMOVE ann phone BY thief")
+    _ = feed(attempt)
+    expect gist(receive("phone")) == ["4 removal object CODE by thief", "5 recovery object CODE"]
+    expect gist(receive("laptop")) == ["5 {full_details}"]
+    expect gist(receive("thief")) == ["5 recovery bare"]
+  })
+}
+
+test "a device hears only of its own account, and only with its own key" {
+  with_intruder(() => {
+    expect feed("OPEN anna phone {key_of("anna")}") == "OK 1"
+    expect feed("RECOVER anna anna@example.com Oslo") == "OK 2 phone=full"
+    expect listen("phone") == ""
+
+    for who in ["anna phone", "ann laptop", "ann ghost", "nobody phone"] {
+      expect_last_reply(who, "LISTEN {who} {key_of("phone")}", "ERR denied")
+    }
+
+    expect_last_reply("phone", "SUSPECT ann laptop", "ERR unknown")
+  })
+}
+
+test "a thief can't keep an offline device from hearing of its removal" {
+  with_intruder(() => {
+    expect feed("REMOVE ann phone BY thief") == "OK 4 phone=object"
+    expect feed("ADD ann phone {key_of("thief")} BY thief") == "ERR exists"
+    expect feed("REMOVE ann laptop BY thief") == "OK 5 laptop=object"
+    for _ in 0..120 { expect feed(attempt).starts_with("OK ") }
+    restart_after_power_loss()
+
+    told = gist(listen("phone"))
+    expect told[0] == "4 removal object CODE by thief"
+    expect told[1..] == List.filled_by(120, i => "{i + 6} recovery object CODE")
+
+    move_clock(1_000 * 24h)
+    expect gist(listen("laptop"))[0] == "5 removal bare"
+  })
+}
+
+test "a device that reconnects goes on from the last notice that it saw" {
+  with_intruder(() => {
+    for _ in 0..3 { _ = feed(attempt) }
+    expect gist(listen("phone", after: 5)) == ["6 {full_details}"]
+    close("phone")
+    expect listen("phone", after: 6) == ""
+  })
+}
+
+test "a device that was doubtful at the time never gets the details" {
+  with_intruder(() => {
+    _ = feed(attempt)
+    move_clock(7 * 24h)
+    _ = feed(attempt)
+    expect gist(listen("thief")) == ["4 recovery bare", "5 {full_details}"]
+  })
+}
+
+test "a device that has been demoted or removed since doesn't get the details" {
+  with_intruder(() => {
+    expect feed(attempt) == "OK 4 phone=full laptop=full thief=bare"
+    _ = feed("REMOVE ann laptop BY phone")
+    expect gist(listen("laptop")) == ["4 recovery object CODE", "5 removal object CODE by phone"]
+
+    close("laptop")
+    _ = feed("SUSPECT ann phone")
+    expect gist(listen("phone")) == ["4 recovery bare"]
+    expect gist(listen("laptop")) == ["4 recovery bare", "5 removal bare"]
+  })
+}
+
+test "a demotion applies to a device that's already listening" {
+  with_intruder(() => {
+    expect listen("laptop") == ""
+    _ = feed("SUSPECT ann phone")
+    _ = feed(attempt)
+    expect gist(receive("laptop")) == ["5 recovery bare"]
+  })
+}
+
+test "a device may listen in silence, and a shutdown doesn't wait for it" {
+  with_intruder(() => {
+    expect listen("phone") == ""
+    wait(5m)
+    _ = feed(attempt)
+    expect gist(receive("phone")) == ["4 {full_details}"]
+
+    since = checkpoint()
+    send_sigterm()
+    expect since.exit_codes() == [0] and checkpoint().at - since.at < 1000
   })
 }

@@ -1,8 +1,8 @@
 // Decides who hears of an event, and how much each is told.
 import ./accounts { Account }
-import ./events { Entry }
+import ./events { Attempt, Entry, Number }
 import ./trust { Standing }
-import ./values { Name }
+import ./values { Code, Name }
 
 pub type Disclosure =
   | full    // It has the attempt's contact details and origin.
@@ -34,4 +34,44 @@ fn everyone(account: Account, at: Moment) -> List<Recipient> {
     device: account.devices[i].name,
     standing: standings[i],
   })
+}
+
+// What a notice is about.
+pub type Incident = recovery(Attempt) | removal(remover: Name?)
+
+// All that one device could be told of one event. Only `line` decides how much of it is.
+pub type Notice {
+  pub readonly number: Number,
+  at: Moment,
+  incident: Incident,
+  standing_at_event: Standing,
+  code: Code,
+}
+
+// Returns none if it isn't the kind of event that devices hear of.
+pub fn Notice.about(
+  number: Number,
+  entry: Entry,
+  standing_at_event: Standing,
+  code: Code,
+) -> Notice? {
+  incident: Incident = match entry.event {
+    :recover(attempt) => :recovery(attempt)
+    :remove(_, remover) => :removal(remover)
+    :open(..) | :add(..) | :vouch(..) | :confirm(_) | :suspect(_) => return none
+  }
+
+  Notice { number, at: entry.at, incident, standing_at_event, code }
+}
+
+// The line that's sent to a device with this standing.
+pub fn Notice.line(self, standing: Standing) -> Text {
+  heading = "NOTICE {@number} {@at}"
+  match (@incident, disclosure(@standing_at_event, standing)) {
+    (:recovery(attempt), :full) => "{heading} recovery full {attempt.contact} {attempt.origin}"
+    (:recovery(_), :object) => "{heading} recovery object {@code}"
+    (:recovery(_), :bare) => "{heading} recovery bare"
+    (:removal(remover), :object) => "{heading} removal object {@code}{events.by_phrase(remover)}"
+    (:removal(_), :full | :bare) => "{heading} removal bare"
+  }
 }

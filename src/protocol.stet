@@ -7,7 +7,9 @@ import ./values { Contact, Key, KeyHash, Name, Origin }
 pub const max_line_size = 2_048
 
 // A connection's first line, which says who is calling.
-pub type Greeting = feed(token: Text)
+pub type Greeting =
+  | feed(token: Text)
+  | listen(account: Name, device: Name, key: KeyHash, after: Number)
 
 // What the recovery team's feed may send.
 pub type Request =
@@ -18,6 +20,10 @@ pub type Request =
 pub fn parse_greeting(line: [u8]) -> Greeting {
   match words_of(line)[..] {
     ["FEED", token] => :feed(token)
+    ["LISTEN", account, device, key] =>
+      :listen(parse_name(account), parse_name(device), parse_key(key), 0)
+    ["LISTEN", account, device, key, after] =>
+      :listen(parse_name(account), parse_name(device), parse_key(key), parse_number(after))
     else => fail Refusal.unknown
   }
 }

@@ -3,16 +3,16 @@ import server/saved_state
 import server/store
 import ./accounts { Account }
 import ./events { Entry, Event, Number }
-import ./notices { Recipient }
+import ./notices { Notice, Recipient }
 import ./refusal { Refusal }
 import ./trust { Standing }
-import ./values { Name }
+import ./values { Code, KeyHash, Name }
 
 // The most rows that one read returns.
 pub const page_size = 100
 
 // That a device is to hear of an event. Its words are chosen when it's read.
-data Notice { standing_at_event: Standing }
+data SavedNotice { standing_at_event: Standing, code: Code }
 
 // A notice's key is its account, its device and its event's number.
 type NoticeKey = (Name, Name, Number)
@@ -20,7 +20,7 @@ type NoticeKey = (Name, Name, Number)
 pub type State {
   accounts: store.Table<Name, Account> = store.Table(),
   history: store.Table<(Name, Number), Entry, store.OnDisk> = store.Table(),
-  notices: store.Table<NoticeKey, Notice, store.OnDisk> = store.Table(),
+  notices: store.Table<NoticeKey, SavedNotice, store.OnDisk> = store.Table(),
 }
 
 pub State is store.Tables
@@ -84,8 +84,9 @@ pub fn State.record(
   number = account.event_count
   audience = notices.audience(account, entry)
   for recipient in audience {
-    @notices.insert((name, recipient.device, number), Notice {
+    @notices.insert((name, recipient.device, number), SavedNotice {
       standing_at_event: recipient.standing,
+      code: values.random_code(),
     })
   }
 
@@ -101,4 +102,44 @@ pub fn State.history_after(self, name: Name, after: Number) -> List<(Number, Ent
     .after((name, after))
     .limit(page_size)
     .map(row => (row.key().1, row.value()))
+}
+
+// ## What a device may read
+
+// A device that has shown its key. Keys are never changed, so this holds for good.
+pub check SignedIn { pub account: Name, pub device: Name }
+
+pub fn State.sign_in(self, account: Name, device: Name, key: KeyHash) -> SignedIn? {
+  if (try @accounts.get(account)).has_key(device, key) {
+    SignedIn { account, device }
+  } else {
+    none
+  }
+}
+
+pub fn State.standing_of(self, who: SignedIn, clock: Moment) -> Standing {
+  trust.standing_of(@account(who.account), who.device, clock)
+}
+
+pub fn State.has_notice_after(self, who: SignedIn, after: Number) -> Bool {
+  not @notice_numbers_after(who, after, 1).is_empty()
+}
+
+pub fn State.notices_after(self, who: SignedIn, after: Number) -> List<Notice> {
+  @notice_numbers_after(who, after, page_size)
+    .map(number => @notice(who, number) else panic("it was just listed"))
+}
+
+fn State.notice_numbers_after(self, who: SignedIn, after: Number, limit: Int) -> List<Number> {
+  @notices.all()
+    .under((who.account, who.device))
+    .after((who.account, who.device, after))
+    .limit(limit)
+    .map(row => row.key().2)
+}
+
+fn State.notice(self, who: SignedIn, number: Number) -> Notice? {
+  saved = try @notices.get((who.account, who.device, number))
+  entry = @history.get((who.account, number)) else panic("a notice is saved with its event")
+  Notice.about(number, entry, saved.standing_at_event, saved.code)
 }

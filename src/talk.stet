@@ -6,8 +6,10 @@ import server/auth_throttle
 import server/config
 import server/listener
 import ./feed
+import ./listening
 import ./protocol
 import ./refusal { Refusal }
+import ./state { database }
 
 pub const options: listener.Options = listener.Options {
   request_read_timeout: 30s,
@@ -37,6 +39,10 @@ fn greet_and_serve(edit connection: listener.Connection, feed_tokens: config.Tok
       :valid(_) => feed.serve(edit connection)
       :invalid => fail Refusal.denied
       :try_later => connection.send("ERR busy\n")
+    }
+    :listen(account, device, key, after) => {
+      who = database.state().sign_in(account, device, key) else fail Refusal.denied
+      listening.serve(edit connection, who, after)
     }
   }
 }

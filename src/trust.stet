@@ -1,6 +1,7 @@
 // Works out how far each of an account's devices is trusted, from who vouched for whom, and when.
 import graph
 import ./accounts { Account, Device, Vouch }
+import ./values { Name }
 
 pub const settling_period = 7 * 24h
 pub const objection_period = 30 * 24h
@@ -56,4 +57,8 @@ pub fn standings(account: Account, now: Moment) -> List<Standing> {
     some(removed_at) if now - removed_at >= objection_period => :gone
     some(_) => if loose.has(position) { :may_object } else { :doubtful }
   })
+}
+
+pub fn standing_of(account: Account, device: Name, clock: Moment) -> Standing {
+  standings(account, account.current_time(clock))[account.position_of(device)]
 }

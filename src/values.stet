@@ -1,5 +1,6 @@
 // The small values that requests are made of, with their limits.
 import bytes { Bytes }
+import codec
 import sha256
 
 const name_characters = ascii_set_where(c => c is 'a'..='z' | '0'..='9' | '.' | '_' | '-')
@@ -25,3 +26,12 @@ pub type KeyHash { digest: [u8; 32] }
 pub KeyHash is Bytes
 
 pub fn KeyHash.new(key: Key) -> KeyHash { KeyHash { digest: sha256.sha256(key) } }
+
+pub fn KeyHash.matches(self, other: KeyHash) -> Bool {
+  sha256.constant_time_eq(@digest, other.digest)
+}
+
+// What a removed device gives back to object to one notice.
+pub type Code = distinct Text
+
+pub fn random_code() -> Code { Code(codec.hex(Random.bytes(16))) }

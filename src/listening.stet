@@ -1,0 +1,33 @@
+// Sends a device its notices, first those that are waiting and then each as it's saved. They're
+// read from the store, so a slow device delays nobody else and misses nothing.
+import server/listener
+import server/store
+import ./events { Number }
+import ./protocol
+import ./refusal { Refusal }
+import ./state { database, SignedIn }
+
+pub fn serve(edit connection: listener.Connection, who: SignedIn, after: Number) {
+  connection.idle_timeout = forever  // TCP keepalive drops a device that has died.
+  connection.send("OK\n")
+
+  var last_sent = after
+  loop {
+    last_sent = send_page(edit connection, who, last_sent)
+    news = database.watch(state => state.has_notice_after(who, last_sent))
+    connection.mark_idle()
+    _ = connection.read_line_or(protocol.max_line_size, news.key, () => news.is_due()) else continue
+    fail Refusal.unknown
+  }
+}
+
+// Sends a page of the notices that follow `after`, and returns the number to go on from.
+fn send_page(edit connection: listener.Connection, who: SignedIn, after: Number) -> Number {
+  notices = store.read_state(database.state(), state => state.notices_after(who, after))
+  last = notices.last() else return after
+
+  // That read may have waited for the disk, so the standing is worked out after it.
+  standing = database.state().standing_of(who, Clock.now())
+  connection.send(notices.map(notice => "{notice.line(standing)}\n").join(""))
+  last.number
+}
