@@ -39,6 +39,10 @@ fn respond(request: Request) -> Text {
       entries = store.read_state(database.state(), state => state.history_after(account, after))
       listing(entries.map(((number, entry)) => "{number} {entry.describe()}"))
     }
+    :objections(after) => {
+      objections = store.read_state(database.state(), state => state.objections_after(after))
+      listing(objections.map(((id, it)) => "{id} {it.at} {it.account} {it.device} {it.event}"))
+    }
   }
 }
 

@@ -1,6 +1,7 @@
 // Sends a device its notices, first those that are waiting and then each as it's saved. They're
 // read from the store, so a slow device delays nobody else and misses nothing.
 import server/listener
+import server/rules
 import server/store
 import ./events { Number }
 import ./protocol
@@ -16,9 +17,21 @@ pub fn serve(edit connection: listener.Connection, who: SignedIn, after: Number)
     last_sent = send_page(edit connection, who, last_sent)
     news = database.watch(state => state.has_notice_after(who, last_sent))
     connection.mark_idle()
-    _ = connection.read_line_or(protocol.max_line_size, news.key, () => news.is_due()) else continue
-    fail Refusal.unknown
+    line =
+      connection.read_line_or(protocol.max_line_size, news.key, () => news.is_due()) else continue
+    reply = object(who, line) catch Refusal(reason) {
+      if reason.ends_connection() { fail reason }
+      "ERR {reason.name}"
+    }
+
+    connection.send("{reply}\n")
   }
+}
+
+fn object(who: SignedIn, line: [u8]) -> Text {
+  (event, code) = protocol.parse_objection(line)
+  database.change(rules.no_caller(), (state, tx) => state.object(who, event, code, tx.now))
+  "OK"
 }
 
 // Sends a page of the notices that follow `after`, and returns the number to go on from.

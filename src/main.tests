@@ -287,3 +287,59 @@ test "a device may listen in silence, and a shutdown doesn't wait for it" {
     expect since.exit_codes() == [0] and checkpoint().at - since.at < 1000
   })
 }
+
+// ## Objections
+
+fn code_in(notice: Str) -> Text { notice.words().get(5) else panic("the notice has no code") }
+
+// Lists the objections, without their times.
+fn objections(request: Str = "OBJECTIONS") -> List<Text> {
+  feed(request).lines()[1..].map(line => {
+    words = line.words().list()
+    "{words[0]} {words[2..].join(" ")}"
+  })
+}
+
+test "a removed device objects to its removal and to a recovery attempt, once each" {
+  with_intruder(() => {
+    _ = feed("REMOVE ann phone BY thief")
+    _ = feed(attempt)
+    codes = listen("phone").lines().map(notice => code_in(notice))
+    for _ in 0..2 {
+      expect send("phone", "OBJECT 5 {codes[1]}") == "OK"
+      expect send("phone", "OBJECT 4 {codes[0]}") == "OK"
+    }
+
+    restart_after_power_loss()
+    expect objections() == ["1 ann phone 5", "2 ann phone 4"]
+    expect objections("OBJECTIONS 1") == ["2 ann phone 4"]
+  })
+}
+
+test "a code is good only for its own notice, on its own device" {
+  with_intruder(() => {
+    for device in ["phone", "laptop"] { _ = feed("REMOVE ann {device} BY thief") }
+    _ = feed(attempt)
+    code = code_in(listen("phone", after: 5))
+    for device in ["laptop", "thief"] { _ = listen(device) }
+
+    expect send("phone", "OBJECT 4 {code}") == "ERR wrong_code"
+    expect send("phone", "OBJECT 5 {code}") == "ERR no_chance"
+    expect send("phone", "OBJECT 6 {code[..31]}") == "ERR wrong_code"
+    expect send("phone", "OBJECT six {code}") == "ERR bad"
+    expect send("laptop", "OBJECT 6 {code}") == "ERR wrong_code"
+    expect send("thief", "OBJECT 6 {code}") == "ERR no_chance"
+    expect objections() == []
+  })
+}
+
+test "a code is no good after 30 days, or once its device is demoted" {
+  with_intruder(() => {
+    _ = feed("REMOVE ann laptop BY thief")
+    code = code_in(listen("laptop"))
+    if each(true, false) { move_clock(30 * 24h) } else { _ = feed("SUSPECT ann phone") }
+
+    expect send("laptop", "OBJECT 4 {code}") == "ERR no_chance"
+    expect objections() == []
+  })
+}

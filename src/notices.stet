@@ -1,6 +1,7 @@
 // Decides who hears of an event, and how much each is told.
 import ./accounts { Account }
 import ./events { Attempt, Entry, Number }
+import ./refusal { Refusal }
 import ./trust { Standing }
 import ./values { Code, Name }
 
@@ -74,4 +75,9 @@ pub fn Notice.line(self, standing: Standing) -> Text {
     (:removal(remover), :object) => "{heading} removal object {@code}{events.by_phrase(remover)}"
     (:removal(_), :full | :bare) => "{heading} removal bare"
   }
+}
+
+pub fn Notice.check_objection(self, standing: Standing, code: Code) {
+  if disclosure(@standing_at_event, standing) is not :object { fail Refusal.no_chance }
+  if not values.is_same_code(code, @code) { fail Refusal.wrong_code }
 }

@@ -2,7 +2,7 @@
 import time
 import ./events { Attempt, Event, Number }
 import ./refusal { Refusal }
-import ./values { Contact, Key, KeyHash, Name, Origin }
+import ./values { Code, Contact, Key, KeyHash, Name, Origin }
 
 pub const max_line_size = 2_048
 
@@ -16,6 +16,7 @@ pub type Request =
   | record(account: Name, event: Event, at: Moment?)
   | devices(account: Name)
   | history(account: Name, after: Number)
+  | objections(after: Int)
 
 pub fn parse_greeting(line: [u8]) -> Greeting {
   match words_of(line)[..] {
@@ -34,6 +35,8 @@ pub fn parse_request(line: [u8]) -> Request {
     ["DEVICES", account] => :devices(parse_name(account))
     ["HISTORY", account] => :history(parse_name(account), 0)
     ["HISTORY", account, after] => :history(parse_name(account), parse_number(after))
+    ["OBJECTIONS"] => :objections(0)
+    ["OBJECTIONS", after] => :objections(parse_number(after))
     ["AT", at, ..] => parse_record(words[2..], time.parse(at) else fail Refusal.bad)
     else => parse_record(words, none)
   }
@@ -58,6 +61,12 @@ fn parse_record(words: [Str], at: Moment?) -> Request {
   }
 
   :record(parse_name(words[1]), event, at)
+}
+
+// An objection is all that a listening device may send. This returns its notice's number and code.
+pub fn parse_objection(line: [u8]) -> (Number, Code) {
+  ["OBJECT", number, code] = words_of(line)[..] else fail Refusal.unknown
+  (parse_number(number), Code(code))
 }
 
 fn words_of(line: [u8]) -> List<Str> {

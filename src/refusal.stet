@@ -12,6 +12,8 @@ pub type Refusal =
   | full        // The account has its quota of devices or vouches.
   | future      // The event's time hasn't come yet.
   | order       // The event's time is before that of the account's latest event.
+  | no_chance   // The device has no such notice, or may not object to it now.
+  | wrong_code  // That isn't the notice's objection code.
 
 // Such a client may be guessing, or speaking another protocol, so its later lines mustn't run.
 pub fn Refusal.ends_connection(self) -> Bool { self is :unknown | :denied }

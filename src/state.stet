@@ -17,10 +17,23 @@ data SavedNotice { standing_at_event: Standing, code: Code }
 // A notice's key is its account, its device and its event's number.
 type NoticeKey = (Name, Name, Number)
 
+// Objections are kept apart from the history, so that a device can't put the feed's events out of
+// order. They're numbered from 1, across all accounts.
+pub data Objection { at: Moment, account: Name, device: Name, event: Number }
+
+data ObjectionIndexes { notice: store.Index<NoticeKey> }
+
+ObjectionIndexes is store.Indexes<Int, Objection> {
+  fn add_keys(edit self, _id: Int, objection: Objection) {
+    @notice.add_unique((objection.account, objection.device, objection.event))
+  }
+}
+
 pub type State {
   accounts: store.Table<Name, Account> = store.Table(),
   history: store.Table<(Name, Number), Entry, store.OnDisk> = store.Table(),
   notices: store.Table<NoticeKey, SavedNotice, store.OnDisk> = store.Table(),
+  objections: store.Table<Int, Objection, store.OnDisk, ObjectionIndexes> = store.Table(),
 }
 
 pub State is store.Tables
@@ -35,6 +48,9 @@ pub State is saved_state.Stored {
 
     notices_are_fixed = after.notices.all_old_rows(before.notices, _ => false)
     tx.guard_rule("a notice is never changed or removed", notices_are_fixed)
+
+    objections_are_fixed = after.objections.all_old_rows(before.objections, _ => false)
+    tx.guard_rule("an objection is never changed or removed", objections_are_fixed)
 
     removals_are_told = after.accounts.all_changes(before.accounts, (name, was, now) => {
       old_account = was else return true
@@ -56,6 +72,8 @@ fn State.has_told_removals(self, name: Name, was: Account, now: Account) -> Bool
 
   true
 }
+
+// ## What the feed may do
 
 pub fn State.account(self, name: Name) -> Account {
   @accounts.get(name) else fail Refusal.no_account
@@ -104,7 +122,11 @@ pub fn State.history_after(self, name: Name, after: Number) -> List<(Number, Ent
     .map(row => (row.key().1, row.value()))
 }
 
-// ## What a device may read
+pub fn State.objections_after(self, after: Int) -> List<(Int, Objection)> {
+  @objections.all().after(after).limit(page_size).to_list()
+}
+
+// ## What a device may do
 
 // A device that has shown its key. Keys are never changed, so this holds for good.
 pub check SignedIn { pub account: Name, pub device: Name }
@@ -119,6 +141,16 @@ pub fn State.sign_in(self, account: Name, device: Name, key: KeyHash) -> SignedI
 
 pub fn State.standing_of(self, who: SignedIn, clock: Moment) -> Standing {
   trust.standing_of(@account(who.account), who.device, clock)
+}
+
+// Saves an objection for the recovery team. To repeat one changes nothing, so a retry is safe.
+pub fn State.object(edit self, who: SignedIn, event: Number, code: Code, now: Moment) {
+  notice = @notice(who, event) else fail Refusal.no_chance
+  notice.check_objection(@standing_of(who, now), code)
+  if @objections.find(it => it.notice, (who.account, who.device, event)) is not none { return }
+
+  objection = Objection { at: now, account: who.account, device: who.device, event }
+  @objections.insert(@objections.size() + 1, objection)
 }
 
 pub fn State.has_notice_after(self, who: SignedIn, after: Number) -> Bool {

@@ -8,6 +8,8 @@ fn is_allowed(make_edit: fn(edit State) fails Refusal) -> Bool {
     _ = before.record("ann", event, none, day(0))
   }
 
+  before.objections.insert(1, Objection { at: day(0), account: "ann", device: "laptop", event: 3 })
+
   var changed = copy before, tx = saved_state.fake_tx("", day(0))
   make_edit(edit changed)
   saved_state.run_rules(before, changed, edit tx)
@@ -31,7 +33,8 @@ test "a device can't be forgotten, or given another key" {
   expect not is_allowed(state => state.accounts.put("ann", rekeyed))
 }
 
-test "neither an event nor a notice can be removed" {
+test "no event, notice or objection can be removed" {
+  expect not is_allowed(state => state.objections.remove(1))
   expect not is_allowed(state => state.history.remove(("ann", 3)))
   expect not is_allowed(state => state.notices.remove(("ann", "laptop", 3)))
 }

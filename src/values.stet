@@ -35,3 +35,5 @@ pub fn KeyHash.matches(self, other: KeyHash) -> Bool {
 pub type Code = distinct Text
 
 pub fn random_code() -> Code { Code(codec.hex(Random.bytes(16))) }
+
+pub fn is_same_code(a: Code, b: Code) -> Bool { sha256.constant_time_eq(Text(a), Text(b)) }
