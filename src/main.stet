@@ -10,6 +10,7 @@ import server/config
 import server/listener
 import server/saved_state
 import server/saved_state_disk
+import ./seats { Holders, Seats }
 import ./state { database }
 import ./talk
 
@@ -37,7 +38,7 @@ fn main() {
   options = cli.read<Options>("broker")
   feed_tokens = config.tokens_from_env("FEED_TOKENS")
   data: Path = options.data?.path() else "data"
-  with saved_state.Store = saved_state_disk.open_in(database, data) {
+  with saved_state.Store = saved_state_disk.open_in(database, data), Seats = Holders() {
     database.upkeep().run(() => run_listener(options.listen, feed_tokens))
   }
 }

@@ -288,6 +288,25 @@ test "a device may listen in silence, and a shutdown doesn't wait for it" {
   })
 }
 
+test "a device's new connection ends its old one, and nobody else's" {
+  with_intruder(() => {
+    for device in ["phone", "thief"] { expect listen(device) == "" }
+    for connection in ["second", "third"] {
+      expect send(connection, "LISTEN ann thief {key_of("thief")}") == "OK"
+    }
+
+    expect_last_reply("guesser", "LISTEN ann phone {key_of("thief")}", "ERR denied")
+    _ = feed(attempt)
+    for connection in ["thief", "second"] {
+      reply = write_bytes(connection, "", 1s)
+      expect reply.is_closed() and reply.bytes().is_empty()
+    }
+
+    expect gist(receive("third")) == ["4 recovery bare"]
+    expect gist(receive("phone")) == ["4 {full_details}"]
+  })
+}
+
 // ## Objections
 
 fn code_in(notice: Str) -> Text { notice.words().get(5) else panic("the notice has no code") }

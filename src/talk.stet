@@ -9,6 +9,7 @@ import ./feed
 import ./listening
 import ./protocol
 import ./refusal { Refusal }
+import ./seats
 import ./state { database }
 
 pub const options: listener.Options = listener.Options {
@@ -42,7 +43,7 @@ fn greet_and_serve(edit connection: listener.Connection, feed_tokens: config.Tok
     }
     :listen(account, device, key, after) => {
       who = database.state().sign_in(account, device, key) else fail Refusal.denied
-      listening.serve(edit connection, who, after)
+      seats.while_seated(who, () => listening.serve(edit connection, who, after))
     }
   }
 }
