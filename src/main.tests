@@ -1,4 +1,5 @@
 // These tests run the real main on a simulated network, disk and clock.
+import tasks
 import time
 import server/scenarios {
   checkpoint, close, move_clock, power_loss, send_sigterm, set_disk_fault, start, wait, write_bytes,
@@ -360,5 +361,92 @@ test "a code is no good after 30 days, or once its device is demoted" {
 
     expect send("laptop", "OBJECT 4 {code}") == "ERR no_chance"
     expect objections() == []
+  })
+}
+
+// ## Races and failures
+
+test "when two devices remove each other at once, one is removed and hears of it" {
+  with_intruder(() => {
+    expect send("other feed", "FEED {token}") == "OK"
+    for device in ["phone", "thief"] { expect listen(device) == "" }
+    replies = simulate(
+      only: [],
+      () => tasks.all(
+        () => feed("REMOVE ann phone BY thief"),
+        () => send("other feed", "REMOVE ann thief BY phone"),
+      ),
+    )
+
+    heard = (gist(receive("phone")), gist(receive("thief")))
+    if replies.0 == "ERR removed" {
+      expect replies.1 == "OK 4 thief=object" and heard == ([], ["4 removal object CODE by phone"])
+    } else {
+      expect replies == ("OK 4 phone=object", "ERR removed")
+      expect heard == (["4 removal object CODE by thief"], [])
+    }
+  })
+}
+
+test "a device that connects during attempts from several feeds hears of each once, in order" {
+  with_intruder(() => {
+    for i in 0..3 { expect send("feed {i}", "FEED {token}") == "OK" }
+    (_, first) = simulate(
+      only: [],
+      () => tasks.all(
+        () => tasks.map_index(3, i => send("feed {i}", attempt)),
+        () => listen("phone"),
+      ),
+    )
+
+    expect gist(first) + gist(receive("phone")) == List.filled_by(3, i => "{i + 4} {full_details}")
+  })
+}
+
+test "an attempt that races with a suspicion gives no details once the suspicion is saved" {
+  with_intruder(() => {
+    expect send("other feed", "FEED {token}") == "OK"
+    expect listen("laptop") == ""
+    (reply, _) = simulate(
+      only: [],
+      () => tasks.all(() => feed(attempt), () => send("other feed", "SUSPECT ann phone")),
+    )
+
+    heard = gist(receive("laptop"))
+    if reply == "OK 5 phone=bare laptop=bare thief=bare" {
+      expect heard == ["5 recovery bare"]
+    } else {
+      expect reply == "OK 4 phone=full laptop=full thief=bare"
+      expect heard == ["4 {full_details}"] or heard == ["4 recovery bare"]
+    }
+  })
+}
+
+// This runs many times, with a crash, a power loss or a disk fault at each write and sync in turn.
+test "whatever fails, a device is removed exactly when it's told so, and a confirmed removal is kept" {
+  with_intruder(() => {
+    reply = simulate(() => feed("REMOVE ann phone BY thief"))
+
+    expect send("later feed", "FEED {token}") == "OK"
+    is_removed = send("later feed", "DEVICES ann").contains("phone may_object removed")
+    expect is_removed or not reply.starts_with("OK")
+    expect gist(listen("phone")) == if is_removed { ["4 removal object CODE by thief"] } else { [] }
+  })
+}
+
+test "whatever fails, a confirmed objection is kept, and a retry doesn't repeat it" {
+  with_intruder(() => {
+    _ = feed("REMOVE ann phone BY thief")
+    code = code_in(listen("phone"))
+    reply = simulate(() => send("phone", "OBJECT 4 {code}"))
+
+    close("feed")
+    sign_in_feed()
+    if reply == "OK" { expect objections() == ["1 ann phone 4"] }
+
+    close("phone")
+    expect code_in(listen("phone")) == code
+    expect send("phone", "OBJECT 4 {code}") == "OK"
+    expect objections() == ["1 ann phone 4"]
   })
 }
