@@ -1,0 +1,115 @@
+#!/usr/bin/env python3
+# Runs the built broker on the largest account that its quotas allow, over real sockets, and kills
+# it partway. The test runner sets PROGRAM and PORT.
+import os
+import socket
+import subprocess
+import time
+
+PORT = int(os.environ["PORT"])
+TOKEN = "a-token-for-the-script"
+DEVICES, VOUCHES, LISTENERS, ATTEMPTS = 1000, 4000, 300, 110
+ACCOUNT, CONTACT, ORIGIN = "a" * 64, "c" * 320, "o" * 1000
+LONG_AGO = "AT 2020-01-01T00:00:00Z"
+
+
+def name(number):
+    return str(number).rjust(64, "d")
+
+
+def key(number):
+    return str(number).rjust(128, "k")
+
+
+class Client:
+    def __init__(self, greeting):
+        self.socket = socket.create_connection(("127.0.0.1", PORT), timeout=60)
+        self.lines = self.socket.makefile("r")
+        assert self.ask(greeting) == "OK"
+
+    def read(self):
+        return self.lines.readline().rstrip("\n")
+
+    def ask(self, line):
+        self.socket.sendall(line.encode() + b"\n")
+        return self.read()
+
+    def listing(self, line):
+        return [self.read() for _ in range(int(self.ask(line).split()[1]))]
+
+
+def listen(number, after=0):
+    return Client(f"LISTEN {ACCOUNT} {name(number)} {key(number)} {after}")
+
+
+def start():
+    broker = subprocess.Popen(
+        [os.environ["PROGRAM"], "--listen", f"127.0.0.1:{PORT}"],
+        env={**os.environ, "FEED_TOKENS": f"team:{TOKEN}"},
+        stdout=subprocess.PIPE,
+    )
+    assert broker.stdout.readline().startswith(b"listening on")
+    return broker
+
+
+# The devices make one long chain, in which each vouched for the next.
+def fill_account(feed):
+    events = [f"OPEN {ACCOUNT} {name(0)} {key(0)}"]
+    events += [f"ADD {ACCOUNT} {name(i)} {key(i)} BY {name(i - 1)}" for i in range(1, DEVICES)]
+    backward = [(i - gap, i) for gap in range(1, 5) for i in range(gap, DEVICES)]
+    for device, voucher in backward[: VOUCHES - (DEVICES - 1)]:
+        events.append(f"VOUCH {ACCOUNT} {name(device)} BY {name(voucher)}")
+
+    for number, event in enumerate(events, 1):
+        assert feed.ask(f"{LONG_AGO} {event}") == f"OK {number}"
+
+    assert feed.ask(f"ADD {ACCOUNT} one-more {key(0)}") == "ERR full"
+    assert feed.ask(f"VOUCH {ACCOUNT} {name(0)} BY {name(900)}") == "ERR full"
+    assert len(feed.listing(f"HISTORY {ACCOUNT}")) == 100
+
+
+# A suspect in the middle of the chain demotes the half that follows it.
+def tell_everyone(feed):
+    assert feed.ask(f"SUSPECT {ACCOUNT} {name(500)}").startswith("OK")
+    standings = [line.split()[1] for line in feed.listing(f"DEVICES {ACCOUNT}")]
+    assert standings == ["established"] * 500 + ["doubtful"] * 500
+
+    listeners = {i: listen(i) for i in range(500 - LISTENERS // 2, 500 + LISTENERS // 2)}
+    for _ in range(ATTEMPTS):
+        assert len(feed.ask(f"RECOVER {ACCOUNT} {CONTACT} {ORIGIN}").split()) == 2 + DEVICES
+
+    # Nobody has read anything yet, and that hasn't held up the feed.
+    for i, listener in listeners.items():
+        expected = f"recovery full {CONTACT} {ORIGIN}" if i < 500 else "recovery bare"
+        for _ in range(ATTEMPTS):
+            assert listener.read().split(" ", 3)[3] == expected
+
+
+def timed(step, *arguments):
+    began = time.monotonic()
+    step(*arguments)
+    print(f"{step.__name__}: {time.monotonic() - began:.1f} s")
+
+
+broker = start()
+try:
+    feed = Client(f"FEED {TOKEN}")
+    timed(fill_account, feed)
+    timed(tell_everyone, feed)
+    removal = int(feed.ask(f"REMOVE {ACCOUNT} {name(0)} BY {name(999)}").split()[1])
+
+    broker.kill()
+    broker.wait()
+    broker = start()
+
+    owner = listen(0, after=removal - 1)
+    _, number, _, kind, amount, code, _, remover = owner.read().split()
+    assert (int(number), kind, amount, remover) == (removal, "removal", "object", name(999))
+    assert owner.ask(f"OBJECT {removal} {code}") == "OK"
+    [objection] = Client(f"FEED {TOKEN}").listing("OBJECTIONS")
+    assert objection.split()[2:] == [ACCOUNT, name(0), str(removal)]
+
+    broker.terminate()
+    assert broker.wait(10) == 0
+finally:
+    broker.kill()
