@@ -57,6 +57,21 @@ pub fn Account.time_of_next_event(self, stated_time: Moment?, clock: Moment) -> 
 
 // If this fails, discard the account, since part of the event may have been applied.
 pub fn Account.apply(edit self, entry: Entry) {
+  // No event takes a device off the list, changes its name or its key, or moves its removal.
+  claim @devices.size >= old @devices.size
+  claim every position, was in old @devices {
+    @devices[position].name == was.name
+      and @devices[position].key == was.key
+      and (was.removed_at is none or @devices[position].removed_at == was.removed_at)
+  }
+
+  // A device is removed only by an event that names it, so it's in that event's audience.
+  claim every position, was in old @devices {
+    if @devices[position].removed_at != was.removed_at {
+      entry.event is :remove(name, _) and name == was.name
+    }
+  }
+
   match entry.event {
     :open(name, key) => {
       if not @devices.is_empty() { fail Refusal.exists }

@@ -22,6 +22,20 @@ pub data Recipient { device: Name, standing: Standing }
 
 // Returns the devices that hear of an event, given the account as the event left it.
 pub fn audience(account: Account, entry: Entry) -> List<Recipient> {
+  // **Removals.** A removed device hears of it, whatever its standing and whoever removed it.
+  claim if entry.event is :remove(removed, _) and account.devices.any(it => it.name == removed) {
+    result.any(it => it.device == removed)
+  }
+
+  // **Attempts.** Every device hears of one, unless it was removed 30 days or more before.
+  claim if entry.event is :recover(_) {
+    every device in account.devices {
+      if not (device.removed_at is some(at) and entry.at - at >= 30 * 24h) {
+        result.any(it => it.device == device.name)
+      }
+    }
+  }
+
   match entry.event {
     :recover(_) => everyone(account, entry.at).filter(it => it.standing is not :gone)
     :remove(removed, _) => everyone(account, entry.at).filter(it => it.device == removed)
@@ -67,6 +81,27 @@ pub fn Notice.about(
 
 // The line that's sent to a device with this standing.
 pub fn Notice.line(self, standing: Standing) -> Text {
+  // **Bare notices.** A device that's doubtful, or was then, gets a number, a time and a kind.
+  claim if standing is :doubtful | :gone or @standing_at_event is :doubtful | :gone {
+    result == "NOTICE {@number} {@at} recovery bare"
+      or result == "NOTICE {@number} {@at} removal bare"
+  }
+
+  // An established device gets the details, and one that may object gets its code.
+  claim if @incident is :recovery(attempt)
+      and @standing_at_event is :established
+      and standing is :established {
+    result == "NOTICE {@number} {@at} recovery full {attempt.contact} {attempt.origin}"
+  }
+
+  claim if @standing_at_event is :established | :may_object and standing is :may_object {
+    match @incident {
+      :recovery(_) => result == "NOTICE {@number} {@at} recovery object {@code}"
+      :removal(remover) =>
+        result == "NOTICE {@number} {@at} removal object {@code}{events.by_phrase(remover)}"
+    }
+  }
+
   heading = "NOTICE {@number} {@at}"
   match (@incident, disclosure(@standing_at_event, standing)) {
     (:recovery(attempt), :full) => "{heading} recovery full {attempt.contact} {attempt.origin}"
@@ -77,7 +112,29 @@ pub fn Notice.line(self, standing: Standing) -> Text {
   }
 }
 
+// **Contact details.** Unless a device was established at an attempt and still is, it would be sent
+// the same line whatever the attempt's details were.
+pub proof fn details_are_hidden(notice: Notice, standing: Standing, other: Attempt) {
+  require notice.incident is :recovery(_)
+  require standing is not :established or notice.standing_at_event is not :established
+
+  claim notice.line(standing) == Notice { ..notice, incident: :recovery(other) }.line(standing)
+}
+
+// **Codes.** Unless a device may object, it would be sent the same line whatever the code was.
+pub proof fn code_is_hidden(notice: Notice, standing: Standing, other: Code) {
+  require standing is not :may_object
+
+  claim notice.line(standing) == Notice { ..notice, code: other }.line(standing)
+}
+
 pub fn Notice.check_objection(self, standing: Standing, code: Code) {
+  // **Objections.** One is accepted exactly when its device is being offered that code.
+  claim succeeds
+    == (standing is :may_object
+      and @standing_at_event is :established | :may_object
+      and code == @code)
+
   if disclosure(@standing_at_event, standing) is not :object { fail Refusal.no_chance }
   if not values.is_same_code(code, @code) { fail Refusal.wrong_code }
 }

@@ -36,4 +36,8 @@ pub type Code = distinct Text
 
 pub fn random_code() -> Code { Code(codec.hex(Random.bytes(16))) }
 
-pub fn is_same_code(a: Code, b: Code) -> Bool { sha256.constant_time_eq(Text(a), Text(b)) }
+pub fn is_same_code(a: Code, b: Code) -> Bool {
+  claim result == (a == b)
+
+  sha256.constant_time_eq(Text(a), Text(b))
+}
