@@ -28,6 +28,9 @@ pub type Account {
   pub readonly event_count: Int = 0,
   latest_event_at: Moment? = none,
 }
+  claim every device in @devices {
+    every vouch in device.vouches_given { vouch.device < @devices.size }
+  }
 
 pub Account is store.Row
 
@@ -55,6 +58,13 @@ pub fn Account.time_of_next_event(self, stated_time: Moment?, clock: Moment) -> 
   at
 }
 
+// Whether the only difference is that the device at position `suspect` has been marked.
+pub spec fn is_marking(before: [Device], after: [Device], suspect: Int) -> Bool {
+  after.size == before.size and every position, was in before {
+    after[position] == Device { ..was, is_suspect: was.is_suspect or position == suspect }
+  }
+}
+
 // If this fails, discard the account, since part of the event may have been applied.
 pub fn Account.apply(edit self, entry: Entry) {
   // No event takes a device off the list, changes its name or its key, or moves its removal.
@@ -69,6 +79,12 @@ pub fn Account.apply(edit self, entry: Entry) {
   claim every position, was in old @devices {
     if @devices[position].removed_at != was.removed_at {
       entry.event is :remove(name, _) and name == was.name
+    }
+  }
+
+  claim if succeeds and entry.event is :suspect(name) {
+    any position, was in old @devices {
+      was.name == name and is_marking(old @devices, @devices, position)
     }
   }
 
@@ -115,6 +131,8 @@ fn Account.position_of_present(self, name: Name) -> Size {
 }
 
 fn Account.add(edit self, take device: Device) {
+  proved require device.vouches_given.is_empty()
+
   if @devices.any(other => other.name == device.name) { fail Refusal.exists }
   if @devices.size >= max_devices { fail Refusal.full }
   @devices.push(device)

@@ -1,4 +1,6 @@
 // Works out how far each of an account's devices is trusted, from who vouched for whom, and when.
+part proofs/trust
+
 import graph
 import ./accounts { Account, Device, Vouch }
 import ./values { Name }
@@ -33,23 +35,97 @@ fn Backing.follows(self, devices: [Device], vouch: Vouch) -> Bool {
   }
 }
 
+// The positions of some devices, each of which vouched for the next.
+spec data Chain { positions: [Int] }
+
+spec fn is_link(devices: [Device], backing: Backing, voucher: Int, device: Int) -> Bool {
+  0 <= voucher < devices.size and any vouch in devices[voucher].vouches_given {
+    vouch.device == device
+      and (backing is not :firm(_) or (backing is :firm(now) and now - vouch.at >= 7 * 24h))
+  }
+}
+
+// What README.md calls a chain, in its own words and not the code's.
+spec fn is_chain(devices: [Device], backing: Backing, chain: Chain, to: Int) -> Bool {
+  path = chain.positions
+  path.size > 0
+    and path[path.size - 1] == to
+    and (every position in path {
+      0 <= position < devices.size and not devices[position].is_suspect
+    })
+    and (devices[path[0]].is_confirmed or (backing is :loose and devices[path[0]].joined_alone))
+    and every i in 1..path.size { is_link(devices, backing, path[i - 1], path[i]) }
+}
+
+spec fn is_backed(devices: [Device], backing: Backing, position: Int) -> Bool {
+  any chain: Chain { is_chain(devices, backing, chain, position) }
+}
+
+fn Backing.vouched_for(self, devices: [Device], voucher: Size) -> List<Size> {
+  require voucher < devices.size
+  require every vouch in devices[voucher].vouches_given { vouch.device < devices.size }
+
+  claim never panics
+  claim every device in result { is_step(devices, self, voucher, device) }
+  claim every device in 0..devices.size {
+    if is_step(devices, self, voucher, device) { result.has(device) }
+  }
+
+  devices[voucher].vouches_given
+    .filter(vouch => @follows(devices, vouch))
+    .map(vouch => vouch.device)
+}
+
 // Returns the positions of the devices that such a chain reaches. A removed device's word still
 // counts, or a thief could demote the owner's other devices by removing their voucher.
 fn backed_devices(devices: [Device], backing: Backing) -> Set<Size> {
+  proved require every device in devices {
+    every vouch in device.vouches_given { vouch.device < devices.size }
+  }
+
+  claim every position in 0..devices.size {
+    result.has(position) == is_backed(devices, backing, position)
+  }
+
   var starts = List<Size>()
   for position, device in devices {
+    invariant every start in starts { is_start(devices, backing, start) }
+    invariant every start in 0..position {
+      if is_start(devices, backing, start) { starts.has(start) }
+    }
+
     if backing.starts_at(device) { starts.push(position) }
   }
 
-  graph.reachable(starts, voucher => {
-    devices[voucher].vouches_given
-      .filter(vouch => backing.follows(devices, vouch))
-      .map(vouch => vouch.device)
-  })
+  found = graph.reachable(starts, voucher => backing.vouched_for(devices, voucher))
+  prove is_justified(devices, backing, found.keys())
+  prove every position in found.keys() { position < devices.size }
+  prove every voucher in 0..devices.size {
+    every device in 0..devices.size {
+      if found.has(voucher) and is_step(devices, backing, voucher, device) { found.has(device) }
+    }
+  } by {
+    prove backing.vouched_for(devices, voucher).has(device)
+  }
+
+  proof search_is_exact(devices, backing, found)
+  found
 }
 
 // Returns each device's standing, in the order of `account.devices`.
 pub fn standings(account: Account, now: Moment) -> List<Standing> {
+  claim result.size == account.devices.size
+
+  // **Standing.** It follows exactly from the chains that reach a device, and from its removal.
+  claim every position, device in account.devices {
+    result[position] == match device.removed_at {
+      none if is_backed(account.devices, :firm(now), position) => Standing.established
+      some(at) if now - at >= 30 * 24h => :gone
+      some(_) if is_backed(account.devices, :loose, position) => :may_object
+      else => :doubtful
+    }
+  }
+
   firm = backed_devices(account.devices, :firm(now))
   loose = backed_devices(account.devices, :loose)
   List.filled_by(account.devices.size, position => match account.devices[position].removed_at {
@@ -57,6 +133,27 @@ pub fn standings(account: Account, now: Moment) -> List<Standing> {
     some(removed_at) if now - removed_at >= objection_period => :gone
     some(_) => if loose.has(position) { :may_object } else { :doubtful }
   })
+}
+
+// **Suspects.** Marking a device takes away the backing of those whose every chain includes it,
+// and of no others.
+pub proof fn suspect_demotes_its_dependents(
+  before: [Device],
+  after: [Device],
+  suspect: Int,
+  backing: Backing,
+  position: Int,
+) {
+  require accounts.is_marking(before, after, suspect)
+
+  claim is_backed(after, backing, position) == any chain: Chain {
+    is_chain(before, backing, chain, position) and not chain.positions.has(suspect)
+  }
+
+  prove every chain: Chain {
+    is_chain(after, backing, chain, position)
+      == (is_chain(before, backing, chain, position) and not chain.positions.has(suspect))
+  }
 }
 
 pub fn standing_of(account: Account, device: Name, clock: Moment) -> Standing {
