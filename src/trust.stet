@@ -149,11 +149,6 @@ pub proof fn suspect_demotes_its_dependents(
   claim is_backed(after, backing, position) == any chain: Chain {
     is_chain(before, backing, chain, position) and not chain.positions.has(suspect)
   }
-
-  prove every chain: Chain {
-    is_chain(after, backing, chain, position)
-      == (is_chain(before, backing, chain, position) and not chain.positions.has(suspect))
-  }
 }
 
 pub fn standing_of(account: Account, device: Name, clock: Moment) -> Standing {

@@ -68,25 +68,6 @@ proof fn found_is_backed(devices: [Device], backing: Backing, found: [Size], at:
   }
 }
 
-proof fn chain_is_found(
-  devices: [Device],
-  backing: Backing,
-  found: Set<Size>,
-  chain: Chain,
-  to: Int,
-  at: Int,
-) {
-  require is_complete(devices, backing, found), is_chain(devices, backing, chain, to)
-  require 0 <= at < chain.positions.size
-  claim found.has(chain.positions[at])
-  decreases at
-
-  if at > 0 {
-    chain_is_found(devices, backing, found, chain, to, at - 1)
-    prove is_step(devices, backing, chain.positions[at - 1], chain.positions[at])
-  }
-}
-
 proof fn search_is_exact(devices: [Device], backing: Backing, found: Set<Size>) {
   require is_justified(devices, backing, found.keys()), is_complete(devices, backing, found)
   claim every position in 0..devices.size {
@@ -95,13 +76,5 @@ proof fn search_is_exact(devices: [Device], backing: Backing, found: Set<Size>) 
 
   prove every at in 0..found.keys().size { is_backed(devices, backing, found.keys()[at]) } by {
     found_is_backed(devices, backing, found.keys(), at)
-  }
-
-  prove every position in 0..devices.size {
-    every chain: Chain {
-      if is_chain(devices, backing, chain, position) { found.has(position) }
-    }
-  } by {
-    chain_is_found(devices, backing, found, chain, position, chain.positions.size - 1)
   }
 }
