@@ -5,7 +5,7 @@ SPEC.md is a brief, so these are decisions that the owner may want to change.
 - **What makes a device established?** Here it takes a chain of vouches, each at least 7 days old, from the account's first device or from one that the team has confirmed. So a thief whom a stolen device vouched for is established after 7 days, unless the team marks one of them as suspect.
 - **How recent is "recently removed"?** Here it's 30 days.
 - **May a removed device object if it's suspect, or depends solely on a suspect?** Here it may not, and it gets bare notices. That also silences the objection of an owner's laptop whose only voucher was the stolen phone.
-- **Does removing a device withdraw its word?** Here it doesn't, or replacing an old phone would demote the new one, and a thief could demote the owner's other devices. Only marking it as suspect does.
+- **Does removing a device withdraw its word?** Here it doesn't, or replacing an old phone would demote the new one, and a thief could demote the owner's other devices. Only marking it as suspect does. So if the owner removes a thief's device, the team still has to mark it, or those that it vouched for may become established.
 - **What does an objection do?** Here it's saved for the team to act on. It restores and demotes nothing, since the removed device may be the thief's.
 
 ## Rules that must always hold
@@ -16,3 +16,15 @@ SPEC.md is a brief, so these are decisions that the owner may want to change.
 5. A bare notice never contains contact details or an objection code.
 6. Only a recently removed device can object, and only with the code that it was sent.
 7. What the broker has confirmed is never lost or rewritten, even by a crash.
+
+## Other rules
+- A device's name is never used again in its account. To restore a removed device, add it under a new name.
+- Suspicion is final, and a suspect can't be confirmed. To undo a mistake, add the device under a new name.
+- A removed device can be confirmed or marked as suspect, but can't vouch, remove or be vouched for.
+- What a suspect adds, vouches for or removes is still recorded, but its word counts for nothing.
+- A device can't vouch for itself, or twice for the same device.
+- An account has room for 1,000 devices, counting removed ones. `VOUCH` is refused once it has 4,000 vouches, but a new device's first vouch isn't. No quota refuses a removal, a suspicion or an attempt.
+- An event can't be dated in the future, or before its account's latest event. If the clock is set back, an account's time stops at its latest event.
+- A device has one connection at a time, and a new one ends the old one.
+- An objection to the same notice is saved once, however often it's sent. It isn't an event in the history.
+- Nothing is ever deleted, including the contact details of old attempts.

@@ -1,3 +1,97 @@
 # Account Recovery Notice Broker
 
-A TCP broker that decides which of an account's devices should hear about a recovery attempt, and how much each may be told. SPEC.md has the brief, and NOTES.md the rules.
+A TCP broker that decides which of an account's devices should hear about a recovery attempt, and how much each may be told. A recovery team feeds it account events, and devices listen to it for notices. It saves both, so a device that's offline gets its notices when it comes back.
+
+## Try it
+Build it with `stet build`, and start it. It keeps its data in `data/`, or in the folder that `--data` names.
+
+    FEED_TOKENS=team:a-made-up-feed-token tmp/main --listen 127.0.0.1:7400
+
+In another bash shell, play the team. A thief adds a device, removes Ann's phone and tries to recover her account:
+
+    talk() { exec 3<> /dev/tcp/127.0.0.1/7400; printf '%s\n' "$@" >&3; timeout 1 cat <&3; exec 3>&-; }
+
+    talk 'FEED a-made-up-feed-token' \
+      'AT 2025-01-01T09:00:00Z OPEN ann phone the-key-of-the-phone' \
+      'AT 2025-02-01T09:00:00Z ADD ann laptop the-key-of-the-laptop BY phone' \
+      'ADD ann thief the-key-of-the-thief' \
+      'REMOVE ann phone BY thief' \
+      'RECOVER ann thief@example.com Firefox in Lisbon'
+
+The last reply is `OK 5 phone=object laptop=full thief=bare`. Now play each device:
+
+    talk 'LISTEN ann laptop the-key-of-the-laptop'
+    # NOTICE 5 TIME recovery full thief@example.com Firefox in Lisbon
+    talk 'LISTEN ann thief the-key-of-the-thief'
+    # NOTICE 5 TIME recovery bare
+    talk 'LISTEN ann phone the-key-of-the-phone'
+    # NOTICE 4 TIME removal object CODE by thief
+    # NOTICE 5 TIME recovery object CODE
+
+The phone objects to its removal, and the team sees that:
+
+    code=$(talk 'LISTEN ann phone the-key-of-the-phone' | awk '$2 == 4 { print $6 }')
+    talk 'LISTEN ann phone the-key-of-the-phone 5' "OBJECT 4 $code"
+    talk 'FEED a-made-up-feed-token' 'OBJECTIONS'
+    # 1 TIME ann phone 4
+
+## Who is told what
+Trust passes along a *chain*: some devices, none of them suspect, each of which vouched for the next. A device's word still counts after it's removed. The account's first device counts as confirmed.
+
+| Standing | The device | Its notice of an attempt |
+|-|-|-|
+| `established` | is on the account, and is reached by a chain from a confirmed device, whose vouches are all at least 7 days old | `full`, with the contact and the origin |
+| `may_object` | was removed under 30 days ago, and is reached by a chain of any age, from a device that's confirmed or that joined on nobody's word | `object`, with a code |
+| `doubtful` | is on the account or was removed under 30 days ago, and has no such chain | `bare` |
+| `gone` | was removed 30 days ago or more | none |
+
+A chain may be just the device itself. So a suspect is doubtful, and so is a device whose every chain went through it. A removed device always gets a notice of its own removal, with a code if it may object.
+
+A notice is limited by its device's standing both at the event and when it's sent. It's full only if the device was established at both times. It has a code only if the device may object now, and wasn't doubtful then. Otherwise it's bare, as all of a `gone` device's old notices are.
+
+## The protocol
+A request is one line of words, of up to 2,048 bytes. The reply is `OK …` or `ERR word`, and a listing is `OK n` followed by n lines. A name is 1 to 64 of `a-z 0-9 . _ -`, and times are RFC 3339. There's no TLS, so keep the broker on a network that you trust.
+
+**The feed** begins with `FEED token`. FEED_TOKENS holds `name:token` pairs, with commas between them.
+
+| Event | Meaning |
+|-|-|
+| `OPEN account device key` | An account is opened on its first device. |
+| `ADD account device key [BY voucher]` | A device joins, on another's word or on nobody's. |
+| `VOUCH account device BY voucher` | A device vouches for one that has already joined. |
+| `REMOVE account device [BY remover]` | A device is removed. |
+| `SUSPECT account device` | The team marks a device as suspect. |
+| `CONFIRM account device` | The team has checked a device itself, so chains may start there. |
+| `RECOVER account contact origin…` | Someone asks for a recovery to be sent to `contact` (up to 320 bytes). The origin is free text (up to 1,000). Control characters are refused. |
+
+The feed chooses each device's key, which should be random, and has to be 16 to 128 printable ASCII characters. An event happens now, unless `AT time` comes before it. Its reply comes once it's on disk, and has its number in the account's history, and `device=amount` for each device that's told.
+
+| Query | Each line of its listing |
+|-|-|
+| `DEVICES account` | `device standing [suspect] [removed]` |
+| `HISTORY account [after]` | `number time event`, for the first 100 events after that number |
+| `OBJECTIONS [after]` | `number time account device event-number`, likewise, for all accounts |
+
+**A device** begins with `LISTEN account device key [after]`. After the `OK` it's sent its notices in order, beginning with the first whose number is over `after`, and then each new one. It may send `OBJECT number code`, whose reply comes among the notices.
+
+    NOTICE number time recovery full contact origin…
+    NOTICE number time recovery object code
+    NOTICE number time recovery bare
+    NOTICE number time removal object code [by remover]
+    NOTICE number time removal bare
+
+**Errors.** src/refusal.stet explains most of the words, and a refused request changes nothing. The connection is closed after a refused first line, and after `unknown`, `long` (the line is), `busy` (try later) and `down`. After `down` or no reply, the request may have been saved. It's safe to send it again, though a repeated `RECOVER` is told as a second attempt.
+
+## What's proved
+These are about the functions in src/trust.stet, src/notices.stet and src/accounts.stet.
+- The standings that are worked out for an account are exactly those in the table above.
+- Marking a device as suspect leaves another without a chain exactly when all of its chains included the suspect.
+- A removal's audience includes the removed device, whoever removed it. An attempt's includes every device but those removed 30 days or more before.
+- No event takes a device off the list, changes its name or key, or removes one that it doesn't name.
+- For a doubtful device, or one that was doubtful at the event, a notice is just a number, a time and `recovery bare` or `removal bare`.
+- A notice doesn't depend on the contact or the origin unless its device is established at both times, and then it has them. It doesn't depend on the code unless its device may object.
+- An objection passes its check exactly when its device may object to that notice, and gives that notice's code.
+
+Two rules aren't proved of the store, but are checked on every change, and nothing is saved if one is broken. A removal is saved with a notice for its device, and no event, notice or objection is ever changed or removed.
+
+The rest is only tested. That includes parsing, signing in, recording vouches, handing the right device's standing to those functions, delivery, and surviving a crash. The tests compare the broker with a plain model, simulate races, crashes and disk faults, and run the built program on the largest account.

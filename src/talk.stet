@@ -1,7 +1,6 @@
 // Finds out who is on a new connection, and says why a connection is ending.
 import error
 import net
-import tasks
 import server/auth_throttle
 import server/config
 import server/listener
