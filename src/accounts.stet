@@ -40,9 +40,9 @@ pub fn Account.position_of(self, name: Name) -> Size {
   @devices.find_where(device => device.name == name) else fail Refusal.no_device
 }
 
-// Returns whether the account has such a device, with that key. It may have been removed.
-pub fn Account.has_key(self, name: Name, key: KeyHash) -> Bool {
-  @devices.any(device => device.name == name and device.key.matches(key))
+// Returns the position of the device with that name and key. It may have been removed.
+pub fn Account.position_with_key(self, name: Name, key: KeyHash) -> Size? {
+  @devices.find_where(device => device.name == name and device.key.matches(key))
 }
 
 // The account's time doesn't go back past its latest event, even if the clock does.

@@ -19,11 +19,11 @@ data Options is cli.Cli {
   data: cli.File?,      // the folder that holds the history (data by default)
 }
 
-fn run_listener(address: net.Address, feed_tokens: config.Tokens) {
+fn run_listener(address: net.Address, limits: listener.Options, feed_tokens: config.Tokens) {
   has_listened = listener.serve(
     address.host,
     address.port,
-    talk.options,
+    limits,
     port => Console.line("listening on {address.line_with_port(port)}"),
     connection => talk.handle_connection(edit connection, feed_tokens),
     talk.send_goodbye,
@@ -31,14 +31,17 @@ fn run_listener(address: net.Address, feed_tokens: config.Tokens) {
   if not has_listened { tasks.quit(1) }
 }
 
-// The exit code is 2 for a bad setting, 3 if the data is in use, 4 if it's damaged, and 1 for any
-// other failure.
-fn main() {
+fn run_broker(limits: listener.Options) {
   system.private_file_modes()  // The history holds contact details and objection codes.
   options = cli.read<Options>("broker")
   feed_tokens = config.tokens_from_env("FEED_TOKENS")
   data: Path = options.data?.path() else "data"
-  with saved_state.Store = saved_state_disk.open_in(database, data), Seats = Holders() {
-    database.upkeep().run(() => run_listener(options.listen, feed_tokens))
+  with saved_state.Store = saved_state_disk.open_in(database, data),
+      Seats = Holders(limits.effective_max_connections()) {
+    database.upkeep().run(() => run_listener(options.listen, limits, feed_tokens))
   }
 }
+
+// The exit code is 2 for a bad setting, 3 if the data is in use, 4 if it's damaged, and 1 for any
+// other failure.
+fn main() { run_broker(talk.options) }

@@ -9,8 +9,10 @@ with scenarios
 
 const token = "a-token-for-the-tests"
 
+const settings: List<Str> = ["FEED_TOKENS=team:{token}", "--listen", "127.0.0.1:8090"]
+
 fn with_server(scenario: fn()) {
-  scenarios.run(main, settings: ["FEED_TOKENS=team:{token}", "--listen", "127.0.0.1:8090"], () => {
+  scenarios.run(main, settings: settings, () => {
     sign_in_feed()
     scenario()
   })
@@ -305,6 +307,72 @@ test "a device's new connection ends its old one, and nobody else's" {
 
     expect gist(receive("third")) == ["4 recovery bare"]
     expect gist(receive("phone")) == ["4 {full_details}"]
+  })
+}
+
+// ## A full listener
+
+const puppets: List<Text> = List.filled_by(20, i => "puppet-{i}")
+
+fn small_broker() -> u8 {
+  run_broker(listener.Options { ..talk.options, max_connections: 16 }) catch _ { return 1 }
+  0
+}
+
+// The listener takes 16 connections, and a thief has added 20 devices. That's 21 events.
+fn with_crowd(scenario: fn()) {
+  scenarios.run(small_broker, settings: settings, () => {
+    sign_in_feed()
+    expect feed("OPEN ann phone {key_of("phone")}") == "OK 1"
+    for puppet in puppets {
+      expect feed("ADD ann {puppet} {key_of(puppet)}").starts_with("OK ")
+    }
+
+    scenario()
+  })
+}
+
+fn connect_puppets() {
+  for puppet in puppets { _ = listen(puppet) }
+}
+
+test "a thief's devices can't keep a removed one or the feed from connecting" {
+  with_crowd(() => {
+    expect feed("ADD ann newest {key_of("newest")}") == "OK 22"
+    device = each("phone", "newest")
+    expect feed("REMOVE ann {device} BY puppet-0") == "OK 23 {device}=object"
+    connect_puppets()
+
+    notice = listen(device)
+    expect gist(notice) == ["23 removal object CODE by puppet-0"]
+    expect send(device, "OBJECT 23 {code_in(notice)}") == "OK"
+    expect send("new feed", "FEED {token}") == "OK"
+  })
+}
+
+test "a thief's devices push out each other, and not an older device or another account's" {
+  with_crowd(() => {
+    expect feed("OPEN bo phone {key_of("bo")}") == "OK 1"
+    expect send("bo", "LISTEN bo phone {key_of("bo")}") == "OK"
+    expect listen("phone") == ""
+    connect_puppets()
+
+    _ = feed("REMOVE ann phone BY puppet-0")
+    _ = feed("RECOVER bo bo@example.com Oslo")
+    expect gist(receive("phone")) == ["22 removal object CODE by puppet-0"]
+    expect gist(receive("bo")) == ["2 recovery full bo@example.com Oslo"]
+    expect puppets.count(puppet => not write_bytes(puppet, "", 1s).is_closed()) == 12
+  })
+}
+
+test "a removed device that connects to a full listener along with a thief's devices is told" {
+  with_crowd(() => {
+    _ = feed("REMOVE ann phone BY puppet-0")
+    for puppet in puppets[1..] { _ = listen(puppet) }
+    close("feed")
+    (_, notice) =
+      simulate(only: [], () => tasks.all(() => listen("puppet-0"), () => listen("phone")))
+    expect gist(notice) == ["22 removal object CODE by puppet-0"]
   })
 }
 

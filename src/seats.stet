@@ -1,38 +1,83 @@
-// Gives each device one connection, so that a thief's device can't use up the listener's and keep
-// the others from listening. The newest wins, since a device that reconnects has lost its old one.
+// Shares out the listener's connections, so that a thief's devices can't use them up and keep the
+// others from listening. A device that signs in always gets a seat. It takes over its own old one,
+// since a device that reconnects has lost that connection, or else someone's if none is free.
 import tasks
+import server/listener
 import ./state { SignedIn }
+import ./values { Name }
 
-const seat_taken = tasks.Notify.new()
+const seat_lost = tasks.Notify.new()
 
 pub shared port Seats = Holders { sit, leave, holds }
 
-// The ticket of each listening device's newest connection.
-pub type Holders { tickets: Map<Text, Int> = Map(), last_ticket: Int = 0 }
+// One connection. `position` is its device's place in the account, so an older device's is lower.
+data Holder { position: Size, ticket: Int }
 
-pub fn Holders.new() -> Holders { Holders {} }
+pub type Holders {
+  room: Int,
+  by_account: Map<Name, List<Holder>> = Map(),  // Each list is in the order of its tickets.
+  taken: Int = 0,
+  last_ticket: Int = 0,
+}
+
+// An eighth of the listener's connections are left for feeds, and for clients that are signing in.
+pub fn Holders.new(connections: Int) -> Holders {
+  Holders { room: connections - connections.ceil_div(8) }
+}
 
 // However a connection ends, its Seat is dropped, and that runs the cleanup.
-unique type Seat { device: Text, ticket: Int } cleanup Seats.leave(device, ticket)
+unique type Seat { account: Name, ticket: Int } cleanup Seats.leave(account, ticket)
 
-fn Holders.sit(edit self, device: Str) -> Seat {
+fn Holders.sit(edit self, account: Name, position: Size) -> Seat {
+  if @ticket_of(account, position) is some(ticket) {
+    @leave(account, ticket)
+  } else if @taken >= @room and @next_to_leave() is some((crowded_account, ticket)) {
+    @leave(crowded_account, ticket)
+  }
+
   @last_ticket += 1
-  @tickets[device] = @last_ticket
-  seat_taken.derive_from_text(device).wake_all()
-  Seat { device, ticket: @last_ticket }
+  @taken += 1
+  @by_account.get_or_insert(account, []).push(Holder { position, ticket: @last_ticket })
+  Seat { account, ticket: @last_ticket }
 }
 
-fn Holders.leave(edit self, device: Str, ticket: Int) {
-  if @holds(device, ticket) { @tickets.swap_remove(device) }
+fn Holders.ticket_of(self, account: Name, position: Size) -> Int? {
+  (try @by_account.get(account)).first_where(holder => holder.position == position)?.ticket
 }
 
-fn Holders.holds(self, device: Str, ticket: Int) -> Bool { @tickets.get(device) == ticket }
+// The account with the most seats gives one up, or of several, the one that has sat longest. Its
+// newest device goes, but only from the half that have sat longest. So an older device can stay,
+// and even the newest has time to get its notices.
+fn Holders.next_to_leave(self) -> (Name, Int)? {
+  crowding = @by_account.map((_, holders) => (holders.size, -(holders.first()?.ticket else 0)))
+  most = try crowding.find_max_by(it => it)
+  holders = @by_account.value_at(most)
+  leaver = try holders.first_items(holders.size.ceil_div(2)).max_by(holder => holder.position)
+  (@by_account.key_at(most), leaver.ticket)
+}
 
-// Runs `serve`, and cancels it if the same device connects again.
+fn Holders.leave(edit self, account: Name, ticket: Int) {
+  edit holders = @by_account.get(account) else return
+  at = holders.find_where(holder => holder.ticket == ticket) else return
+  holders.remove(at)
+  if holders.is_empty() { @by_account.swap_remove(account) }
+  @taken -= 1
+  seat_lost.derive(ticket).wake_all()
+}
+
+fn Holders.holds(self, account: Name, ticket: Int) -> Bool {
+  @by_account.get(account) is some(holders) and holders.any(holder => holder.ticket == ticket)
+}
+
+// Runs `serve`, and cancels it if another connection takes its seat. That resets its connection,
+// since an orderly close would let the client hold on to it by sending more.
 pub fn while_seated<E>(who: SignedIn, serve: fn() fails E) {
-  seat = Seats.sit("{who.account} {who.device}")  // A name has no spaces.
+  seat = Seats.sit(who.account, who.position)
   tasks.cancel_when(serve, () => {
-    _ = seat_taken.derive_from_text(seat.device)
-      .wait_until(test: () => not Seats.holds(seat.device, seat.ticket))
-  })
+    _ = seat_lost.derive(seat.ticket)
+      .wait_until(test: () => not Seats.holds(seat.account, seat.ticket))
+  }) catch e {
+    if not Seats.holds(seat.account, seat.ticket) { fail listener.EndReason.aborted }
+    fail e
+  }
 }

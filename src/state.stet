@@ -131,14 +131,11 @@ pub fn State.objections_after(self, after: Int) -> List<(Int, Objection)> {
 // ## What a device may do
 
 // A device that has shown its key. Keys are never changed, so this holds for good.
-pub check SignedIn { pub account: Name, pub device: Name }
+pub check SignedIn { pub account: Name, pub device: Name, pub position: Size }
 
 pub fn State.sign_in(self, account: Name, device: Name, key: KeyHash) -> SignedIn? {
-  if (try @accounts.get(account)).has_key(device, key) {
-    SignedIn { account, device }
-  } else {
-    none
-  }
+  position = try (try @accounts.get(account)).position_with_key(device, key)
+  SignedIn { account, device, position }
 }
 
 pub fn State.standing_of(self, who: SignedIn, clock: Moment) -> Standing {

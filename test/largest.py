@@ -1,13 +1,10 @@
 #!/usr/bin/env python3
 # Runs the built broker on the largest account that its quotas allow, over real sockets, and kills
-# it partway. The test runner sets PROGRAM and PORT.
-import os
-import socket
-import subprocess
+# it partway.
 import time
 
-PORT = int(os.environ["PORT"])
-TOKEN = "a-token-for-the-script"
+from broker import TOKEN, Client, start
+
 DEVICES, VOUCHES, LISTENERS, ATTEMPTS = 1000, 4000, 300, 110
 ACCOUNT, CONTACT, ORIGIN = "a" * 64, "c" * 320, "o" * 1000
 LONG_AGO = "AT 2020-01-01T00:00:00Z"
@@ -21,35 +18,8 @@ def key(number):
     return str(number).rjust(128, "k")
 
 
-class Client:
-    def __init__(self, greeting):
-        self.socket = socket.create_connection(("127.0.0.1", PORT), timeout=60)
-        self.lines = self.socket.makefile("r")
-        assert self.ask(greeting) == "OK"
-
-    def read(self):
-        return self.lines.readline().rstrip("\n")
-
-    def ask(self, line):
-        self.socket.sendall(line.encode() + b"\n")
-        return self.read()
-
-    def listing(self, line):
-        return [self.read() for _ in range(int(self.ask(line).split()[1]))]
-
-
 def listen(number, after=0):
     return Client(f"LISTEN {ACCOUNT} {name(number)} {key(number)} {after}")
-
-
-def start():
-    broker = subprocess.Popen(
-        [os.environ["PROGRAM"], "--listen", f"127.0.0.1:{PORT}"],
-        env={**os.environ, "FEED_TOKENS": f"team:{TOKEN}"},
-        stdout=subprocess.PIPE,
-    )
-    assert broker.stdout.readline().startswith(b"listening on")
-    return broker
 
 
 # The devices make one long chain, in which each vouched for the next.

@@ -1,0 +1,42 @@
+# What the scripts share: starting the built broker, and talking to it over real sockets. The test
+# runner sets PROGRAM and PORT.
+import os
+import resource
+import socket
+import subprocess
+
+PORT = int(os.environ["PORT"])
+TOKEN = "a-token-for-the-script"
+
+
+class Client:
+    def __init__(self, greeting):
+        self.socket = socket.create_connection(("127.0.0.1", PORT), timeout=60)
+        self.lines = self.socket.makefile("r")
+        reply = self.ask(greeting)
+        assert reply == "OK", reply
+
+    def read(self):
+        return self.lines.readline().rstrip("\n")
+
+    def ask(self, line):
+        self.socket.sendall(line.encode() + b"\n")
+        return self.read()
+
+    def listing(self, line):
+        return [self.read() for _ in range(int(self.ask(line).split()[1]))]
+
+
+def start(open_files=None):
+    def limit_open_files():
+        if open_files:
+            resource.setrlimit(resource.RLIMIT_NOFILE, (open_files, open_files))
+
+    broker = subprocess.Popen(
+        [os.environ["PROGRAM"], "--listen", f"127.0.0.1:{PORT}"],
+        env={**os.environ, "FEED_TOKENS": f"team:{TOKEN}"},
+        stdout=subprocess.PIPE,
+        preexec_fn=limit_open_files,
+    )
+    assert broker.stdout.readline().startswith(b"listening on")
+    return broker
