@@ -1,6 +1,6 @@
 // One account's devices, and how each event changes them.
 import server/store
-import ./events { Entry }
+import ./events { Entry, Event }
 import ./refusal { Refusal }
 import ./values { KeyHash, Name }
 
@@ -37,6 +37,9 @@ pub Account is store.Row
 pub fn Account.new() -> Account { Account {} }
 
 pub fn Account.position_of(self, name: Name) -> Size {
+  claim succeeds == has_device(@devices, name)
+  claim if succeeds { result < @devices.size and @devices[result].name == name }
+
   @devices.find_where(device => device.name == name) else fail Refusal.no_device
 }
 
@@ -65,8 +68,107 @@ pub spec fn is_marking(before: [Device], after: [Device], suspect: Int) -> Bool 
   }
 }
 
+// A name means one device. As a claim on Account, this would be tested at each save, which is slow.
+pub spec fn has_unique_names(devices: [Device]) -> Bool {
+  every later, device in devices {
+    every earlier in 0..later { devices[earlier].name != device.name }
+  }
+}
+
+pub spec fn has_device(devices: [Device], name: Name) -> Bool {
+  any device in devices { device.name == name }
+}
+
+spec fn is_present(devices: [Device], name: Name) -> Bool {
+  any device in devices { device.name == name and device.removed_at is none }
+}
+
+spec fn has_vouched(devices: [Device], voucher: Name, name: Name) -> Bool {
+  any device in devices {
+    device.name == voucher and any vouch in device.vouches_given {
+      vouch.device < devices.size and devices[vouch.device].name == name
+    }
+  }
+}
+
+// The events that NOTES.md says an account takes.
+pub spec fn accepts(devices: [Device], event: Event) -> Bool {
+  match event {
+    :open(..) => devices.size == 0
+    :add(name, _, voucher) => not has_device(devices, name)
+      and devices.size < 1_000
+      and (if voucher is some(voucher_name) { is_present(devices, voucher_name) })
+    :vouch(name, voucher) => name != voucher
+      and is_present(devices, name)
+      and is_present(devices, voucher)
+      and not has_vouched(devices, voucher, name)
+      and devices.sum(device => device.vouches_given.size) < 4_000
+    :remove(name, remover) => is_present(devices, name)
+      and (if remover is some(remover_name) { is_present(devices, remover_name) })
+    :confirm(name) => any device in devices {
+      device.name == name and not device.is_suspect and not device.is_confirmed
+    }
+    :suspect(name) => any device in devices { device.name == name and not device.is_suspect }
+    :recover(_) => true
+  }
+}
+
+// The name of the device that `voucher` vouches for in this event, if there is one.
+spec fn vouched_for_by(event: Event, voucher: Name) -> Name? {
+  match event {
+    :add(name, _, some(by)) | :vouch(name, by) if by == voucher => name
+    else => none
+  }
+}
+
+// Whether `device` is what `was` becomes by this entry. `devices` is its account's, afterward.
+spec fn is_updated(was: Device, device: Device, entry: Entry, devices: [Device]) -> Bool {
+  is_removed = entry.event is :remove(removed, _) and removed == was.name
+  given = was.vouches_given.size
+  device.name == was.name
+    and device.key == was.key
+    and device.joined_alone == was.joined_alone
+    and device.is_confirmed == (was.is_confirmed or entry.event == :confirm(was.name))
+    and device.is_suspect == (was.is_suspect or entry.event == :suspect(was.name))
+    and device.removed_at == (if is_removed { some(entry.at) } else { was.removed_at })
+    and match vouched_for_by(entry.event, was.name) {
+      none => device.vouches_given == was.vouches_given
+      some(name) => device.vouches_given.size == given + 1
+        and device.vouches_given[..given] == was.vouches_given
+        and device.vouches_given[given].at == entry.at
+        and devices.get(device.vouches_given[given].device)?.name == name
+    }
+}
+
+// Whether the devices hold just the facts that they did before, and those that this entry states.
+pub spec fn is_outcome(before: [Device], entry: Entry, after: [Device]) -> Bool {
+  newcomers: [Device] = match entry.event {
+    :open(name, key) => [Device { name, key, joined_alone: true, is_confirmed: true }]
+    :add(name, key, voucher) => [
+      Device { name, key, joined_alone: voucher is none, is_confirmed: false },
+    ]
+    else => []
+  }
+
+  after.size == before.size + newcomers.size
+    and after[before.size..] == newcomers
+    and every position, was in before { is_updated(was, after[position], entry, after) }
+}
+
 // If this fails, discard the account, since part of the event may have been applied.
 pub fn Account.apply(edit self, entry: Entry) {
+  // **Events.** One is refused only for a listed reason, and otherwise does just what it says.
+  claim if has_unique_names(old @devices) {
+    succeeds == accepts(old @devices, entry.event)
+      and (if succeeds { is_outcome(old @devices, entry, @devices) })
+      and has_unique_names(@devices)
+  }
+
+  // Nothing clears a suspicion, even an event that fails partway.
+  claim every position, was in old @devices {
+    if was.is_suspect { @devices[position].is_suspect }
+  }
+
   // No event takes a device off the list, changes its name or its key, or moves its removal.
   claim @devices.size >= old @devices.size
   claim every position, was in old @devices {
