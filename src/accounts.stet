@@ -26,7 +26,7 @@ pub data Device {
 pub type Account {
   pub readonly devices: List<Device> = [],
   pub readonly event_count: Int = 0,
-  latest_event_at: Moment? = none,
+  pub readonly latest_event_at: Moment? = none,
 }
   claim every device in @devices {
     every vouch in device.vouches_given { vouch.device < @devices.size }
@@ -49,12 +49,30 @@ pub fn Account.position_with_key(self, name: Name, key: KeyHash) -> Size? {
 }
 
 // The account's time doesn't go back past its latest event, even if the clock does.
+pub spec fn Account.time_at(self, clock: Moment) -> Moment {
+  if @latest_event_at is some(latest) and latest > clock { latest } else { clock }
+}
+
 pub fn Account.current_time(self, clock: Moment) -> Moment {
+  claim result == @time_at(clock)
+
   max(clock, @latest_event_at else clock)
 }
 
 // A made-up event may be dated in the past, but the history has to stay in order.
+pub spec fn Account.allows_date(self, at: Moment, clock: Moment) -> Bool {
+  at <= @time_at(clock) and (if @latest_event_at is some(latest) { latest <= at })
+}
+
 pub fn Account.time_of_next_event(self, stated_time: Moment?, clock: Moment) -> Moment {
+  // **Time.** An event gets the date that it states, or else the account's time.
+  claim succeeds == (if stated_time is some(at) { @allows_date(at, clock) })
+  claim if succeeds { result == (stated_time else @time_at(clock)) }
+
+  // Only a date from the feed can shorten a wait. No date can push the account ahead of the clock.
+  claim if succeeds and stated_time is none { result >= clock }
+  claim if succeeds and result > clock { @latest_event_at == result }
+
   at = stated_time else return @current_time(clock)
   if at > @current_time(clock) { fail Refusal.future }
   if @latest_event_at is some(latest) and at < latest { fail Refusal.order }
@@ -162,6 +180,10 @@ pub fn Account.apply(edit self, entry: Entry) {
     succeeds == accepts(old @devices, entry.event)
       and (if succeeds { is_outcome(old @devices, entry, @devices) })
       and has_unique_names(@devices)
+  }
+
+  claim if succeeds {
+    @event_count == old @event_count + 1 and @latest_event_at == entry.at
   }
 
   // Nothing clears a suspicion, even an event that fails partway.

@@ -59,3 +59,11 @@ test "suspicion is final" {
   expect refusal_of([add("laptop", none), :suspect("laptop"), :confirm("laptop")]) == :suspect
   expect refusal_of([:suspect("phone"), :suspect("phone")]) == :exists
 }
+
+test "an event may be dated at its account's latest event or at the clock, but not outside them" {
+  account = after([])
+  (latest, clock) = (examples.day(0), examples.day(1))
+  for at in [latest, clock] { expect account.time_of_next_event(at, clock) == at }
+  expect account.time_of_next_event(latest - 1us, clock) fails :order
+  expect account.time_of_next_event(clock + 1us, clock) fails :future
+}

@@ -141,6 +141,22 @@ test "the team sees each device's standing change with its verdicts, and with ti
   })
 }
 
+test "setting the clock back neither demotes a device nor reopens a chance to object" {
+  with_server(() => {
+    expect feed("OPEN ann phone {key_of("phone")}") == "OK 1"
+    expect feed("ADD ann laptop {key_of("laptop")} BY phone") == "OK 2"
+    expect feed("REMOVE ann phone") == "OK 3 phone=object"
+    code = code_in(listen("phone"))
+    move_clock(30 * 24h)
+    expect feed(attempt) == "OK 4 laptop=full"
+
+    move_clock(-30 * 24h)
+    expect feed("DEVICES ann") == "OK 2\nphone gone removed\nlaptop established"
+    expect send("phone", "OBJECT 3 {code}") == "ERR no_chance"
+    expect gist(listen("laptop")) == ["4 {full_details}"]
+  })
+}
+
 // ## Notices
 
 const attempt = "RECOVER ann thief@example.com Firefox in Lisbon"
