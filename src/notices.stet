@@ -1,5 +1,5 @@
 // Decides who hears of an event, and how much each is told.
-import ./accounts { Account }
+import ./accounts { Account, Device }
 import ./events { Attempt, Entry, Number }
 import ./refusal { Refusal }
 import ./trust { Standing }
@@ -20,6 +20,15 @@ pub table disclosure(at_event: Standing, at_reading: Standing) -> Disclosure {
 
 pub data Recipient { device: Name, standing: Standing }
 
+// `device` is as the event left it.
+pub spec fn hears_of(device: Device, entry: Entry) -> Bool {
+  match entry.event {
+    :recover(_) => not (device.removed_at is some(at) and entry.at - at >= 30 * 24h)
+    :remove(removed, _) => removed == device.name
+    else => false
+  }
+}
+
 // Returns the devices that hear of an event, given the account as the event left it.
 pub fn audience(account: Account, entry: Entry) -> List<Recipient> {
   // **Removals.** A removed device hears of it, whatever its standing and whoever removed it.
@@ -33,6 +42,15 @@ pub fn audience(account: Account, entry: Entry) -> List<Recipient> {
       if not (device.removed_at is some(at) and entry.at - at >= 30 * 24h) {
         result.any(it => it.device == device.name)
       }
+    }
+  }
+
+  // **Nobody else.** Each recipient is one of those, and comes with its own standing at the event.
+  claim every recipient in result {
+    any position, device in account.devices {
+      recipient.device == device.name
+        and hears_of(device, entry)
+        and recipient.standing == trust.standing_at(account.devices, position, entry.at)
     }
   }
 
@@ -63,6 +81,24 @@ pub type Notice {
   code: Code,
 }
 
+// Whether the notice has just this event's facts, with this standing and code.
+pub spec fn Notice.is_about(
+  self,
+  number: Number,
+  entry: Entry,
+  standing_at_event: Standing,
+  code: Code,
+) -> Bool {
+  @number == number
+    and @at == entry.at
+    and @standing_at_event == standing_at_event
+    and @code == code
+    and match @incident {
+      :recovery(attempt) => entry.event == :recover(attempt)
+      :removal(remover) => entry.event is :remove(_, actual_remover) and actual_remover == remover
+    }
+}
+
 // Returns none if it isn't the kind of event that devices hear of.
 pub fn Notice.about(
   number: Number,
@@ -70,6 +106,9 @@ pub fn Notice.about(
   standing_at_event: Standing,
   code: Code,
 ) -> Notice? {
+  claim (result is not none) == (entry.event is :recover(_) | :remove(..))
+  claim if result is some(notice) { notice.is_about(number, entry, standing_at_event, code) }
+
   incident: Incident = match entry.event {
     :recover(attempt) => :recovery(attempt)
     :remove(_, remover) => :removal(remover)
@@ -99,6 +138,15 @@ pub fn Notice.line(self, standing: Standing) -> Text {
       :recovery(_) => result == "NOTICE {@number} {@at} recovery object {@code}"
       :removal(remover) =>
         result == "NOTICE {@number} {@at} removal object {@code}{events.by_phrase(remover)}"
+    }
+  }
+
+  // What's left is bare, and each kind of notice says which it is.
+  claim if not (@standing_at_event is :established | :may_object and standing is :may_object) {
+    match @incident {
+      :recovery(_) => (@standing_at_event is :established and standing is :established)
+        or result == "NOTICE {@number} {@at} recovery bare"
+      :removal(_) => result == "NOTICE {@number} {@at} removal bare"
     }
   }
 

@@ -112,18 +112,41 @@ fn backed_devices(devices: [Device], backing: Backing) -> Set<Size> {
   found
 }
 
+// README.md's table of standings, for the device at this position.
+pub spec fn standing_at(devices: [Device], position: Int, now: Moment) -> Standing {
+  require 0 <= position < devices.size
+
+  match devices[position].removed_at {
+    none if is_backed(devices, :firm(now), position) => :established
+    some(at) if now - at >= 30 * 24h => :gone
+    some(_) if is_backed(devices, :loose, position) => :may_object
+    else => :doubtful
+  }
+}
+
+// Whether that's the standing of a device with this name.
+pub spec fn has_standing(devices: [Device], name: Name, now: Moment, standing: Standing) -> Bool {
+  any position, device in devices {
+    device.name == name and standing == standing_at(devices, position, now)
+  }
+}
+
 // Returns each device's standing, in the order of `account.devices`.
 pub fn standings(account: Account, now: Moment) -> List<Standing> {
   claim result.size == account.devices.size
 
   // **Standing.** It follows exactly from the chains that reach a device, and from its removal.
+  claim every position in 0..account.devices.size {
+    result[position] == standing_at(account.devices, position, now)
+  }
+
+  // However the chains run, a suspect or a removed device is never trusted with details, and a
+  // suspect or a device that's still on the account is never offered a code.
   claim every position, device in account.devices {
-    result[position] == match device.removed_at {
-      none if is_backed(account.devices, :firm(now), position) => Standing.established
-      some(at) if now - at >= 30 * 24h => :gone
-      some(_) if is_backed(account.devices, :loose, position) => :may_object
-      else => :doubtful
-    }
+    (if result[position] is :established { not device.is_suspect and device.removed_at is none })
+      and (if result[position] is :may_object {
+        not device.is_suspect and device.removed_at is not none
+      })
   }
 
   firm = backed_devices(account.devices, :firm(now))
@@ -152,5 +175,10 @@ pub proof fn suspect_demotes_its_dependents(
 }
 
 pub fn standing_of(account: Account, device: Name, clock: Moment) -> Standing {
+  claim succeeds == accounts.has_device(account.devices, device)
+  claim if succeeds {
+    has_standing(account.devices, device, account.time_at(clock), result)
+  }
+
   standings(account, account.current_time(clock))[account.position_of(device)]
 }
