@@ -20,8 +20,8 @@ pub table disclosure(at_event: Standing, at_reading: Standing) -> Disclosure {
 
 pub data Recipient { device: Name, standing: Standing }
 
-// `device` is as the event left it.
-pub spec fn hears_of(device: Device, entry: Entry) -> Bool {
+// `device` is as the event left it. Claims and the store's rules check `audience` against this.
+pub fn hears_of(device: Device, entry: Entry) -> Bool {
   match entry.event {
     :recover(_) => not (device.removed_at is some(at) and entry.at - at >= 30 * 24h)
     :remove(removed, _) => removed == device.name

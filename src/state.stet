@@ -17,6 +17,8 @@ data SavedNotice { standing_at_event: Standing, code: Code }
 // A notice's key is its account, its device and its event's number.
 type NoticeKey = (Name, Name, Number)
 
+type Notices = store.Table<NoticeKey, SavedNotice, store.OnDisk>
+
 // Objections are kept apart from the history, so that a device can't put the feed's events out of
 // order. They're numbered from 1, across all accounts.
 pub data Objection { at: Moment, account: Name, device: Name, event: Number }
@@ -32,7 +34,7 @@ ObjectionIndexes is store.Indexes<Int, Objection> {
 pub type State {
   accounts: store.Table<Name, Account> = store.Table(),
   history: store.Table<(Name, Number), Entry, store.OnDisk> = store.Table(),
-  notices: store.Table<NoticeKey, SavedNotice, store.OnDisk> = store.Table(),
+  notices: Notices = store.Table(),
   objections: store.Table<Int, Objection, store.OnDisk, ObjectionIndexes> = store.Table(),
 }
 
@@ -43,33 +45,72 @@ pub const database = saved_state.Database<State>.new()
 pub fn State.new() -> State { State {} }
 
 pub State is saved_state.Stored {
-  // This runs after every change, and nothing is saved if a rule is broken.
+  // This runs after every change, and nothing is saved if a rule is broken. Each rule is also
+  // proved, for every change that the program can make.
   fn rules(before: State, after: State, edit tx: saved_state.Tx) {
     history_is_fixed = after.history.all_old_rows(before.history, _ => false)
-    tx.guard_rule("an event is never changed or removed", history_is_fixed)
+    kept_history = tx.keeps_rule("an event is never changed or removed", history_is_fixed)
+    proved require kept_history
 
     notices_are_fixed = after.notices.all_old_rows(before.notices, _ => false)
-    tx.guard_rule("a notice is never changed or removed", notices_are_fixed)
+    kept_notices = tx.keeps_rule("a notice is never changed or removed", notices_are_fixed)
+    proved require kept_notices
 
     objections_are_fixed = after.objections.all_old_rows(before.objections, _ => false)
-    tx.guard_rule("an objection is never changed or removed", objections_are_fixed)
+    kept_objections =
+      tx.keeps_rule("an objection is never changed or removed", objections_are_fixed)
+    proved require kept_objections
 
     removals_are_told = after.accounts.all_changes(before.accounts, (name, was, now) => {
       old_account = was else return true
       now is some(account) and after.has_told_removals(name, old_account, account)
     })
 
-    tx.guard_rule("a device keeps its key, and gets a notice of its removal", removals_are_told)
+    kept_removals =
+      tx.keeps_rule("a device keeps its key, and gets a notice of its removal", removals_are_told)
+    proved require kept_removals
+
+    events_are_told = after.history.all_changes(before.history, ((name, number), _, now) => {
+      now is some(entry) and after.has_told_event(name, number, entry)
+    })
+
+    kept_events = tx.keeps_rule("an event is saved with all of its notices", events_are_told)
+    proved require kept_events
   }
 }
 
 fn State.has_told_removals(self, name: Name, was: Account, now: Account) -> Bool {
+  claim result
+    == (now.devices.size >= was.devices.size and every position, old_device in was.devices {
+      device = now.devices[position]
+      device.name == old_device.name
+        and device.key == old_device.key
+        and (device.removed_at == old_device.removed_at
+          or @notices.row((name, device.name, now.event_count)) is not none)
+    })
+
   for position, old_device in was.devices {
     device = now.devices.get(position) else return false
     if device.name != old_device.name or device.key != old_device.key { return false }
 
     is_newly_removed = device.removed_at != old_device.removed_at
     if is_newly_removed and not @notices.has((name, device.name, now.event_count)) { return false }
+  }
+
+  true
+}
+
+fn State.has_told_event(self, name: Name, number: Number, entry: Entry) -> Bool {
+  claim result
+    == (@accounts.row(name) is some(account) and every device in account.devices {
+      if notices.hears_of(device, entry) { @notices.row((name, device.name, number)) is not none }
+    })
+
+  account = @accounts.get(name) else return false
+  for device in account.devices {
+    if notices.hears_of(device, entry) and not @notices.has((name, device.name, number)) {
+      return false
+    }
   }
 
   true
@@ -103,16 +144,42 @@ pub fn State.record(
 
   number = account.event_count
   audience = notices.audience(account, entry)
-  for recipient in audience {
-    @notices.insert((name, recipient.device, number), SavedNotice {
+  save_notices(edit @notices, name, number, audience)
+  @history.insert((name, number), entry)
+  @accounts.put(name, account)
+  Recorded { number, audience }
+}
+
+fn save_notices(edit saved: Notices, name: Name, number: Number, audience: [Recipient]) {
+  claim every recipient in audience { saved.row((name, recipient.device, number)) is not none }
+  claim adds_only_for(old saved, saved, name, number, audience)
+
+  for done, recipient in audience {
+    invariant every i in 0..done { saved.row((name, audience[i].device, number)) is not none }
+    invariant adds_only_for(old saved, saved, name, number, audience)
+
+    saved.insert((name, recipient.device, number), SavedNotice {
       standing_at_event: recipient.standing,
       code: values.random_code(),
     })
   }
+}
 
-  @history.insert((name, number), entry)
-  @accounts.put(name, account)
-  Recorded { number, audience }
+// Whether each row is as it was, or is a new one for a recipient, with that recipient's standing.
+spec fn adds_only_for(
+  before: Notices,
+  after: Notices,
+  name: Name,
+  number: Number,
+  audience: [Recipient],
+) -> Bool {
+  every key: NoticeKey {
+    after.row(key) == before.row(key)
+      or (before.row(key) is none and any recipient in audience {
+        key == (name, recipient.device, number)
+          and after.row(key)?.standing_at_event == recipient.standing
+      })
+  }
 }
 
 pub fn State.history_after(self, name: Name, after: Number) -> List<(Number, Entry)> {

@@ -25,6 +25,17 @@ test "a device can't be removed without a notice" {
   expect not is_allowed(state => state.accounts.put("ann", unannounced))
 }
 
+test "an attempt can't be saved without a notice for each device, even a recently removed one" {
+  attempt: Event = :recover(events.Attempt { contact: "thief@example.com", origin: "Lisbon" })
+  expect is_allowed(state => { _ = state.record("ann", attempt, none, day(0)) })
+
+  left_out = each("phone", "laptop")
+  expect not is_allowed(state => {
+    _ = state.record("ann", attempt, none, day(29))
+    state.notices.remove(("ann", left_out, 4))
+  })
+}
+
 test "a device can't be forgotten, or given another key" {
   expect not is_allowed(state => state.accounts.remove("ann"))
   expect not is_allowed(state => state.accounts.put("ann", after([])))
