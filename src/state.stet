@@ -44,6 +44,15 @@ pub const database = saved_state.Database<State>.new()
 
 pub fn State.new() -> State { State {} }
 
+// This isn't tested as the broker runs. It's proved of a new store, and after every change.
+pub spec fn State.is_valid(self) -> Bool {
+  every name: Name {
+    if @accounts.row(name) is some(account) { accounts.has_unique_names(account.devices) }
+  }
+}
+
+pub proof fn new_state_is_valid() { claim State().is_valid() }
+
 pub State is saved_state.Stored {
   // This runs after every change, and nothing is saved if a rule is broken. Each rule is also
   // proved, for every change that the program can make.
@@ -76,6 +85,29 @@ pub State is saved_state.Stored {
 
     kept_events = tx.keeps_rule("an event is saved with all of its notices", events_are_told)
     proved require kept_events
+
+    // These would be slow to test, so they're only proved.
+    if not tx.skips_proof {
+      proved require if before.is_valid() { after.is_valid() }
+      proved require after.has_earned_notices(before)
+    }
+  }
+}
+
+// Whether each new notice is for a device that's to hear of a new event, and has the standing that
+// this very device had at that event.
+spec fn State.has_earned_notices(self, before: State) -> Bool {
+  every key: NoticeKey {
+    if before.notices.row(key) is none and @notices.row(key) is some(saved) {
+      @accounts.row(key.0) is some(account)
+        and before.history.row((key.0, key.2)) is none
+        and @history.row((key.0, key.2)) is some(entry)
+        and any position, device in account.devices {
+          device.name == key.1
+            and notices.hears_of(device, entry)
+            and saved.standing_at_event == trust.standing_at(account.devices, position, entry.at)
+        }
+    }
   }
 }
 
@@ -133,6 +165,32 @@ pub fn State.record(
   stated_time: Moment?,
   now: Moment,
 ) -> Recorded {
+  spec was = old @accounts.row(name) else Account()
+  spec expected = Entry { at: stated_time else was.time_at(now), event }
+
+  // **Recording.** An event is refused only for a listed reason. Otherwise it gets the next number
+  // in its account's history, and changes that account as it says, and no other.
+  claim if (old self).is_valid() {
+    succeeds
+      == ((event is :open(..) or old @accounts.row(name) is not none)
+        and (if stated_time is some(at) { was.allows_date(at, now) })
+        and accounts.accepts(was.devices, event))
+  }
+
+  claim if succeeds and (old self).is_valid() {
+    @accounts.row(name) is some(account)
+      and accounts.is_outcome(was.devices, expected, account.devices)
+      and account.latest_event_at == expected.at
+      and account.event_count == result.number
+  }
+
+  claim if succeeds {
+    result.number == was.event_count + 1
+      and @history.row((name, result.number)) == expected
+      and @history.differs_only_at(old @history, (name, result.number))
+      and @accounts.differs_only_at(old @accounts, name)
+  }
+
   var account = if event is :open(..) and not @accounts.has(name) {
     Account()
   } else {
