@@ -40,7 +40,7 @@ fn send_page(edit connection: listener.Connection, who: SignedIn, after: Number)
   last = notices.last() else return after
 
   // That read may have waited for the disk, so the standing is worked out after it.
-  standing = database.state().standing_of(who, Clock.now())
-  connection.send(notices.map(notice => "{notice.line(standing)}\n").join(""))
+  lines = database.state().lines_for(who, notices, Clock.now())
+  connection.send("{lines.join("\n")}\n")
   last.number
 }

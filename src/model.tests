@@ -146,12 +146,13 @@ fn is_accepted(edit state: State, event: Event, today: Int) -> Bool {
 
 fn told_by_broker(state: State, device: Device, today: Int) -> List<Text> {
   who = state.sign_in("ann", device.name, key_hash(device.name)) else return []
-  standing = state.standing_of(who, day(today))
   var told = List<Text>(), after = 0
   loop {
     page = state.notices_after(who, after)
     after = page.last()?.number else return told
-    told.append(page.map(notice => notice.line(standing).words().list()[3..5].join(" ")))
+    told.append(
+      state.lines_for(who, page, day(today)).map(line => line.words().list()[3..5].join(" "))
+    )
   }
 }
 

@@ -259,16 +259,57 @@ pub fn State.objections_after(self, after: Int) -> List<(Int, Objection)> {
 pub check SignedIn { pub account: Name, pub device: Name, pub position: Size }
 
 pub fn State.sign_in(self, account: Name, device: Name, key: KeyHash) -> SignedIn? {
+  // **Signing in.** It takes that device's own key, and works even after the device is removed.
+  claim (result is not none)
+    == (@accounts.row(account) is some(row)
+      and any it in row.devices { it.name == device and it.key == key })
+  claim if result is some(who) {
+    who.account == account
+      and who.device == device
+      and @accounts.row(account) is some(row)
+      and row.devices.get(who.position)?.name == device
+  }
+
   position = try (try @accounts.get(account)).position_with_key(device, key)
   SignedIn { account, device, position }
 }
 
-pub fn State.standing_of(self, who: SignedIn, clock: Moment) -> Standing {
+// Whether that's this device's standing, by its own account's time.
+spec fn State.has_standing(self, who: SignedIn, clock: Moment, standing: Standing) -> Bool {
+  @accounts.row(who.account) is some(account)
+    and trust.has_standing(account.devices, who.device, account.time_at(clock), standing)
+}
+
+fn State.standing_of(self, who: SignedIn, clock: Moment) -> Standing {
+  claim succeeds
+    == (@accounts.row(who.account) is some(account)
+      and accounts.has_device(account.devices, who.device))
+  claim if succeeds { @has_standing(who, clock, result) }
+
   trust.standing_of(@account(who.account), who.device, clock)
+}
+
+// Whether this device has a notice of that event with that code, and may object to it.
+spec fn State.offers(self, who: SignedIn, event: Number, code: Code, clock: Moment) -> Bool {
+  @notices.row((who.account, who.device, event)) is some(saved)
+    and saved.code == code
+    and saved.standing_at_event is :established | :may_object
+    and @history.row((who.account, event))?.event is some(:recover(_) | :remove(..))
+    and @has_standing(who, clock, :may_object)
 }
 
 // Saves an objection for the recovery team. To repeat one changes nothing, so a retry is safe.
 pub fn State.object(edit self, who: SignedIn, event: Number, code: Code, now: Moment) {
+  // **Objecting.** It works exactly when it's offered, and can only save that one objection.
+  claim if (old self).is_valid() { succeeds == (old self).offers(who, event, code, now) }
+  claim identical(self, State { ..old self, objections: @objections })
+  claim every id: Int {
+    @objections.row(id) == old @objections.row(id)
+      or (succeeds
+        and @objections.row(id)
+          == Objection { at: now, account: who.account, device: who.device, event })
+  }
+
   notice = @notice(who, event) else fail Refusal.no_chance
   notice.check_objection(@standing_of(who, now), code)
   if @objections.find(it => it.notice, (who.account, who.device, event)) is not none { return }
@@ -277,24 +318,53 @@ pub fn State.object(edit self, who: SignedIn, event: Number, code: Code, now: Mo
   @objections.insert(@objections.size() + 1, objection)
 }
 
+// Whether it's made of what was saved for this device, and of that event in its own account.
+spec fn State.is_own_notice(self, who: SignedIn, notice: Notice) -> Bool {
+  @notices.row((who.account, who.device, notice.number)) is some(saved)
+    and @history.row((who.account, notice.number)) is some(entry)
+    and notice.is_about(notice.number, entry, saved.standing_at_event, saved.code)
+}
+
 pub fn State.has_notice_after(self, who: SignedIn, after: Number) -> Bool {
   not @notice_numbers_after(who, after, 1).is_empty()
 }
 
 pub fn State.notices_after(self, who: SignedIn, after: Number) -> List<Notice> {
+  // **Pages.** A device gets only its own notices, in order.
+  claim every notice in result { @is_own_notice(who, notice) }
+  claim every i in 1..result.size { result[i - 1].number < result[i].number }
+
   @notice_numbers_after(who, after, page_size)
     .map(number => @notice(who, number) else panic("it was just listed"))
 }
 
+// What a device is sent for these notices. They may have been read from an earlier State.
+pub fn State.lines_for(self, who: SignedIn, page: [Notice], clock: Moment) -> List<Text> {
+  claim if succeeds {
+    result.size == page.size and any standing: Standing {
+      @has_standing(who, clock, standing)
+        and every i, notice in page { result[i] == notice.line(standing) }
+    }
+  }
+
+  standing = @standing_of(who, clock)
+  page.map(notice => notice.line(standing))
+}
+
 fn State.notice_numbers_after(self, who: SignedIn, after: Number, limit: Int) -> List<Number> {
+  claim every i in 1..result.size { result[i - 1] < result[i] }
+
   @notices.all()
     .under((who.account, who.device))
     .after((who.account, who.device, after))
     .limit(limit)
-    .map(row => row.key().2)
+    .keys()
+    .map(key => key.2)
 }
 
 fn State.notice(self, who: SignedIn, number: Number) -> Notice? {
+  claim if result is some(notice) { notice.number == number and @is_own_notice(who, notice) }
+
   saved = try @notices.get((who.account, who.device, number))
   entry = @history.get((who.account, number)) else panic("a notice is saved with its event")
   Notice.about(number, entry, saved.standing_at_event, saved.code)

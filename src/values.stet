@@ -28,6 +28,8 @@ pub KeyHash is Bytes
 pub fn KeyHash.new(key: Key) -> KeyHash { KeyHash { digest: sha256.sha256(key) } }
 
 pub fn KeyHash.matches(self, other: KeyHash) -> Bool {
+  claim result == (self == other)
+
   sha256.constant_time_eq(@digest, other.digest)
 }
 
