@@ -448,6 +448,51 @@ test "a code is no good after 30 days, or once its device is demoted" {
   })
 }
 
+// ## Secrets
+
+// Returns all that three doubtful devices are sent: a stranger, a suspect, and a removed device
+// that was given a code before it was demoted. Every event is dated, so that runs can be compared.
+fn sent_to_doubtful_devices(details: Str, remover: Str, knows_code: Bool) -> List<Text> {
+  var sent = List<Text>()
+  with_server(() => {
+    at = "AT 2027-02-20T00:00:00Z"
+    _ = feed("AT 2027-01-01T00:00:00Z OPEN ann phone {key_of("phone")}")
+    for (device, by) in [("suspect", "BY phone"), ("demoted", "BY suspect"), ("stranger", "")] {
+      _ = feed("AT 2027-01-01T00:00:00Z ADD ann {device} {key_of(device)} {by}")
+    }
+
+    expect feed("{at} REMOVE ann demoted BY {remover}") == "OK 5 demoted=object"
+    expect feed("{at} RECOVER ann {details}")
+      == "OK 6 phone=full suspect=full demoted=object stranger=bare"
+    codes = listen("demoted").lines().map(notice => code_in(notice))
+    close("demoted")
+    expect feed("{at} SUSPECT ann suspect") == "OK 7"
+
+    doubtful = ["suspect", "demoted", "stranger"]
+    for device in doubtful { sent.push(listen(device)) }
+    expect feed("{at} RECOVER ann {details}").starts_with("OK 8 ")
+    for device in doubtful {
+      sent.push(receive(device))
+      for number in 5..=9 {
+        for code in codes {
+          sent.push(send(device, "OBJECT {number} {if knows_code { code } else { "a-guess" }}"))
+        }
+      }
+    }
+  })
+
+  sent
+}
+
+test "all that a doubtful device is sent is the same, whatever the details and the codes are" {
+  sent = sent_to_doubtful_devices("ann@example.com Oslo", "phone", knows_code: true)
+  longest = "{"c".repeat(320)} {"o".repeat(1_000)}"
+  expect sent == sent_to_doubtful_devices(longest, "stranger", knows_code: false)
+
+  expect gist(sent[1]) == ["5 removal bare", "6 recovery bare"]
+  expect sent.count(text => text == "ERR no_chance") == 30
+}
+
 // ## Races and failures
 
 test "when two devices remove each other at once, one is removed and hears of it" {

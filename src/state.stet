@@ -1,4 +1,6 @@
 // The saved data, and the rules that every change to it has to follow.
+part proofs/privacy
+
 import server/saved_state
 import server/store
 import ./accounts { Account }

@@ -1,0 +1,72 @@
+// Proves that what a device is sent doesn't depend on what it may not know. Nothing calls this
+// code.
+part of state
+
+type Outcome<T> = replied(T) | refused(Refusal)
+
+fn outcome<T>(f: fn() -> T fails Refusal) -> Outcome<T> {
+  :replied(f() catch refusal { return :refused(refusal) })
+}
+
+// All that a device can learn about one event: its notice, and the reply to an objection.
+data View { lines: Outcome<List<Text>>?, objection: Outcome<Bool> }
+
+fn view_of(state: State, who: SignedIn, number: Number, guess: Code, clock: Moment) -> View {
+  var draft = copy state
+  View {
+    lines: if state.notice(who, number) is some(notice) {
+      outcome(() => state.lines_for(who, [notice], clock))
+    } else {
+      none
+    },
+    objection: outcome(() => {
+      // allow(lost-edit): Only the reply matters here.
+      draft.object(who, number, guess, clock)
+      true
+    }),
+  }
+}
+
+// Whether two States agree on what this device may know of that event, by NOTES.md's rules 3 and 5.
+// They may differ in everything else, including other events, devices' notices and accounts.
+spec fn look_alike(a: State, b: State, who: SignedIn, number: Number, clock: Moment) -> Bool {
+  key = (who.account, who.device, number)
+  a.accounts.row(who.account) == b.accounts.row(who.account)
+    and match (a.notices.row(key), b.notices.row(key)) {
+      (none, none) => true
+      (some(saved), some(other_saved)) => {
+        then = saved.standing_at_event
+        may_see_details = then is :established and a.has_standing(who, clock, :established)
+        may_see_code =
+          then is :established | :may_object and a.has_standing(who, clock, :may_object)
+        other_saved.standing_at_event == then
+          and (if may_see_code { other_saved.code == saved.code })
+          and a.history.row((who.account, number)) is some(entry)
+          and b.history.row((who.account, number)) is some(other_entry)
+          and entry.at == other_entry.at
+          and match (entry.event, other_entry.event) {
+            (:recover(attempt), :recover(other)) => if may_see_details { attempt == other }
+            (:remove(_, remover), :remove(_, other)) => if may_see_code { remover == other }
+            else => false
+          }
+      }
+      else => false
+    }
+}
+
+// **Secrets.** Contact details, origins, removers and codes make no difference to a device that may
+// not see them. `fails nothing` makes sure that refusals are compared too.
+pub fn secrets_change_nothing(
+  a: State,
+  b: State,
+  who: SignedIn,
+  number: Number,
+  guess: Code,
+  clock: Moment,
+) -> ProofOnly<Bool> fails nothing {
+  claim result
+
+  in_a = view_of(a, who, number, guess, clock)
+  in_b = view_of(b, who, number, guess, clock)
+  proof_only(if look_alike(a, b, who, number, clock) { in_a == in_b })
+}
