@@ -2,7 +2,9 @@
 // and calls none of the broker's rules.
 import ./events { Attempt, Event }
 import ./examples { add, day, key_hash }
-import ./state { State }
+import ./refusal { Refusal }
+import ./state { Objection, SignedIn, State }
+import ./values { Code }
 
 // With so few devices, random steps often name the same one.
 type Device = phone | laptop | tablet | watch | thief
@@ -14,21 +16,27 @@ table Wait            | days: Int {
   the_rest_of_a_month | 23
 }
 
+// The accounts' devices have the same names and keys, so only the account tells them apart.
+type Owner = ann | anna
+
 type Step =
   | add(Device, voucher: Device?)
   | vouch(Device, voucher: Device)
-  | remove(Device)
+  | remove(Device, remover: Device?)
   | confirm(Device)
   | suspect(Device)
   | recover
   | wait(Wait)
+  | object         // Every device objects to every event, with a right code and a wrong one.
+  | other_account  // The steps that follow are for the other account.
 
 // The model starts again from the first fact after every step, so a longer run is slow.
 type Steps = List<Step> where it.size <= 40
 
 data Fact { day: Int, step: Step }
 
-type Model { facts: List<Fact> = [], today: Int = 0 }
+// One account. Its opening is event 1, so the fact at position 0 is event 2.
+type Model { owner: Owner, facts: List<Fact> = [], today: Int = 0 }
 
 fn Model.has(self, step: Step) -> Bool { @facts.any(fact => fact.step == step) }
 
@@ -36,8 +44,12 @@ fn Model.has_device(self, device: Device) -> Bool {
   device is :phone or @facts.any(fact => fact.step is :add(added, _) and added == device)
 }
 
+fn Model.days_since_removal(self, device: Device) -> Int? {
+  @today - (try @facts.first_where(fact => fact.step is :remove(it, _) and it == device)).day
+}
+
 fn Model.is_present(self, device: Device) -> Bool {
-  @has_device(device) and not @has(:remove(device))
+  @has_device(device) and @days_since_removal(device) is none
 }
 
 fn Model.is_confirmed(self, device: Device) -> Bool { device is :phone or @has(:confirm(device)) }
@@ -58,11 +70,11 @@ fn Model.accepts(self, step: Step) -> Bool {
       and @is_present(device)
       and @is_present(voucher)
       and @age_of_vouch(device, voucher) is none
-    :remove(device) => @is_present(device)
+    :remove(device, remover) => @is_present(device) and @is_present(remover else device)
     :confirm(device) =>
       @has_device(device) and not @is_confirmed(device) and not @has(:suspect(device))
     :suspect(device) => @has_device(device) and not @has(step)
-    :recover | :wait(_) => true
+    :recover | :wait(_) | :object | :other_account => true
   }
 }
 
@@ -89,86 +101,171 @@ fn Model.is_established(self, device: Device) -> Bool {
 }
 
 fn Model.was_removed_recently(self, device: Device) -> Bool {
-  @days_since(:remove(device)) is some(days) and days < 30
+  @days_since_removal(device) is some(days) and days < 30
 }
 
 fn Model.may_object(self, device: Device) -> Bool {
   @was_removed_recently(device) and not @rests_on_suspects(device)
 }
 
-// What the device would be told today, of everything that it has heard of.
-fn Model.told(self, device: Device) -> List<Text> {
-  var told = List<Text>()
-  for position, fact in @facts {
-    then = Model { facts: copy @facts[..position + 1], today: fact.day }
-    hears_of_attempts = then.is_present(device) or then.was_removed_recently(device)
-    kind = if fact.step is :recover and hears_of_attempts {
-      "recovery"
-    } else if fact.step == :remove(device) {
-      "removal"
-    } else {
-      continue
-    }
-
-    amount = if then.is_established(device) and @is_established(device) {
-      "full"
-    } else if (then.is_established(device) or then.may_object(device)) and @may_object(device) {
-      "object"
-    } else {
-      "bare"
-    }
-
-    told.push("{kind} {amount}")
-  }
-
-  told
+// No two attempts have the same details.
+fn attempt_at(owner: Owner, number: Int) -> Attempt {
+  Attempt { contact: "{owner.name}-{number}@example.com", origin: "desk {number} of {owner.name}" }
 }
 
-fn Step.event(self) -> Event? {
-  match self {
+// The notice of that event that the device would be sent today, with CODE for its code.
+fn Model.notice(self, device: Device, number: Int) -> Text? {
+  fact = try @facts.get(number - 2)
+  then = Model { owner: @owner, facts: copy @facts[..number - 1], today: fact.day }
+  has_code = (then.is_established(device) or then.may_object(device)) and @may_object(device)
+  words = match fact.step {
+    :recover if then.is_established(device) and @is_established(device) => {
+      attempt = attempt_at(@owner, number)
+      "recovery full {attempt.contact} {attempt.origin}"
+    }
+    :recover if then.is_present(device) or then.was_removed_recently(device) => if has_code {
+      "recovery object CODE"
+    } else {
+      "recovery bare"
+    }
+    :remove(removed, _) if removed == device and not has_code => "removal bare"
+    :remove(removed, none) if removed == device => "removal object CODE"
+    :remove(removed, some(by)) if removed == device => "removal object CODE by {by.name}"
+    else => return none
+  }
+
+  "NOTICE {number} {day(fact.day)} {words}"
+}
+
+fn Model.next_number(self) -> Int { @facts.size + 2 }
+
+fn Model.told(self, device: Device) -> List<Text> {
+  List.filled_by(@next_number(), number => number).filter_map(number => @notice(device, number))
+}
+
+fn Model.event(self, step: Step) -> Event? {
+  match step {
     :add(device, none) => add(device.name, none)
     :add(device, some(voucher)) => add(device.name, voucher.name)
     :vouch(device, voucher) => :vouch(device.name, voucher.name)
-    :remove(device) => :remove(device.name, none)
+    :remove(device, none) => :remove(device.name, none)
+    :remove(device, some(remover)) => :remove(device.name, remover.name)
     :confirm(device) => :confirm(device.name)
     :suspect(device) => :suspect(device.name)
-    :recover => :recover(Attempt { contact: "ann@example.com", origin: "Lisbon" })
-    :wait(_) => none
+    :recover => :recover(attempt_at(@owner, @next_number()))
+    :wait(_) | :object | :other_account => none
   }
 }
 
-fn is_accepted(edit state: State, event: Event, today: Int) -> Bool {
-  var draft = copy state
-  _ = draft.record("ann", event, none, day(today)) catch _ { return false }
-  state = draft
-  true
+// ## The comparison
+
+type Comparison {
+  state: State = State(),
+  models: List<Model> = Owner.all.map(owner => Model { owner }),
+  codes: Map<(Text, Text, Int), Text> = Map(),  // All that have been sent, by their notice.
+  objections: List<Objection> = [],             // Those that the model says were saved.
 }
 
-fn told_by_broker(state: State, device: Device, today: Int) -> List<Text> {
-  who = state.sign_in("ann", device.name, key_hash(device.name)) else return []
+// As in the store, a change that's refused leaves nothing behind.
+fn Comparison.change<T>(edit self, f: fn(edit State) -> T fails Refusal) -> T? {
+  var draft = copy @state
+  result = f(edit draft) catch _ { return none }
+  @state = draft
+  result
+}
+
+fn Comparison.sign_in(self, model: Model, device: Device) -> SignedIn? {
+  @state.sign_in(model.owner.name, device.name, key_hash(device.name))
+}
+
+fn Comparison.record(edit self, owner: Owner, step: Step) {
+  model = copy @models[Int(owner)]
+  event = model.event(step) else return
+  recorded = @change(state => state.record(owner.name, event, none, day(model.today)))
+  expect (recorded is not none) == model.accepts(step)
+
+  reply = recorded else return
+  @models[Int(owner)].facts.push(Fact { day: model.today, step })
+  hearers =
+    Device.all.filter(device => @models[Int(owner)].notice(device, reply.number) is not none)
+  expect reply.number == model.next_number()
+  expect reply.audience.map(it => Text(it.device)).sorted()
+    == hearers.map(it => Text(it.name)).sorted()
+}
+
+// Notes the line's code, which has to be its own and never change, and writes CODE in its place.
+fn Comparison.without_code(edit self, who: SignedIn, line: Str) -> Text {
+  ["NOTICE", number, _, _, "object", code, ..] = line.words().list()[..] else return line
+  notice: (Text, Text, Int) = (who.account, who.device, number.to_int() else panic("no number"))
+  expect @codes.all((other, other_code) => (other == notice) == (other_code == code))
+  @codes[notice] = code
+  line.replace(code, "CODE")
+}
+
+fn Comparison.told_by_broker(edit self, model: Model, device: Device) -> List<Text> {
+  who = @sign_in(model, device) else return []
   var told = List<Text>(), after = 0
   loop {
-    page = state.notices_after(who, after)
+    page = @state.notices_after(who, after)
+    expect @state.has_notice_after(who, after) == not page.is_empty()
     after = page.last()?.number else return told
-    told.append(
-      state.lines_for(who, page, day(today)).map(line => line.words().list()[3..5].join(" "))
-    )
+    for line in @state.lines_for(who, page, day(model.today)) {
+      told.push(@without_code(who, line))
+    }
+  }
+}
+
+fn Comparison.object_to_everything(edit self, model: Model, device: Device) {
+  who = @sign_in(model, device) else return
+  now = day(model.today)
+  for number in 1..=model.next_number() {
+    code = copy @codes.get((who.account, who.device, number)) else "a-guess"
+    other_code = @codes.values().last_where(it => it != code) else "another-guess"
+    expect @change(state => state.object(who, number, Code(other_code), now)) is none
+
+    is_offered = model.notice(device, number) is some(line) and line.contains("CODE")
+    is_accepted = @change(state => state.object(who, number, Code(code), now)) is not none
+    expect is_accepted == is_offered
+
+    objection = Objection { at: now, account: who.account, device: who.device, event: number }
+    is_repeated = @objections.any(it => Objection { ..it, at: now } == objection)
+    if is_offered and not is_repeated { @objections.push(objection) }
+  }
+}
+
+fn Comparison.listed_objections(self) -> List<Objection> {
+  var listed = List<Objection>()
+  loop {
+    page = @state.objections_after(listed.size)
+    if page.is_empty() { return listed }
+    for (number, objection) in page {
+      listed.push(objection)
+      expect number == listed.size
+    }
   }
 }
 
 fn expect_agreement(steps: [Step]) {
-  var state = State(), model = Model {}
-  expect is_accepted(edit state, :open("phone", key_hash("phone")), 0)
+  var both = Comparison {}, owner = Owner.ann
+  for it in Owner.all {
+    _ = both.state.record(it.name, :open("phone", key_hash("phone")), none, day(0))
+  }
+
   for step in steps {
-    if step is :wait(wait) { model.today += wait.days }
-    if step.event() is some(event) {
-      expect is_accepted(edit state, event, model.today) == model.accepts(step)
-      if model.accepts(step) { model.facts.push(Fact { day: model.today, step }) }
+    match step {
+      :wait(wait) => for edit model in both.models { model.today += wait.days }
+      :other_account => owner = if owner is :ann { :anna } else { :ann }
+      else => both.record(owner, step)
     }
 
-    for device in Device.all {
-      expect told_by_broker(state, device, model.today) == model.told(device)
+    for model in copy both.models {
+      for device in Device.all {
+        expect both.told_by_broker(model, device) == model.told(device)
+        if step is :object { both.object_to_everything(model, device) }
+      }
     }
+
+    expect both.listed_objections() == both.objections
   }
 }
 
@@ -176,8 +273,8 @@ test "from a new account, devices are told what the model says" (steps: Steps) {
   expect_agreement(steps)
 }
 
-test "they agree on more than a page of notices" {
-  expect_agreement(List.filled(101, Step.recover))
+test "they agree on more than a page of notices, and of objections" {
+  expect_agreement(List.filled(101, Step.recover) + [:remove(:phone, none), :object])
 }
 
 // Random steps seldom build a long chain, so this starts with one.
@@ -190,5 +287,18 @@ test "from a chain of vouches, devices are told what the model says" (steps: Ste
     :wait(:six_days),
     :recover,
   ]
-  expect_agreement(chain + steps + [:recover])
+  expect_agreement(chain + steps + [:recover, :object])
+}
+
+// They seldom remove a device either, so this starts with the same takeover in each account.
+test "after a takeover, devices object as the model says" (steps: Steps) {
+  takeover: List<Step> = [
+    :add(:laptop, :phone),
+    :add(:thief, none),
+    :recover,
+    :remove(:laptop, :thief),
+    :remove(:phone, :thief),
+    :other_account,
+  ]
+  expect_agreement(takeover + [:wait(:a_day)] + takeover + steps + [:object])
 }
