@@ -563,6 +563,21 @@ test "whatever fails, a device is removed exactly when it's told so, and a confi
   })
 }
 
+test "whatever fails, an attempt is told to every device or to none, and a confirmed one is kept" {
+  with_intruder(() => {
+    _ = feed("REMOVE ann phone BY thief")
+    reply = simulate(() => feed(attempt))
+
+    expect send("later feed", "FEED {token}") == "OK"
+    is_saved = send("later feed", "HISTORY ann 4") != "OK 0"
+    expect is_saved or not reply.starts_with("OK")
+
+    told = ["phone", "laptop", "thief"].flat_map(device => gist(listen(device, after: 4)))
+    expected: List<Text> = ["5 recovery object CODE", "5 {full_details}", "5 recovery bare"]
+    expect told == if is_saved { expected } else { [] }
+  })
+}
+
 test "whatever fails, a confirmed objection is kept, and a retry doesn't repeat it" {
   with_intruder(() => {
     _ = feed("REMOVE ann phone BY thief")
