@@ -340,10 +340,8 @@ fn with_crowd(scenario: fn()) {
   scenarios.run(small_broker, settings: settings, () => {
     sign_in_feed()
     expect feed("OPEN ann phone {key_of("phone")}") == "OK 1"
-    for puppet in puppets {
-      expect feed("ADD ann {puppet} {key_of(puppet)}").starts_with("OK ")
-    }
-
+    additions = puppets.map(puppet => "ADD ann {puppet} {key_of(puppet)}")
+    expect feed(additions.join("\n")).ends_with("OK 21")
     scenario()
   })
 }

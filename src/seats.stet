@@ -1,6 +1,8 @@
 // Shares out the listener's connections, so that a thief's devices can't use them up and keep the
 // others from listening. A device that signs in always gets a seat. It takes over its own old one,
 // since a device that reconnects has lost that connection, or else someone's if none is free.
+must only panic explicitly  // A panic while the seats are being changed would end the broker.
+
 import tasks
 import server/listener
 import ./state { SignedIn }
@@ -49,8 +51,12 @@ fn Holders.ticket_of(self, account: Name, position: Size) -> Int? {
 // newest device goes, but only from the half that have sat longest. So an older device can stay,
 // and even the newest has time to get its notices.
 fn Holders.next_to_leave(self) -> (Name, Int)? {
-  crowding = @by_account.map((_, holders) => (holders.size, -(holders.first()?.ticket else 0)))
-  most = try crowding.find_max_by(it => it)
+  crowding = @by_account.map((_, holders) => {
+    first = holders.first() else panic("an account with no seats isn't kept")
+    (-holders.size, first.ticket)
+  })
+
+  most = try crowding.find_min_by(it => it)
   holders = @by_account.value_at(most)
   leaver = try holders.first_items(holders.size.ceil_div(2)).max_by(holder => holder.position)
   (@by_account.key_at(most), leaver.ticket)
