@@ -214,8 +214,7 @@ fn save_notices(edit saved: Notices, name: Name, number: Number, audience: [Reci
   claim every recipient in audience { saved.row((name, recipient.device, number)) is not none }
   claim adds_only_for(old saved, saved, name, number, audience)
 
-  for done, recipient in audience {
-    invariant every i in 0..done { saved.row((name, audience[i].device, number)) is not none }
+  for recipient in audience {
     invariant adds_only_for(old saved, saved, name, number, audience)
 
     saved.insert((name, recipient.device, number), SavedNotice {
