@@ -80,20 +80,42 @@ The feed chooses each device's key, which should be random, and has to be 16 to 
     NOTICE number time removal object code [by remover]
     NOTICE number time removal bare
 
-**When the broker is full.** Devices may use seven eighths of its connections, which is 616 with a limit of 1,024 open files. After that, a device that signs in still gets in, and another's connection is reset. That one belongs to the account with the most connections, and is the newest device among the half of them that have been open longest. A device that loses its connection should `LISTEN` again, with `after`.
+**When the broker is full.** Devices may use seven eighths of its connections, which is about 600 with a limit of 1,024 open files. After that, a device that signs in still gets in, and another's connection is reset. That one belongs to the account with the most connections, and is the newest device among the half of them that have been open longest. A device that loses its connection should `LISTEN` again, with `after`.
 
 **Errors.** src/refusal.stet explains most of the words, and a refused request changes nothing. The connection is closed after a refused first line, and after `unknown`, `long` (the line is), `busy` (try later) and `down`. After `down` or no reply, the request may have been saved. It's safe to send it again, though a repeated `RECOVER` is told as a second attempt.
 
 ## What's proved
-These are about the functions in src/trust.stet, src/notices.stet and src/accounts.stet.
-- The standings that are worked out for an account are exactly those in the table above.
+**Events and time** (src/accounts.stet, src/state.stet)
+- An event is refused exactly when NOTES.md's rules or its date rule it out. So a valid removal, suspicion or attempt is always taken, as long as the store can save it.
+- An event that's taken gets its account's next number, goes in the history, and changes just what it says: who joined, who vouched for whom and when, who was removed and when, and who is confirmed or suspect. No other account changes.
+- A name means one device, which keeps its key and its place on the list. No event clears a suspicion or moves a removal.
+- An account's time is the clock's, or its latest event's if that's later. An undated event gets that time, and a dated one lies between the latest event and that time. The 7 days and the 30 days are counted in it.
+
+**Standing** (src/trust.stet)
+- Each device's standing is exactly the one in the table above. So a suspect is never established and may never object, and a removed device is never established.
 - Marking a device as suspect leaves another without a chain exactly when all of its chains included the suspect.
-- A removal's audience includes the removed device, whoever removed it. An attempt's includes every device but those removed 30 days or more before.
-- No event takes a device off the list, changes its name or key, or removes one that it doesn't name.
-- For a doubtful device, or one that was doubtful at the event, a notice is just a number, a time and `recovery bare` or `removal bare`.
-- A notice doesn't depend on the contact or the origin unless its device is established at both times, and then it has them. It doesn't depend on the code unless its device may object.
-- An objection passes its check exactly when its device may object to that notice, and gives that notice's code.
 
-Two rules aren't proved of the store, but are checked on every change, and nothing is saved if one is broken. A removal is saved with a notice for its device, and no event, notice or objection is ever changed or removed.
+**Every change to the store** (`State.rules` in src/state.stet)
+- A removal is saved with a notice for its device. An attempt is saved with one for every device but those removed 30 days or more before.
+- Nobody else gets a notice, and each notice records its own device's standing at the event.
+- No event, notice or objection is ever changed or removed.
 
-The rest is only tested. That includes parsing, signing in, recording vouches, handing the right device's standing to those functions, delivery, and surviving a crash. The tests compare the broker with a plain model, simulate races, crashes and disk faults, and run the built program on the largest account.
+The first and the last of those are also checked as the broker runs, and nothing is saved if one is broken.
+
+**What a device is told** (src/notices.stet, src/state.stet, src/proofs/privacy.stet)
+- A device can sign in exactly when it gives the key that was saved for it, even after it's removed.
+- A page of notices holds only that device's, in order. Each has its own event's number, time and details, and is full, has a code or is bare just as "Who is told what" says, by that device's own standing then and now.
+- An objection is accepted exactly when its device may object to that notice, and gives that notice's code. It can save nothing but that objection.
+- A notice, and the reply to any `OBJECT`, is the same whatever the contact and the origin are, unless the device was established then and still is. It's the same whatever the code and the remover are, unless the device may object to it. Neither depends on another device's notices, or on another account.
+
+### Where the proofs stop
+They begin at a parsed request and end at the lines to send. They cover the calls that return, and trust the store's tables. Some rely on names being unique, which is proved of a new store and of every change, but isn't checked in saved files. They say nothing of timing, and a notice's number does show how many events its account has had.
+
+The rest is only tested:
+- Parsing, hashing keys, the feed's token, that codes differ, which word a refusal gives, and the wording of the feed's replies and of `by remover`.
+- That pages leave no notice out, that a listening device is woken, and that its connection is sent those lines and nothing else that's secret.
+- That an accepted objection is saved, and only once.
+- That a device gets a connection when the broker is full. A flood of connections that never sign in can still fill it for as long as the flood lasts, so keep the broker on a network that you trust.
+- That what was confirmed survives a crash.
+
+The tests compare two accounts' notices and objections with a plain model, compare what doubtful devices are sent under different secrets, and simulate races, crashes and disk faults. The scripts in test/ run the built program on the largest account, and with more devices than it has connections.
