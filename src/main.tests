@@ -254,6 +254,14 @@ test "a thief can't keep an offline device from hearing of its removal" {
   })
 }
 
+test "a thief can't hide a removal by first removing the device that makes it" {
+  with_intruder(() => {
+    expect feed("REMOVE ann thief BY thief") == "OK 4 thief=object"
+    expect feed("REMOVE ann phone BY thief") == "OK 5 phone=object"
+    expect gist(listen("phone")) == ["5 removal object CODE by thief"]
+  })
+}
+
 test "a device that reconnects goes on from the last notice that it saw" {
   with_intruder(() => {
     for _ in 0..3 { _ = feed(attempt) }

@@ -66,6 +66,9 @@ try:
     feed = Client(f"FEED {TOKEN}")
     timed(fill_account, feed)
     timed(tell_everyone, feed)
+
+    # The account had no room for this remover, which mustn't hide the removal.
+    assert feed.ask(f"REMOVE {ACCOUNT} {name(1)} BY one-more").endswith(f" {name(1)}=object")
     removal = int(feed.ask(f"REMOVE {ACCOUNT} {name(0)} BY {name(999)}").split()[1])
 
     broker.kill()
