@@ -179,6 +179,15 @@ pub fn State.record(
         and accounts.accepts(was.devices, event))
   }
 
+  // **No hiding.** Whoever is behind it, and whatever they did first, a device that's on an account
+  // hears that it's being removed.
+  claim if (old self).is_valid()
+      and stated_time is none
+      and event is :remove(removed, _)
+      and was.devices.any(device => device.name == removed and device.removed_at is none) {
+    succeeds and @notices.row((name, removed, result.number)) is not none
+  }
+
   claim if succeeds and (old self).is_valid() {
     @accounts.row(name) is some(account)
       and accounts.is_outcome(was.devices, expected, account.devices)
