@@ -21,7 +21,8 @@ SPEC.md is a brief, so these are decisions that the owner may want to change.
 ## Other rules
 - A device's name is never used again in its account. To restore a removed device, add it under a new name.
 - Suspicion is final, and a suspect can't be confirmed. To undo a mistake, add the device under a new name.
-- A removed device can be confirmed or marked as suspect, but can't vouch, remove or be vouched for.
+- A removed device can be confirmed or marked as suspect, but can't vouch or be vouched for.
+- A removal's remover is recorded as the feed names it, even if that device has been removed or was never added.
 - What a suspect adds, vouches for or removes is still recorded, but its word counts for nothing.
 - A device can't vouch for itself, or twice for the same device.
 - An account has room for 1,000 devices, counting removed ones. `VOUCH` is refused once it has 4,000 vouches, but a new device's first vouch isn't. No quota refuses a removal, a suspicion or an attempt.

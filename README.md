@@ -87,6 +87,7 @@ The feed chooses each device's key, which should be random, and has to be 16 to 
 ## What's proved
 **Events and time** (src/accounts.stet, src/state.stet)
 - An event is refused exactly when NOTES.md's rules or its date rule it out. So a valid removal, suspicion or attempt is always taken, as long as the store can save it.
+- An undated removal of a device that's on its account is taken, and saved with a notice for that device, whoever the remover is.
 - An event that's taken gets its account's next number, goes in the history, and changes just what it says: who joined, who vouched for whom and when, who was removed and when, and who is confirmed or suspect. No other account changes.
 - A name means one device, which keeps its key and its place on the list. No event clears a suspicion or moves a removal.
 - An account's time is the clock's, or its latest event's if that's later. An undated event gets that time, and a dated one lies between the latest event and that time. The 7 days and the 30 days are counted in it.

@@ -121,8 +121,7 @@ pub spec fn accepts(devices: [Device], event: Event) -> Bool {
       and is_present(devices, voucher)
       and not has_vouched(devices, voucher, name)
       and devices.sum(device => device.vouches_given.size) < 4_000
-    :remove(name, remover) => is_present(devices, name)
-      and (if remover is some(remover_name) { is_present(devices, remover_name) })
+    :remove(name, _) => is_present(devices, name)
     :confirm(name) => any device in devices {
       device.name == name and not device.is_suspect and not device.is_confirmed
     }
@@ -225,8 +224,8 @@ pub fn Account.apply(edit self, entry: Entry) {
       if @devices.sum(device => device.vouches_given.size) >= max_vouches { fail Refusal.full }
       @vouch(name, voucher, entry.at)
     }
-    :remove(name, remover) => {
-      if remover is some(remover_name) { _ = @position_of_present(remover_name) }
+    // The remover isn't checked, or a thief could hide a removal by using one that's refused.
+    :remove(name, _) => {
       position = @position_of_present(name)
       @devices[position].removed_at = entry.at
     }

@@ -23,20 +23,24 @@ test "a device can't vouch for itself, or twice for another" {
   expect refusal_of([add("laptop", "phone"), :vouch("laptop", "phone")]) == :exists
 }
 
-test "a removed device can't vouch, remove, be vouched for or be removed again" {
+test "a removed device can't vouch, be vouched for or be removed again" {
   event = each(
     add("tablet", "laptop"),
     :vouch("phone", "laptop"),
     :vouch("laptop", "phone"),
-    :remove("phone", "laptop"),
     :remove("laptop", "phone"),
   )
   expect refusal_of([add("laptop", none), :remove("laptop", "laptop"), event]) == :removed
 }
 
-test "an event can't name a device that was never added" {
-  event = each(add("laptop", "ghost"), :vouch("ghost", "phone"), :remove("phone", "ghost"))
+test "a device that was never added can't vouch, be vouched for or be removed" {
+  event = each(add("laptop", "ghost"), :vouch("ghost", "phone"), :remove("ghost", "phone"))
   expect refusal_of([event]) == :no_device
+}
+
+test "a removal is taken even if its remover has been removed, or was never added" {
+  removal: Event = :remove("phone", each("laptop", "ghost"))
+  expect refusal_of([add("laptop", none), :remove("laptop", "laptop"), removal]) is none
 }
 
 test "a full account takes no more devices, but one can still be removed" {

@@ -501,7 +501,7 @@ test "all that a doubtful device is sent is the same, whatever the details and t
 
 // ## Races and failures
 
-test "when two devices remove each other at once, one is removed and hears of it" {
+test "when two devices remove each other at once, both are removed and hear of it" {
   with_intruder(() => {
     expect send("other feed", "FEED {token}") == "OK"
     for device in ["phone", "thief"] { expect listen(device) == "" }
@@ -513,13 +513,10 @@ test "when two devices remove each other at once, one is removed and hears of it
       ),
     )
 
-    heard = (gist(receive("phone")), gist(receive("thief")))
-    if replies.0 == "ERR removed" {
-      expect replies.1 == "OK 4 thief=object" and heard == ([], ["4 removal object CODE by phone"])
-    } else {
-      expect replies == ("OK 4 phone=object", "ERR removed")
-      expect heard == (["4 removal object CODE by thief"], [])
-    }
+    (of_phone, of_thief) = if replies.0.starts_with("OK 4") { (4, 5) } else { (5, 4) }
+    expect replies == ("OK {of_phone} phone=object", "OK {of_thief} thief=object")
+    expect gist(receive("phone")) == ["{of_phone} removal object CODE by thief"]
+    expect gist(receive("thief")) == ["{of_thief} removal object CODE by phone"]
   })
 }
 

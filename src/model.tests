@@ -70,7 +70,7 @@ fn Model.accepts(self, step: Step) -> Bool {
       and @is_present(device)
       and @is_present(voucher)
       and @age_of_vouch(device, voucher) is none
-    :remove(device, remover) => @is_present(device) and @is_present(remover else device)
+    :remove(device, _) => @is_present(device)
     :confirm(device) =>
       @has_device(device) and not @is_confirmed(device) and not @has(:suspect(device))
     :suspect(device) => @has_device(device) and not @has(step)
