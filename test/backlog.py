@@ -5,18 +5,31 @@ import socket
 
 from broker import TOKEN, Client, start
 
-KEY = "the-secret-key-of-phone"
+KEY, LAST = "the-secret-key-of-phone", 252
+
+
+# Returns the numbers of the notices that come before the broker closes, and the other lines.
+def hear_to_the_end(after, last_words):
+    phone = Client(f"LISTEN ann phone {KEY} {after}")
+    phone.socket.sendall(last_words)
+    phone.socket.shutdown(socket.SHUT_WR)
+    lines = phone.lines.read().splitlines()
+    numbers = [int(line.split()[1]) for line in lines if line.startswith("NOTICE")]
+    return numbers, [line for line in lines if not line.startswith("NOTICE")]
+
 
 broker = start()
 try:
     feed = Client(f"FEED {TOKEN}")
     assert feed.ask(f"OPEN ann phone {KEY}") == "OK 1"
-    for _ in range(250):
+    for _ in range(2, LAST):
         assert feed.ask("RECOVER ann thief@example.com Lisbon").startswith("OK")
-    assert feed.ask("REMOVE ann phone BY thief") == "OK 252 phone=object"
+    assert feed.ask("REMOVE ann phone BY thief") == f"OK {LAST} phone=object"
 
-    phone = Client(f"LISTEN ann phone {KEY}")
-    phone.socket.shutdown(socket.SHUT_WR)
-    assert phone.lines.readlines()[-1].split()[3] == "removal"
+    for after in range(1, LAST + 1):
+        for last_words in [b"", b"OBJ", b"OBJECT 1 a-guess\n", b"OBJECT 1 a-guess\n" * 3 + b"OBJ"]:
+            replies = ["ERR no_chance"] * last_words.count(b"\n")
+            expected = (list(range(after + 1, LAST + 1)), replies)
+            assert hear_to_the_end(after, last_words) == expected, (after, last_words)
 finally:
     broker.kill()
