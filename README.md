@@ -72,7 +72,7 @@ The feed chooses each device's key, which should be random, and has to be 16 to 
 | `HISTORY account [after]` | `number time event`, for the first 100 events after that number |
 | `OBJECTIONS [after]` | `number time account device event-number`, likewise, for all accounts |
 
-**A device** begins with `LISTEN account device key [after]`. After the `OK` it's sent its notices in order, beginning with the first whose number is over `after`, and then each new one. It may send `OBJECT number code`, whose reply comes among the notices.
+**A device** begins with `LISTEN account device key [after]`. After the `OK` it's sent its notices in order, beginning with the first whose number is over `after`, and then each new one. It may send `OBJECT number code`, whose reply comes among the notices. If it closes its sending side, it's sent all the notices that are waiting, and then the connection ends.
 
     NOTICE number time recovery full contact origin…
     NOTICE number time recovery object code

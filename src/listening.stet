@@ -17,8 +17,17 @@ pub fn serve(edit connection: listener.Connection, who: SignedIn, after: Number)
     last_sent = send_page(edit connection, who, last_sent)
     news = database.watch(state => state.has_notice_after(who, last_sent))
     connection.mark_idle()
-    line =
-      connection.read_line_or(protocol.max_line_size, news.key, () => news.is_due()) else continue
+    input = connection.read_line_or(
+      protocol.max_line_size,
+      news.key,
+      () => news.is_due(),
+    ) catch :closed {
+      // A device that has stopped sending may still be reading.
+      if news.is_due() { continue }
+      return
+    }
+
+    line = input else continue
     reply = object(who, line) catch Refusal(reason) {
       if reason.ends_connection() { fail reason }
       "ERR {reason.name}"
