@@ -387,6 +387,21 @@ test "a thief's devices push out each other, and not an older device or another 
   })
 }
 
+test "a thief's devices don't push out an older one when other accounts have filled the listener" {
+  with_crowd(() => {
+    for i in 0..14 {
+      expect feed("OPEN other-{i} phone {key_of("phone")}") == "OK 1"
+      expect send("other {i}", "LISTEN other-{i} phone {key_of("phone")}") == "OK"
+    }
+
+    expect listen("phone") == ""
+    connect_puppets()
+
+    _ = feed("REMOVE ann phone BY puppet-0")
+    expect gist(receive("phone")) == ["22 removal object CODE by puppet-0"]
+  })
+}
+
 test "a removed device that connects to a full listener along with a thief's devices is told" {
   with_crowd(() => {
     _ = feed("REMOVE ann phone BY puppet-0")
