@@ -42,6 +42,34 @@ test "a device always gets a seat, and takes another's only when none is free" (
   }
 }
 
+// The seats are all taken, by accounts with one each, and then by these devices.
+fn full_after(arrivals: [(Account, Position)]) -> Holders {
+  var holders = Holders(8)
+  for i in 0..7 { _ = holders.keep_seat("account-{i}", 0) }
+  for (account, position) in arrivals { _ = holders.keep_seat(account.name, position) }
+  holders
+}
+
+test "newer devices never push out their account's oldest, whoever else is seated" (
+  earlier: List<(Account, Position)>,
+  newer: List<Position>,
+) {
+  var holders = full_after(earlier)
+  oldest = holders.keep_seat("ann", 0)
+  for position in newer { _ = holders.keep_seat("ann", position + 1) }
+  expect holders.holds("ann", oldest)
+}
+
+test "any device has time to hear, whoever signs in before and after it" (
+  earlier: List<(Account, Position)>,
+  later: List<(Account, Position)>,
+) {
+  var holders = full_after(earlier)
+  newest = holders.keep_seat("ann", 999)
+  for (account, position) in later.first_items(3) { _ = holders.keep_seat(account.name, position) }
+  expect holders.holds("ann", newest)
+}
+
 test "even an account's newest device keeps its seat until half of the others have gone" {
   var holders = Holders(8)
   for position in 0..7 { _ = holders.keep_seat("ann", position) }
