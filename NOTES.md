@@ -7,7 +7,7 @@ SPEC.md is a brief, so these are decisions that the owner may want to change.
 - **May a removed device object if it's suspect, or depends solely on a suspect?** Here it may not, and it gets bare notices. That also silences the objection of an owner's laptop whose only voucher was the stolen phone.
 - **Does removing a device withdraw its word?** Here it doesn't, or replacing an old phone would demote the new one, and a thief could demote the owner's other devices. Only marking it as suspect does. So if the owner removes a thief's device, the team still has to mark it, or those that it vouched for may become established.
 - **What does an objection do?** Here it's saved for the team to act on. It restores and demotes nothing, since the removed device may be the thief's.
-- **Who loses a connection when the broker is full?** Here it's a newer device of the account that has the most, as README.md says, and no device that signs in is turned away. So a device has to reconnect when it's reset. If there are more honest devices than connections, they take turns, and hear late.
+- **Who loses a connection when the broker is full?** Here it's the newest device of the account that has the most, leaving out those that have just signed in, as README.md says. No device that signs in is turned away. So a device has to reconnect when it's reset. If there are more honest devices than connections, they take turns, and hear late.
 
 ## Rules that must always hold
 1. If my device is removed, it hears about it, whoever removed it, however long it's offline, and however many other devices are listening.

@@ -19,7 +19,7 @@ pub type Holders {
   room: Int,
   by_account: Map<Name, List<Holder>> = Map(),  // Each list is in the order of its tickets.
   taken: Int = 0,
-  last_ticket: Int = 0,
+  last_ticket: Size = 0,
 }
 
 // An eighth of the listener's connections are left for feeds, and for clients that are signing in.
@@ -47,18 +47,23 @@ fn Holders.ticket_of(self, account: Name, position: Size) -> Int? {
   (try @by_account.get(account)).first_where(holder => holder.position == position)?.ticket
 }
 
-// The account with the most seats gives one up, or of several, the one that has sat longest. Its
-// newest device goes, but only from the half that have sat longest. So an older device can stay,
-// and even the newest has time to get its notices.
+// A connection is safe until half as many devices as there are seats have signed in after it, so
+// that it has time to get its notices. This returns those of an account's that no longer are.
+fn Holders.exposed(self, holders: [Holder]) -> [Holder] {
+  holders[..holders.partition_point(holder => holder.ticket <= @last_ticket - @room / 2)]
+}
+
+// The account with the most exposed seats gives one up, or of several, the one that has sat
+// longest. Its newest device goes, so that an older one can stay. Safe seats aren't counted, or a
+// thief's could make an account look crowded while only the owner's was there to take.
 fn Holders.next_to_leave(self) -> (Name, Int)? {
   crowding = @by_account.map((_, holders) => {
     first = holders.first() else panic("an account with no seats isn't kept")
-    (-holders.size, first.ticket)
+    (-@exposed(holders).size, first.ticket)
   })
 
   most = try crowding.find_min_by(it => it)
-  holders = @by_account.value_at(most)
-  leaver = try holders.first_items(holders.size.ceil_div(2)).max_by(holder => holder.position)
+  leaver = try @exposed(@by_account.value_at(most)).max_by(holder => holder.position)
   (@by_account.key_at(most), leaver.ticket)
 }
 
