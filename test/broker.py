@@ -27,6 +27,16 @@ class Client:
         return [self.read() for _ in range(int(self.ask(line).split()[1]))]
 
 
+# The system holds little for this socket, so the broker's sends soon wait if it isn't read.
+def connect_narrowly():
+    narrow = socket.socket()
+    narrow.settimeout(60)
+    narrow.setsockopt(socket.SOL_SOCKET, socket.SO_RCVBUF, 1024)
+    narrow.setsockopt(socket.IPPROTO_TCP, socket.TCP_MAXSEG, 536)
+    narrow.connect(("127.0.0.1", PORT))
+    return narrow
+
+
 def start(open_files=None):
     def limit_open_files():
         if open_files:

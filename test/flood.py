@@ -1,14 +1,27 @@
 #!/usr/bin/env python3
-# Floods the built broker with clients that keep sending after they've been refused, and checks
-# that a removed device and the feed still get in.
+# Floods the built broker with clients that keep sending and never read, however far they got, and
+# checks that a removed device and the feed still get in.
 import contextlib
-import socket
 import threading
 import time
 
-from broker import PORT, TOKEN, Client, start
+from broker import TOKEN, Client, connect_narrowly, start
 
 OPEN_FILES, FLOODERS = 256, 200
+THIEF = b"LISTEN ann thief the-secret-key-of-thief"
+
+FIRST_WORDS = [
+    b"",  # The first line never ends.
+    b"HELLO\n",
+    b"x" * 3000,
+    b"GET / HTTP/1.1\r\n",
+    b"FEED a-wrong-token-of-some-length\n",
+    b"LISTEN ann phone the-wrong-key-of-phone\n",
+    THIEF + b" 99\n",
+    THIEF + b" 99\nHELLO\n",
+    THIEF + b" 99\n" + b"x" * 3000,
+    THIEF + b"\nHELLO\n",  # Its notices are still on their way when it's refused.
+]
 
 
 def keep_sending(flooders, is_over):
@@ -25,7 +38,7 @@ def flood(first_words):
     sender.start()
     try:
         for _ in range(FLOODERS):
-            flooder = socket.create_connection(("127.0.0.1", PORT), timeout=60)
+            flooder = connect_narrowly()
             with contextlib.suppress(ConnectionError):
                 flooder.sendall(first_words)
             flooder.setblocking(False)
@@ -55,8 +68,13 @@ try:
     assert feed.ask("OPEN ann phone the-secret-key-of-phone") == "OK 1"
     assert feed.ask("ADD ann thief the-secret-key-of-thief") == "OK 2"
     assert feed.ask("REMOVE ann phone BY thief") == "OK 3 phone=object"
+    assert feed.ask("CONFIRM ann thief") == "OK 4"
+    for _ in range(45):
+        assert feed.ask(f"RECOVER ann {'c' * 320} {'o' * 1000}").endswith("thief=full")
 
-    with flood(b"HELLO\n"):
-        expect_room()
+    for first_words in FIRST_WORDS:
+        print(first_words[:50])
+        with flood(first_words):
+            expect_room()
 finally:
     broker.kill()
