@@ -3,6 +3,7 @@ pub type Refusal =
   | unknown     // It isn't a command, or has the wrong number of words.
   | bad         // One of its words is malformed.
   | denied      // The token or the key is wrong.
+  | busy        // Too many wrong tokens have come from that address, so try later.
   | exists      // That has been recorded already.
   | no_account  // There's no such account.
   | no_device   // The account never had such a device.
@@ -16,4 +17,4 @@ pub type Refusal =
   | wrong_code  // That isn't the notice's objection code.
 
 // Such a client may be guessing, or speaking another protocol, so its later lines mustn't run.
-pub fn Refusal.ends_connection(self) -> Bool { self is :unknown | :denied }
+pub fn Refusal.ends_connection(self) -> Bool { self is :unknown | :denied | :busy }
