@@ -37,14 +37,20 @@ def connect_narrowly():
     return narrow
 
 
-def start(open_files=None):
+# For a script that holds the other end of many connections.
+def allow_many_sockets():
+    _, hard_limit = resource.getrlimit(resource.RLIMIT_NOFILE)
+    resource.setrlimit(resource.RLIMIT_NOFILE, (min(hard_limit, 4096), hard_limit))
+
+
+def start(open_files=None, **settings):
     def limit_open_files():
         if open_files:
             resource.setrlimit(resource.RLIMIT_NOFILE, (open_files, open_files))
 
     broker = subprocess.Popen(
         [os.environ["PROGRAM"], "--listen", f"127.0.0.1:{PORT}"],
-        env={**os.environ, "FEED_TOKENS": f"team:{TOKEN}"},
+        env={**os.environ, "FEED_TOKENS": f"team:{TOKEN}", **settings},
         stdout=subprocess.PIPE,
         preexec_fn=limit_open_files,
     )

@@ -2,9 +2,8 @@
 # Runs the built broker with too few open files for all of a thief's devices, and checks that the
 # device that they removed still hears of it and objects.
 import contextlib
-import resource
 
-from broker import TOKEN, Client, start
+from broker import TOKEN, Client, allow_many_sockets, start
 
 OPEN_FILES, PUPPETS = 1024, 999
 
@@ -36,10 +35,7 @@ def expect_objection(phone, number, kind):
     assert phone.ask(f"OBJECT {number} {words[5]}") == "OK"
 
 
-# This process holds the other end of every connection.
-_, hard_limit = resource.getrlimit(resource.RLIMIT_NOFILE)
-resource.setrlimit(resource.RLIMIT_NOFILE, (min(hard_limit, 4096), hard_limit))
-
+allow_many_sockets()
 broker = start(OPEN_FILES)
 try:
     feed = Client(f"FEED {TOKEN}")
