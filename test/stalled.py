@@ -1,6 +1,6 @@
 #!/usr/bin/env python3
-# Runs the built broker with little memory, and checks that a thief's devices can't use it up by
-# leaving their notices unread.
+# Runs the built broker with little memory, and checks that a thief's devices can't use it up,
+# whatever they leave unread or unanswered.
 import contextlib
 import time
 
@@ -15,30 +15,46 @@ def key(device):
     return f"the-secret-key-of-{device}"
 
 
-def stall(puppet):
+def stall(puppet, after, more):
     stalled = connect_narrowly()
+    stalled.setblocking(False)
     with contextlib.suppress(ConnectionError):
-        stalled.sendall(f"LISTEN ann {puppet} {key(puppet)}\n".encode())
+        stalled.send(f"LISTEN ann {puppet} {key(puppet)} {after}\n".encode() + more)
     time.sleep(0.001)
     return stalled
 
 
-allow_many_sockets()
-broker = start(STET_MEMORY="128M")
-try:
-    feed = Client(f"FEED {TOKEN}")
+def fill_account(feed):
     assert feed.ask(f"{LONG_AGO} OPEN ann phone {key('phone')}") == "OK 1"
     for puppet in range(PUPPETS):
         assert feed.ask(f"{LONG_AGO} ADD ann {puppet} {key(puppet)} BY phone").startswith("OK")
     for _ in range(ATTEMPTS):
-        last = int(feed.ask(ATTEMPT).split()[1])
+        assert feed.ask(ATTEMPT).startswith("OK")
 
+
+def expect_service(feed, has_backlog, more):
+    last = int(feed.ask(ATTEMPT).split()[1])
     phone = Client(f"LISTEN ann phone {key('phone')} {last}")
     puppets = []
     for puppet in range(PUPPETS):
-        puppets.append(stall(puppet))
+        puppets.append(stall(puppet, 0 if has_backlog else last, more))
         if puppet % 50 == 0:
             assert feed.ask(ATTEMPT).startswith("OK")
             assert phone.read().split()[4] == "full"
-finally:
-    broker.kill()
+
+
+allow_many_sockets()
+for memory in ["128M", "256M"]:
+    broker = start(STET_MEMORY=memory)
+    try:
+        feed = Client(f"FEED {TOKEN}")
+        if feed.ask("HISTORY ann 99999") == "ERR no_account":
+            fill_account(feed)
+
+        for has_backlog in [True, False]:
+            for more in [b"", b"OBJECT 1 a-guess\n" * 5000]:
+                print(memory, has_backlog, len(more))
+                expect_service(feed, has_backlog, more)
+    finally:
+        broker.kill()
+        broker.wait()
