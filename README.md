@@ -80,7 +80,7 @@ The feed chooses each device's key, which should be random, and has to be 16 to 
     NOTICE number time removal object code [by remover]
     NOTICE number time removal bare
 
-**When the broker is full.** Devices may use seven eighths of its connections, which is about 600 with a limit of 1,024 open files. After that, a device that signs in still gets in, and another's connection is reset. A connection is safe from that until half that many devices have signed in after it. Of the rest, the account with the most gives up its newest device's, and if several have as many, the account that has been connected longest does. A device that loses its connection should `LISTEN` again, with `after`.
+**When the broker is full.** Devices may use seven eighths of its connections, which is about 600 with a limit of 1,024 open files, and at most 3,500 for each GB of memory. After that, a device that signs in still gets in, and another's connection is reset. A connection is safe from that until half that many devices have signed in after it. Of the rest, the account with the most gives up its newest device's, and if several have as many, the account that has been connected longest does. A device that loses its connection should `LISTEN` again, with `after`.
 
 **Errors.** src/refusal.stet explains most of the words, and a refused request changes nothing. The connection is closed after a refused first line, and after `unknown`, `long` (the line is), `busy` (try later) and `down`. Only a feed's is kept open until it stops sending, so another client that has sent more may see a reset. After `down` or no reply, the request may have been saved. It's safe to send it again, though a repeated `RECOVER` is told as a second attempt.
 

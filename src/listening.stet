@@ -15,6 +15,7 @@ pub fn serve(edit connection: listener.Connection, who: SignedIn, after: Number)
   var last_sent = after
   loop {
     last_sent = send_page(edit connection, who, last_sent)
+    connection.flush()  // Or a burst of requests would make its output pile up in memory.
     news = database.watch(state => state.has_notice_after(who, last_sent))
     connection.mark_idle()
     input = connection.read_line_or(

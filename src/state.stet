@@ -13,6 +13,9 @@ import ./values { Code, KeyHash, Name }
 // The most rows that one read returns.
 pub const page_size = 100
 
+// A device that stops reading holds its page in memory, so that's smaller. See `talk.options`.
+const notice_page_size = 10
+
 // That a device is to hear of an event. Its words are chosen when it's read.
 data SavedNotice { standing_at_event: Standing, code: Code }
 
@@ -344,7 +347,7 @@ pub fn State.notices_after(self, who: SignedIn, after: Number) -> List<Notice> {
   claim every notice in result { @is_own_notice(who, notice) }
   claim every i in 1..result.size { result[i - 1].number < result[i].number }
 
-  @notice_numbers_after(who, after, page_size)
+  @notice_numbers_after(who, after, notice_page_size)
     .map(number => @notice(who, number) else panic("it was just listed"))
 }
 

@@ -17,6 +17,7 @@ pub const options: listener.Options = listener.Options {
   request_read_timeout: 30s,
   shutdown_timeout: 4s,
   files_per_connection: 0,
+  memory_per_connection: 128 << 10,  // for a page of the longest notices, and a burst of requests
 }
 
 type Caller = feed | device(SignedIn, after: Number)
