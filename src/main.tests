@@ -569,12 +569,31 @@ test "an attempt that races with a suspicion gives no details once the suspicion
   })
 }
 
+// An event whose connection was lost may still be on its way to a slow disk. Changes are saved in
+// order, so its outcome is known once a later one has been confirmed.
+fn sign_in_after_pending_saves() {
+  expect send("later feed", "FEED {token}") == "OK"
+  expect send("later feed", "OPEN bo phone {key_of("bo")}") == "OK 1"
+}
+
+test "an attempt whose feed leaves during a slow save is still saved and told" {
+  with_intruder(() => {
+    set_disk_fault(:slow(700ms))
+    expect write_bytes("feed", "{attempt}\n", 100ms).bytes().is_empty()
+    close("feed")
+
+    sign_in_after_pending_saves()
+    expect send("later feed", "HISTORY ann 3").starts_with("OK 1\n4 ")
+    expect gist(listen("phone")) == ["4 {full_details}"]
+  })
+}
+
 // This runs many times, with a crash, a power loss or a disk fault at each write and sync in turn.
 test "whatever fails, a device is removed exactly when it's told so, and a confirmed removal is kept" {
   with_intruder(() => {
     reply = simulate(() => feed("REMOVE ann phone BY thief"))
 
-    expect send("later feed", "FEED {token}") == "OK"
+    sign_in_after_pending_saves()
     is_removed = send("later feed", "DEVICES ann").contains("phone may_object removed")
     expect is_removed or not reply.starts_with("OK")
     expect gist(listen("phone")) == if is_removed { ["4 removal object CODE by thief"] } else { [] }
@@ -586,7 +605,7 @@ test "whatever fails, an attempt is told to every device or to none, and a confi
     _ = feed("REMOVE ann phone BY thief")
     reply = simulate(() => feed(attempt))
 
-    expect send("later feed", "FEED {token}") == "OK"
+    sign_in_after_pending_saves()
     is_saved = send("later feed", "HISTORY ann 4") != "OK 0"
     expect is_saved or not reply.starts_with("OK")
 
