@@ -1,7 +1,9 @@
 // Sends a device its notices, first those that are waiting and then each as it's saved. They're
 // read from the store, so a slow device delays nobody else and misses nothing.
+import tasks
 import server/listener
 import server/rules
+import server/slots
 import server/store
 import ./events { Number }
 import ./protocol
@@ -16,6 +18,7 @@ pub fn serve(edit connection: listener.Connection, who: SignedIn, after: Number)
   loop {
     last_sent = send_page(edit connection, who, last_sent)
     connection.flush()  // Or a burst of requests would make its output pile up in memory.
+
     news = database.watch(state => state.has_notice_after(who, last_sent))
     connection.mark_idle()
     input = connection.read_line_or(
@@ -24,17 +27,28 @@ pub fn serve(edit connection: listener.Connection, who: SignedIn, after: Number)
       () => news.is_due(),
     ) catch :closed {
       // A device that has stopped sending may still be reading.
-      if news.is_due() { continue }
-      return
+      if not news.is_due() { return }
+      none
     }
 
-    line = input else continue
-    reply = object(who, line) catch Refusal(reason) {
-      if reason.ends_connection() { fail reason }
-      "ERR {reason.name}"
-    }
+    if input is some(line) { connection.send("{respond(who, line)}\n") }
 
-    connection.send("{reply}\n")
+    // This comes last, so that a device is sent its first page before it could lose its seat.
+    wait_for_turn(who)
+  }
+}
+
+// An account's devices go one at a time, and other tasks run between them. So however many it has,
+// they hold up the feed and other accounts no more than one would.
+fn wait_for_turn(who: SignedIn) {
+  _ = slots.run_when_free(who.account, () => 1, forever, () => tasks.sleep(0s))
+    else fail listener.EndReason.aborted
+}
+
+fn respond(who: SignedIn, line: [u8]) -> Text {
+  object(who, line) catch Refusal(reason) {
+    if reason.ends_connection() { fail reason }
+    "ERR {reason.name}"
   }
 }
 
