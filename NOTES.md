@@ -2,6 +2,9 @@
 
 ## Open questions
 SPEC.md is a brief, so these are decisions that the owner may want to change.
+- **Should an attempt with odd details still be told?** Here it's refused, and nobody hears, if its contact or origin is too long, isn't UTF-8, or holds a control character or a direction mark such as U+200E. A thief may choose those, so the feed has to clean them or send the attempt again. The broker could cut and clean them instead, but would then show details that weren't the ones given.
+- **Should a removal or an attempt that arrives late still be told?** Here one that's dated before its account's latest event, or ahead of the broker's clock, is refused, so the feed has to send it again without `AT`. The broker could take it at the account's time instead.
+- **What should happen when a thief fills an account?** Here its 1,000 devices and 4,000 vouches are used up for good, even by suspects. The owner's existing devices still hear everything, but no new one can join or be vouched for. Leaving suspects out of the quotas would let the team make room, but an account could then grow without limit.
 - **What makes a device established?** Here it takes a chain of vouches, each at least 7 days old, from the account's first device or from one that the team has confirmed. So a thief whom a stolen device vouched for is established after 7 days, unless the team marks one of them as suspect.
 - **How recent is "recently removed"?** Here it's 30 days.
 - **May a removed device object if it's suspect, or depends solely on a suspect?** Here it may not, and it gets bare notices. That also silences the objection of an owner's laptop whose only voucher was the stolen phone.
@@ -28,6 +31,6 @@ SPEC.md is a brief, so these are decisions that the owner may want to change.
 - An account has room for 1,000 devices, counting removed ones. `VOUCH` is refused once it has 4,000 vouches, but a new device's first vouch isn't. No quota refuses a removal, a suspicion or an attempt.
 - An event can't be dated in the future, or before its account's latest event. If the clock is set back, an account's time stops at its latest event.
 - A device has one connection at a time, and a new one resets the old one.
-- An account's devices are served in turn, so a thief's can slow that account's others, by about a quarter of a second for each ten notices.
+- An account's devices are served in turn, so a thief's can slow that account's others, but not the feed. Many accounts that act together still can.
 - An objection to the same notice is saved once, however often it's sent. It isn't an event in the history.
 - Nothing is ever deleted, including the contact details of old attempts.

@@ -82,6 +82,8 @@ The feed chooses each device's key, which should be random, and has to be 16 to 
 
 **When the broker is full.** Devices may use seven eighths of its connections, which is about 600 with a limit of 1,024 open files, and at most 3,500 for each GB of memory. After that, a device that signs in still gets in, and another's connection is reset. A connection is safe from that until half that many devices have signed in after it. Of the rest, the account with the most gives up its newest device's, and if several have as many, the account that has been connected longest does. A device that loses its connection should `LISTEN` again, with `after`.
 
+**Memory.** Every account is kept in memory, and connections may take half of it. Once three quarters are in use, new accounts get `ERR down`, and a large account's events may fail too. So keep the accounts under a quarter of the machine's memory, or of STET_MEMORY if that's set.
+
 **Errors.** src/refusal.stet explains most of the words, and a refused request changes nothing. The connection is closed after a refused first line, and after `unknown`, `long` (the line is), `busy` (try later) and `down`. Only a feed's is kept open until it stops sending, so another client that has sent more may see a reset. After `down` or no reply, the request may have been saved. It's safe to send it again, though a repeated `RECOVER` is told as a second attempt.
 
 ## What's proved
@@ -116,7 +118,7 @@ The rest is only tested:
 - Parsing, hashing keys, the feed's token, that codes differ, which word a refusal gives, and the wording of the feed's replies and of `by remover`.
 - That pages leave no notice out, that a listening device is woken, and that its connection is sent those lines and nothing else that's secret.
 - That an accepted objection is saved, and only once.
-- That a device gets a connection when the broker is full. In a fast flood of silent connections, a client that doesn't send its first line at once gets `ERR busy`, so keep the broker on a network that you trust.
+- That a device gets a connection when the broker is full, and that a thief's devices can't push out their account's oldest, use up the memory or hold up the feed. In a fast flood of silent connections, a client may get `ERR busy`, and nearly always does if its first line comes 20 ms late, so keep the broker on a network that you trust.
 - That what was confirmed survives a crash.
 
-The tests compare two accounts' notices and objections with a plain model, compare what doubtful devices are sent under different secrets, and simulate races, crashes and disk faults. The scripts in test/ run the built program on the largest account, and with more devices than it has connections.
+The tests compare two accounts' notices and objections with a plain model, compare what doubtful devices are sent under different secrets, and simulate races, crashes and disk faults. The scripts in test/ run the built program on the largest account, with more devices than it has connections or memory for, and under floods of clients and of requests.
