@@ -31,6 +31,6 @@ SPEC.md is a brief, so these are decisions that the owner may want to change.
 - An account has room for 1,000 devices, counting removed ones. `VOUCH` is refused once it has 4,000 vouches, but a new device's first vouch isn't. No quota refuses a removal, a suspicion or an attempt.
 - An event can't be dated in the future, or before its account's latest event. If the clock is set back, an account's time stops at its latest event.
 - A device has one connection at a time, and a new one resets the old one.
-- An account's devices are served in turn, so a thief's can slow that account's others, but not the feed. Many accounts that act together still can.
+- An account's devices are served in turn, so a thief's can slow that account's others, but not the feed. A thief with many accounts can still slow the feed.
 - An objection to the same notice is saved once, however often it's sent. It isn't an event in the history.
 - Nothing is ever deleted, including the contact details of old attempts.
