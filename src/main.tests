@@ -181,15 +181,6 @@ test "the feed learns who is told of a recovery attempt, and how much" {
   })
 }
 
-test "an attempt's details can't hold control characters" {
-  with_intruder(() => {
-    expect feed("RECOVER ann a\u{1b}b@example.com Lisbon") == "ERR bad"
-    expect feed("RECOVER ann a@example.com Lisbon\u{85}NOTICE") == "ERR bad"
-    expect feed("RECOVER ann zoë@example.com São\rPaulo").starts_with("OK 4 ")
-    expect feed("HISTORY ann 3").ends_with(" recover zoë@example.com São Paulo")
-  })
-}
-
 // ## Listening
 
 // Connects one of Ann's devices, and returns the notices that were waiting for it.
@@ -331,6 +322,89 @@ test "a device's new connection ends its old one, and nobody else's" {
 
     expect gist(receive("third")) == ["4 recovery bare"]
     expect gist(receive("phone")) == ["4 {full_details}"]
+  })
+}
+
+// ## Odd details
+
+// Ann's phone is established, and her laptop is new. Both are listening. That's 2 events.
+fn with_new_laptop(scenario: fn()) {
+  with_server(() => {
+    expect feed("OPEN ann phone {key_of("phone")}") == "OK 1"
+    expect feed("ADD ann laptop {key_of("laptop")} BY phone") == "OK 2"
+    for device in ["phone", "laptop"] { expect listen(device) == "" }
+    scenario()
+  })
+}
+
+// Sends just these bytes, with no line feed after them.
+fn feed_bytes(bytes: [u8]) -> Text { write_bytes("feed", bytes, 1s).bytes().utf8_lossy() }
+
+fn expect_told(line: [u8], number: Int, details: Str) {
+  expect feed_bytes(concat([line, "\n"])) == "OK {number} phone=full laptop=bare\n"
+  expect receive("phone").cut_text(" recovery full ").1 == details
+  expect gist(receive("laptop")) == ["{number} recovery bare"]
+  expect feed("HISTORY ann {number - 1}").cut_text(" recover ").1 == details
+}
+
+test "an attempt is told with a question mark for whatever isn't safe to print" {
+  with_new_laptop(() => {
+    heading = "RECOVER ann x@example.com"
+    expect_told("{heading} Firefox in \u{200e}Lisbon", 3, "x@example.com Firefox in ?Lisbon")
+    latin_1 = concat(["RECOVER ann ann\u{0}@example.com S", [0xe3], "o Paulo"])
+    expect_told(latin_1, 4, "ann?@example.com S?o Paulo")
+    expect_told("{heading} São\tPaulo", 5, "x@example.com São Paulo")
+    expect_told("RECOVER ann a\u{1b}b@example.com Lisbon", 6, "a?b@example.com Lisbon")
+    expect_told("{heading} Lisbon\u{85}NOTICE", 7, "x@example.com Lisbon?NOTICE")
+    expect_told("RECOVER ann zoë@example.com São\rPaulo", 8, "zoë@example.com São Paulo")
+  })
+}
+
+test "an attempt is told with a dash for a missing detail" {
+  with_new_laptop(() => {
+    expect_told("RECOVER ann x@example.com", 3, "x@example.com -")
+    expect feed("RECOVER nobody") == "ERR no_account"
+    expect_told("RECOVER ann", 4, "- -")
+  })
+}
+
+test "an attempt is told with a long detail cut short" {
+  with_new_laptop(() => {
+    expect_told("RECOVER ann x {"a".repeat(1_000)}", 3, "x {"a".repeat(1_000)}")
+    expect_told("RECOVER ann x {"a".repeat(1_001)}", 4, "x {"a".repeat(997)}...")
+    expect_told("RECOVER ann x {"é".repeat(501)}", 5, "x {"é".repeat(498)}...")
+    expect_told("RECOVER ann x {"a".repeat(999)}\u{202e}", 6, "x {"a".repeat(999)}?")
+    expect_told("RECOVER ann {"a".repeat(320)} Lisbon", 7, "{"a".repeat(320)} Lisbon")
+    expect_told("RECOVER ann {"a".repeat(321)} Lisbon", 8, "{"a".repeat(317)}... Lisbon")
+  })
+}
+
+test "what follows an attempt's first 2,048 bytes is dropped, and never runs" {
+  with_new_laptop(() => {
+    expect_told("RECOVER ann {"a".repeat(3_000)} Lisbon", 3, "{"a".repeat(317)}... ...")
+
+    longest = "RECOVER ann x@example.com Lisbon".pad_end(2_048)
+    expect_told("{longest}REMOVE ann phone", 4, "x@example.com Lisbon...")
+    expect_told(longest, 5, "x@example.com Lisbon")
+    expect feed("DEVICES ann") == "OK 2\nphone established\nlaptop doubtful"
+  })
+}
+
+test "an event that's sent along with a huge attempt still runs" {
+  with_new_laptop(() => {
+    expect feed("RECOVER ann x@example.com {"a".repeat(1_000_000)}\nREMOVE ann laptop")
+      == "OK 3 phone=full laptop=bare\nOK 4 laptop=object"
+    expect gist(receive("phone")) == ["3 recovery full x@example.com {"a".repeat(997)}..."]
+    expect gist(receive("laptop")) == ["3 recovery bare", "4 removal object CODE"]
+  })
+}
+
+test "any long line but a feed's attempt ends its connection" {
+  with_new_laptop(() => {
+    expect_last_reply("feed", "HISTORY {"a".repeat(3_000)}\nREMOVE ann phone", "ERR long")
+    for connection in ["phone", "stranger"] {
+      expect_last_reply(connection, "RECOVER ann x@example.com ".pad_end(3_000, 'a'), "ERR long")
+    }
   })
 }
 

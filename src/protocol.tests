@@ -28,7 +28,7 @@ test "no line makes a parser panic" (words: List<Word>, ending: List<u8>) {
 expect parse_request("") fails :unknown
 expect parse_request("AT 2027-01-01T00:00:00Z") fails :unknown
 expect parse_request("AT 2027-01-01T00:00:00Z HISTORY ann") fails :unknown
-expect parse_request("RECOVER ann ann@example.com") fails :unknown
+expect parse_request("RECOVER") fails :unknown
 expect parse_request("HISTORY ann -1") fails :bad
 expect parse_request("HISTORY ann 99999999999999999999") fails :bad
 expect parse_request("DEVICES {"a".repeat(65)}") fails :bad
