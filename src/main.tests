@@ -4,6 +4,7 @@ import time
 import server/scenarios {
   checkpoint, close, move_clock, power_loss, send_sigterm, set_disk_fault, start, wait, write_bytes,
 }
+import ./odd_details { Runs }
 
 with scenarios
 
@@ -405,6 +406,50 @@ test "any long line but a feed's attempt ends its connection" {
     for connection in ["phone", "stranger"] {
       expect_last_reply(connection, "RECOVER ann x@example.com ".pad_end(3_000, 'a'), "ERR long")
     }
+  })
+}
+
+test "nothing on an attempt's line hides it or the next event, or reaches a doubtful device" (
+  runs: Runs,
+  split_at: u16,
+) {
+  with_new_laptop(() => {
+    sent = concat([odd_details.line(runs), "\r\nREMOVE ann laptop\n"])
+    first_part = sent.first_items(Int(split_at) % sent.size)
+    expect feed_bytes(first_part) + feed_bytes(sent[first_part.size..])
+      == "OK 3 phone=full laptop=bare\nOK 4 laptop=object\n"
+    expect receive("phone").cut_text(" recovery full ").1 == odd_details.shown(runs)
+    expect gist(receive("laptop")) == ["3 recovery bare", "4 removal object CODE"]
+  })
+}
+
+test "a line ending isn't part of an attempt's 2,048 bytes, even if it arrives in halves" {
+  with_new_laptop(() => {
+    expect feed_bytes("{"RECOVER ann x Lisbon".pad_end(2_048)}\r") == ""
+    expect_told("", 3, "x Lisbon")
+  })
+}
+
+test "however long the rest of its line takes, an attempt is told at once and the next event runs" {
+  with_new_laptop(() => {
+    expect feed_bytes(attempt.pad_end(3_000)) == "OK 3 phone=full laptop=bare\n"
+    expect gist(receive("phone")) == ["3 {full_details}..."]
+    for _ in 0..10 {
+      wait(20s)
+      expect feed_bytes("REMOVE ann phone ") == ""
+    }
+
+    expect feed("\nREMOVE ann laptop") == "OK 4 laptop=object"
+  })
+}
+
+test "a name that runs past byte 2,048 isn't taken for a shorter one" {
+  with_new_laptop(() => {
+    heading = "RECOVER ann".pad_start(2_048)
+    expect_told("{heading} x@example.com Lisbon", 3, "- ...")
+    expect_told("{heading[1..]} x@example.com Lisbon", 4, "- ...")
+    expect_last_reply("feed", "{heading}a anna@example.com Oslo", "ERR long")
+    expect receive("phone") == ""
   })
 }
 

@@ -1,3 +1,5 @@
+import ./odd_details { Run, Runs }
+
 type Word = known(Keyword) | any_text(Text)
 
 table Keyword | text: Str {
@@ -32,3 +34,40 @@ expect parse_request("RECOVER") fails :unknown
 expect parse_request("HISTORY ann -1") fails :bad
 expect parse_request("HISTORY ann 99999999999999999999") fails :bad
 expect parse_request("DEVICES {"a".repeat(65)}") fails :bad
+
+fn details_in(line: [u8]) -> Text? {
+  :record("ann", :recover(attempt), _) = parse_request(line) else return none
+  "{attempt.contact} {attempt.origin}"
+}
+
+test "whatever follows the account's name, an attempt is taken and cleaned" (runs: Runs) {
+  expect details_in(odd_details.line(runs)) == odd_details.shown(runs)
+}
+
+test "each kind of piece is cleaned and cut at each limit" {
+  for piece in odd_details.Piece.all {
+    for length in odd_details.Length.all {
+      for extra in 0..=7 {
+        last = Run { piece, length: :short, extra: 0, ends_word: false }
+        word: List<Run> = [Run { piece: :letter, length, extra, ends_word: false }, last]
+        contact = Run { ..last, piece: :letter, ends_word: true }
+        for runs in [word, [contact] + word] {
+          expect details_in(odd_details.line(runs)) == odd_details.shown(runs)
+        }
+      }
+    }
+  }
+}
+
+test "an attempt's date and account are judged alike, whatever follows them" (runs: Runs) {
+  rest = concat([" ", odd_details.line(runs)])
+  expect parse_request(concat(["AT 1970-01-01T00:00:00Z RECOVER bo", rest]))
+      is :record("bo", :recover(_), some(at))
+    and at == Moment.epoch()
+  expect parse_request(concat(["AT yesterday RECOVER bo", rest])) fails :bad
+  expect parse_request(concat(["RECOVER Bo", rest])) fails :bad
+  expect parse_request(concat(["RECOVER bo\u{0}", rest])) fails :bad
+  expect parse_request(concat(["RECOVER bo", [0xe3], rest])) fails :unknown
+  expect parse_request(concat(["AT ", [0xe3], " RECOVER Bo", rest])) fails :unknown
+  expect parse_request(concat(["AT yesterday RECOVER ", [0xe3], rest])) fails :unknown
+}
