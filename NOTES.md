@@ -2,7 +2,6 @@
 
 ## Open questions
 SPEC.md is a brief, so these are decisions that the owner may want to change.
-- **Should an attempt with odd details still be told?** Here it's refused, and nobody hears, if its contact or origin is too long, isn't UTF-8, or holds a control character or a direction mark such as U+200E. A thief may choose those, so the feed has to clean them or send the attempt again. The broker could cut and clean them instead, but would then show details that weren't the ones given.
 - **Should a removal or an attempt that arrives late still be told?** Here one that's dated before its account's latest event, or ahead of the broker's clock, is refused, so the feed has to send it again without `AT`. The broker could take it at the account's time instead.
 - **What should happen when a thief fills an account?** Here its 1,000 devices and 4,000 vouches are used up for good, even by suspects. The owner's existing devices still hear everything, but no new one can join or be vouched for. Leaving suspects out of the quotas would let the team make room, but an account could then grow without limit.
 - **What makes a device established?** Here it takes a chain of vouches, each at least 7 days old, from the account's first device or from one that the team has confirmed. So a thief whom a stolen device vouched for is established after 7 days, unless the team marks one of them as suspect.
@@ -20,8 +19,14 @@ SPEC.md is a brief, so these are decisions that the owner may want to change.
 5. A bare notice never contains contact details or an objection code.
 6. Only a recently removed device can object, and only with the code that it was sent.
 7. What the broker has confirmed is never lost or rewritten, even by a crash.
+8. Nothing that a thief puts on an attempt's line keeps my devices from hearing of it, or of the events sent after it.
+9. A notice is always one line that's safe to print, and cleaned details are as private as any others.
 
 ## Other rules
+- An attempt of over 2,048 bytes is saved, told and answered at once, even if its line never ends.
+- A `RECOVER` whose account's name doesn't end within the first 2,048 bytes gets `ERR long`, since part of a name could be another account's.
+- A character that's split by the cut at 2,048 bytes becomes a `?` for each byte that was read.
+- U+10FE80 to U+10FEFF, which can stand for bytes that aren't UTF-8, also become `?` in an attempt's details.
 - A device's name is never used again in its account. To restore a removed device, add it under a new name.
 - Suspicion is final, and a suspect can't be confirmed. To undo a mistake, add the device under a new name.
 - A removed device can be confirmed or marked as suspect, but can't vouch or be vouched for.

@@ -50,7 +50,7 @@ A chain may be just the device itself. So a suspect is doubtful, and so is a dev
 A notice is limited by its device's standing both at the event and when it's sent. It's full only if the device was established at both times. It has a code only if the device may object now, and wasn't doubtful then. Otherwise it's bare, as all of a `gone` device's old notices are.
 
 ## The protocol
-A request is one line of words, of up to 2,048 bytes. The reply is `OK …` or `ERR word`, and a listing is `OK n` followed by n lines. A name is 1 to 64 of `a-z 0-9 . _ -`, and times are RFC 3339. There's no TLS, so keep the broker on a network that you trust.
+A request is one line of words, of up to 2,048 bytes unless it's a feed's `RECOVER`. The reply is `OK …` or `ERR word`, and a listing is `OK n` followed by n lines. A name is 1 to 64 of `a-z 0-9 . _ -`, and times are RFC 3339. There's no TLS, so keep the broker on a network that you trust.
 
 **The feed** begins with `FEED token`. FEED_TOKENS holds `name:token` pairs, with commas between them.
 
@@ -62,9 +62,15 @@ A request is one line of words, of up to 2,048 bytes. The reply is `OK …` or `
 | `REMOVE account device [BY remover]` | A device is removed. |
 | `SUSPECT account device` | The team marks a device as suspect. |
 | `CONFIRM account device` | The team has checked a device itself, so chains may start there. |
-| `RECOVER account contact origin…` | Someone asks for a recovery to be sent to `contact` (up to 320 bytes). The origin is free text (up to 1,000). Control characters are refused. |
+| `RECOVER account contact origin…` | Someone asks for a recovery to be sent to `contact`. The origin is free text. |
 
 The feed chooses each device's key, which should be random, and has to be 16 to 128 printable ASCII characters. An event happens now, unless `AT time` comes before it. Its reply comes once it's on disk, and has its number in the account's history, and `device=amount` for each device that's told.
+
+**An attempt's details** are a thief's to choose, so nothing after the account's name gets a `RECOVER` refused, or its connection closed. **The feed still has to keep line feeds out of them,** since a line feed ends the request, and what follows it runs as another. Notices and `HISTORY` show the details as they're cleaned, in this order:
+1. Only the line's first 2,048 bytes are read. The rest is dropped, however long, and never runs.
+2. Words are split at spaces, tabs, form feeds and carriage returns. In them, each control character, line or paragraph separator or direction mark, and each byte that isn't part of valid UTF-8, becomes one `?`.
+3. A contact over 320 bytes keeps as many whole characters as fit in 317, followed by `...`. An origin over 1,000 does likewise, with 997. If any of the line was dropped, the origin counts as over its limit.
+4. A contact or an origin that's still missing becomes `-`.
 
 | Query | Each line of its listing |
 |-|-|
@@ -116,9 +122,10 @@ They begin at a parsed request and end at the lines to send. They cover the call
 
 The rest is only tested:
 - Parsing, hashing keys, the feed's token, that codes differ, which word a refusal gives, and the wording of the feed's replies and of `by remover`.
+- That an attempt's details are cleaned as above, and that nothing in them keeps it or a later event from being told. That they're safe to print is also checked for every attempt, as the broker runs.
 - That pages leave no notice out, that a listening device is woken, and that its connection is sent those lines and nothing else that's secret.
 - That an accepted objection is saved, and only once.
 - That a device gets a connection when the broker is full, and that a thief's devices can't push out their account's oldest, use up the memory or hold up the feed. In a fast flood of silent connections, a client may get `ERR busy`, and nearly always does if its first line comes 20 ms late, so keep the broker on a network that you trust.
 - That what was confirmed survives a crash.
 
-The tests compare two accounts' notices and objections with a plain model, compare what doubtful devices are sent under different secrets, and simulate races, crashes and disk faults. The scripts in test/ run the built program on the largest account, with more devices than it has connections or memory for, and under floods of clients and of requests.
+The tests compare two accounts' notices and objections with a plain model, and cleaned details with another, compare what doubtful devices are sent under different secrets, and simulate races, crashes and disk faults. The scripts in test/ run the built program on the largest account, with more devices than it has connections or memory for, and under floods of clients and of requests.

@@ -4,7 +4,7 @@ import server/rules
 import server/store
 import ./accounts { Account }
 import ./notices
-import ./protocol { Request }
+import ./protocol { max_line_size, Request }
 import ./refusal { Refusal }
 import ./state { database }
 import ./trust
@@ -14,14 +14,31 @@ pub fn serve(edit connection: listener.Connection) {
   connection.send("OK\n")
   loop {
     connection.mark_idle()
-    line = connection.read_line(protocol.max_line_size)
+    line = connection.read_line(max_line_size) catch :too_long {
+      connection.peek(max_line_size + 1)
+    }
+
     reply = respond(protocol.parse_request(line)) catch Refusal(reason) {
       if reason.ends_connection() { fail reason }
       "ERR {reason.name}"
     }
 
     connection.send("{reply}\n")
+
+    // This comes last, so that a thief can't delay an attempt's notices by making it long.
+    if line.size > max_line_size { drop_line(edit connection) }
   }
+}
+
+// Unlike `skip_line`, this doesn't count toward `request_read_timeout`, so no line is too long.
+fn drop_line(edit connection: listener.Connection) {
+  while not connection.buffered().has('\n') {
+    connection.skip(connection.buffered_size())
+    connection.mark_idle()
+    connection.fill_buffer()
+  }
+
+  connection.skip_line()
 }
 
 fn respond(request: Request) -> Text {

@@ -1,8 +1,9 @@
 // Parses the lines that clients send. README.md lists them.
 import time
-import ./events { Attempt, Event, Number }
+import ./details
+import ./events { Event, Number }
 import ./refusal { Refusal }
-import ./values { Code, Contact, Key, KeyHash, Name, Origin }
+import ./values { Code, Key, KeyHash, Name }
 
 pub const max_line_size = 2_048
 
@@ -29,7 +30,11 @@ pub fn parse_greeting(line: [u8]) -> Greeting {
   }
 }
 
+// Of a line that's too long, this needs only one byte more than `max_line_size`.
 pub fn parse_request(line: [u8]) -> Request {
+  if parse_attempt(line) is some(request) { return request }
+  if line.size > max_line_size { fail Refusal.long }
+
   words = words_of(line)
   match words[..] {
     ["DEVICES", account] => :devices(parse_name(account))
@@ -37,9 +42,31 @@ pub fn parse_request(line: [u8]) -> Request {
     ["HISTORY", account, after] => :history(parse_name(account), parse_number(after))
     ["OBJECTIONS"] => :objections(0)
     ["OBJECTIONS", after] => :objections(parse_number(after))
-    ["AT", at, ..] => parse_record(words[2..], time.parse(at) else fail Refusal.bad)
+    ["AT", at, ..] => parse_record(words[2..], parse_time(at))
     else => parse_record(words, none)
   }
+}
+
+// Returns none if the line isn't a RECOVER. What follows the account's name can't make this fail.
+fn parse_attempt(line: [u8]) -> Request? {
+  words = line.first_items(max_line_size).words().list()
+  (at, account, rest): (Str?, Str, [[u8]]) = match words[..] {
+    ["RECOVER", name, ..] => (none, text_of(name), words[2..])
+    ["AT", date, "RECOVER", name, ..] => (some(text_of(date)), text_of(name), words[4..])
+    else => return none
+  }
+
+  // The start of one account's name may be all of another's.
+  if rest.is_empty() and is_cut_inside_word(line) { return none }
+
+  attempt = details.clean(rest, is_cut: line.size > max_line_size)
+  :record(parse_name(account), :recover(attempt), at.map(word => parse_time(word)))
+}
+
+fn is_cut_inside_word(line: [u8]) -> Bool {
+  line.size > max_line_size
+    and not line[max_line_size - 1].is_space()
+    and not line[max_line_size].is_space()
 }
 
 fn parse_record(words: [Str], at: Moment?) -> Request {
@@ -53,10 +80,6 @@ fn parse_record(words: [Str], at: Moment?) -> Request {
     ["REMOVE", _, device, "BY", remover] => :remove(parse_name(device), parse_name(remover))
     ["CONFIRM", _, device] => :confirm(parse_name(device))
     ["SUSPECT", _, device] => :suspect(parse_name(device))
-    ["RECOVER", _, contact, _, ..] => :recover(Attempt {
-      contact: Contact.of(contact) else fail Refusal.bad,
-      origin: Origin.of(words[3..].join(" ")) else fail Refusal.bad,
-    })
     else => fail Refusal.unknown
   }
 
@@ -69,10 +92,11 @@ pub fn parse_objection(line: [u8]) -> (Number, Code) {
   (parse_number(number), Code(code))
 }
 
-fn words_of(line: [u8]) -> List<Str> {
-  text = line.utf8() else fail Refusal.unknown
-  text.words().list()
-}
+fn text_of(bytes: [u8]) -> Str { bytes.utf8() else fail Refusal.unknown }
+
+fn words_of(line: [u8]) -> List<Str> { text_of(line).words().list() }
+
+fn parse_time(word: Str) -> Moment { time.parse(word) else fail Refusal.bad }
 
 fn parse_name(word: Str) -> Name { Name.of(word) else fail Refusal.bad }
 

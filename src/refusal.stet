@@ -1,6 +1,7 @@
 // Why a request was refused. The client gets "ERR" and the case's name.
 pub type Refusal =
   | unknown     // It isn't a command, or has the wrong number of words.
+  | long        // The line is too long.
   | bad         // One of its words is malformed.
   | denied      // The token or the key is wrong.
   | busy        // Too many wrong tokens have come from that address, so try later.
@@ -17,4 +18,4 @@ pub type Refusal =
   | wrong_code  // That isn't the notice's objection code.
 
 // Such a client may be guessing, or speaking another protocol, so its later lines mustn't run.
-pub fn Refusal.ends_connection(self) -> Bool { self is :unknown | :denied | :busy }
+pub fn Refusal.ends_connection(self) -> Bool { self is :unknown | :long | :denied | :busy }
