@@ -3,6 +3,7 @@ import tasks
 import time
 import server/scenarios {
   checkpoint, close, move_clock, power_loss, send_sigterm, set_disk_fault, start, wait, write_bytes,
+  write_bytes_until,
 }
 import ./odd_details { Runs }
 
@@ -529,6 +530,43 @@ test "a removed device that connects to a full listener along with a thief's dev
     (_, notice) =
       simulate(only: [], () => tasks.all(() => listen("puppet-0"), () => listen("phone")))
     expect gist(notice) == ["22 removal object CODE by puppet-0"]
+  })
+}
+
+// ## A full account
+
+fn addition(account: Str, device: Str) -> Text { "ADD {account} {device} {key_of(device)}" }
+
+// Sends the events together, and reads on through the pauses between their replies.
+fn feed_all(events: [Text], last_number: Int) {
+  ending = "\nOK {last_number}\n"
+  replies =
+    write_bytes_until("feed", "{events.join("\n")}\n", 5m, it => it.bytes().ends_with(ending))
+  expect replies.bytes().ends_with(ending)
+}
+
+test "the team makes room for a device by marking and removing another, in either order" {
+  with_server(() => {
+    expect feed("OPEN bo phone {key_of("phone")}") == "OK 1"
+    feed_all(List.filled_by(999, i => addition("bo", "t{i}")), last_number: 1_000)
+    expect feed(addition("bo", "phone2")) == "ERR full"
+    for (event, reply) in [("SUSPECT bo t0", "OK 1001"), ("REMOVE bo t1", "OK 1002 t1=object")] {
+      expect feed(event) == reply
+      expect feed(addition("bo", "phone2")) == "ERR full"
+    }
+
+    expect feed("REMOVE bo t0") == "OK 1003 t0=bare"
+    expect feed(addition("bo", "phone2")) == "OK 1004"
+    expect feed(addition("bo", "phone3")) == "ERR full"
+    expect feed("SUSPECT bo t1") == "OK 1005"
+    expect feed(addition("bo", "t0")) == "ERR exists"
+    expect feed(addition("bo", "phone3")) == "OK 1006"
+
+    listed = feed("DEVICES bo")
+    expect listed.starts_with("OK 1002\nphone established\nt0 doubtful suspect removed\n")
+    expect listed.lines().size == 1 + 1_002
+    expect gist(send("t0", "LISTEN bo t0 {key_of("t0")}").trim_prefix("OK\n"))
+      == ["1003 removal bare"]
   })
 }
 
