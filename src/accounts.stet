@@ -109,18 +109,29 @@ spec fn has_vouched(devices: [Device], voucher: Name, name: Name) -> Bool {
   }
 }
 
+// How many vouches are both by and for a device that passes the test.
+spec fn vouches_among(devices: [Device], test: fn(Device) -> Bool) -> Int {
+  devices.sum(voucher => voucher.vouches_given.count(vouch => {
+    test(voucher) and vouch.device < devices.size and test(devices[vouch.device])
+  }))
+}
+
+spec fn takes_room(device: Device) -> Bool { not device.is_suspect or device.removed_at is none }
+
 // The events that NOTES.md says an account takes.
 pub spec fn accepts(devices: [Device], event: Event) -> Bool {
   match event {
     :open(..) => devices.size == 0
     :add(name, _, voucher) => not has_device(devices, name)
-      and devices.size < 1_000
+      and devices.count(device => takes_room(device)) < 1_000
+      and devices.size < 3_000
       and (if voucher is some(voucher_name) { is_present(devices, voucher_name) })
     :vouch(name, voucher) => name != voucher
       and is_present(devices, name)
       and is_present(devices, voucher)
       and not has_vouched(devices, voucher, name)
-      and devices.sum(device => device.vouches_given.size) < 4_000
+      and vouches_among(devices, device => takes_room(device)) < 4_000
+      and devices.sum(device => device.vouches_given.size) < 12_000
     :remove(name, _) => is_present(devices, name)
     :confirm(name) => any device in devices {
       device.name == name and not device.is_suspect and not device.is_confirmed
@@ -183,6 +194,15 @@ pub fn Account.apply(edit self, entry: Entry) {
 
   claim if succeeds {
     @event_count == old @event_count + 1 and @latest_event_at == entry.at
+  }
+
+  // **Room.** Whatever a thief removes, all that the team hasn't marked still counts.
+  claim if succeeds and entry.event is :add(..) {
+    (old @devices).count(device => not device.is_suspect) < 1_000
+  }
+
+  claim if succeeds and entry.event is :vouch(..) {
+    vouches_among(old @devices, device => not device.is_suspect) < 4_000
   }
 
   // Nothing clears a suspicion, even an event that fails partway.

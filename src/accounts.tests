@@ -71,3 +71,79 @@ test "an event may be dated at its account's latest event or at the clock, but n
   expect account.time_of_next_event(latest - 1us, clock) fails :order
   expect account.time_of_next_event(clock + 1us, clock) fails :future
 }
+
+// ## Making room
+
+fn Account.take_all(edit self, events: [Event]) {
+  for event in events { @apply(Entry { at: examples.day(0), event }) }
+}
+
+// How many of these events the account would take before it's full.
+fn Account.room_for(self, events: [Event]) -> Int {
+  var account = copy self
+  for taken, event in events {
+    account.take_all([event]) catch :full { return taken }
+  }
+
+  events.size
+}
+
+fn dismissal(device: Name) -> List<Event> { [:suspect(device), :remove(device, none)] }
+
+fn additions(prefix: Str, count: Size) -> List<Event> {
+  List.filled_by(count, i => add("{prefix}-{i}", none))
+}
+
+// Adds 64 devices, which then make that many vouches among themselves.
+fn clique(prefix: Str, vouches: Size) -> List<Event> {
+  additions(prefix, 64) + List.filled_by(
+    vouches,
+    i => Event.vouch("{prefix}-{(i + 1 + i / 64) % 64}", "{prefix}-{i % 64}"),
+  )
+}
+
+type Puppet = a | b | c
+
+type Verdict = suspect(Puppet) | remove(Puppet)
+
+test "a full account gets back just the room of those that are marked and removed" (
+  vouches: Set<(Puppet, Puppet)>,
+  verdicts: Set<Verdict>,
+) {
+  pairs = vouches.keys().filter(((device, voucher)) => device != voucher)
+  var account = after(Puppet.all.map(puppet => add(puppet.name, none)))
+  account.take_all(pairs.map(((device, voucher)) => Event.vouch(device.name, voucher.name)))
+  account.take_all(clique("other", 4_000 - pairs.size))
+  account.take_all(additions("spare", 1_000 - account.devices.size))
+
+  account.take_all(verdicts.keys().map(verdict => match verdict {
+    :suspect(puppet) => Event.suspect(puppet.name)
+    :remove(puppet) => Event.remove(puppet.name, none)
+  }))
+
+  dismissed = Puppet.all.filter(it => verdicts.has(:suspect(it)) and verdicts.has(:remove(it)))
+  expect account.room_for(additions("new", 10)) == dismissed.size
+  expect account.room_for(List.filled_by(10, i => Event.vouch("spare-{i}", "phone")))
+    == pairs.count(((device, voucher)) => dismissed.has(device) or dismissed.has(voucher))
+}
+
+test "an account takes 3,000 devices in all, however many are marked and removed" {
+  var account = after([])
+  for i in 0..2_995 {
+    account.take_all([add("puppet-{i}", none)][..] + dismissal("puppet-{i}"))
+  }
+
+  expect account.room_for(additions("new", 10)) == 4
+}
+
+test "an account takes 12,000 vouches in all, and then only a new device's first" {
+  var account = after([add("laptop", none)])
+  for prefix in ["a", "b", "c"] {
+    account.take_all(clique(prefix, 4_000))
+    for i in 0..64 { account.take_all(dismissal("{prefix}-{i}")) }
+  }
+
+  expect account.room_for([:vouch("laptop", "phone")]) == 0
+  expect account.room_for([add("tablet", "phone"), :suspect("laptop"), :remove("laptop", none)])
+    == 3
+}
