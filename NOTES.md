@@ -3,7 +3,6 @@
 ## Open questions
 SPEC.md is a brief, so these are decisions that the owner may want to change.
 - **Should a removal or an attempt that arrives late still be told?** Here one that's dated before its account's latest event, or ahead of the broker's clock, is refused, so the feed has to send it again without `AT`. The broker could take it at the account's time instead.
-- **What should happen when a thief fills an account?** Here its 1,000 devices and 4,000 vouches are used up for good, even by suspects. The owner's existing devices still hear everything, but no new one can join or be vouched for. Leaving suspects out of the quotas would let the team make room, but an account could then grow without limit.
 - **What makes a device established?** Here it takes a chain of vouches, each at least 7 days old, from the account's first device or from one that the team has confirmed. So a thief whom a stolen device vouched for is established after 7 days, unless the team marks one of them as suspect.
 - **How recent is "recently removed"?** Here it's 30 days.
 - **May a removed device object if it's suspect, or depends solely on a suspect?** Here it may not, and it gets bare notices. That also silences the objection of an owner's laptop whose only voucher was the stolen phone.
@@ -21,6 +20,7 @@ SPEC.md is a brief, so these are decisions that the owner may want to change.
 7. What the broker has confirmed is never lost or rewritten, even by a crash.
 8. Nothing that a thief puts on an attempt's line keeps my devices from hearing of it, or of the events sent after it.
 9. A notice is always one line that's safe to print, and cleaned details are as private as any others.
+10. No room is made in an account without the team's mark.
 
 ## Other rules
 - An attempt of over 2,048 bytes is saved, told and answered at once, even if its line never ends.
@@ -33,7 +33,6 @@ SPEC.md is a brief, so these are decisions that the owner may want to change.
 - A removal's remover is recorded as the feed names it, even if that device has been removed or was never added.
 - What a suspect adds, vouches for or removes is still recorded, but its word counts for nothing.
 - A device can't vouch for itself, or twice for the same device.
-- An account has room for 1,000 devices, counting removed ones. `VOUCH` is refused once it has 4,000 vouches, but a new device's first vouch isn't. No quota refuses a removal, a suspicion or an attempt.
 - An event can't be dated in the future, or before its account's latest event. If the clock is set back, an account's time stops at its latest event.
 - A device has one connection at a time, and a new one resets the old one.
 - An account's devices are served in turn, so a thief's can slow that account's others, but not the feed. A thief with many accounts can still slow the feed.

@@ -72,6 +72,8 @@ The feed chooses each device's key, which should be random, and has to be 16 to 
 3. A contact over 320 bytes keeps as many whole characters as fit in 317, followed by `...`. An origin over 1,000 does likewise, with 997. If any of the line was dropped, the origin counts as over its limit.
 4. A contact or an origin that's still missing becomes `-`.
 
+**When an account is full.** `ADD` gets `ERR full` once an account has 1,000 devices, and `VOUCH` does once it has 4,000 vouches. The team makes room with `SUSPECT` and `REMOVE`, in either order: a device that's both suspect and removed doesn't count, and nor does any vouch by it or for it. It's still listed, keeps its name and key, and gets its notices. Counting those too, `ADD` is refused for good at 3,000 devices, and `VOUCH` at 12,000 vouches. No quota refuses a new device's first vouch, a removal, a suspicion or an attempt.
+
 | Query | Each line of its listing |
 |-|-|
 | `DEVICES account` | `device standing [suspect] [removed]` |
@@ -94,7 +96,8 @@ The feed chooses each device's key, which should be random, and has to be 16 to 
 
 ## What's proved
 **Events and time** (src/accounts.stet, src/state.stet)
-- An event is refused exactly when NOTES.md's rules or its date rule it out. So a valid removal, suspicion or attempt is always taken, as long as the store can save it.
+- An event is refused exactly when NOTES.md's rules, a quota or its date rule it out. So a valid removal, suspicion or attempt is always taken, as long as the store can save it.
+- `ADD` and `VOUCH` have exactly the room that "When an account is full" gives. A device that the team hasn't marked always counts, and so does a vouch between two of those.
 - An undated removal of a device that's on its account is taken, and saved with a notice for that device, whoever the remover is.
 - An event that's taken gets its account's next number, goes in the history, and changes just what it says: who joined, who vouched for whom and when, who was removed and when, and who is confirmed or suspect. No other account changes.
 - A name means one device, which keeps its key and its place on the list. No event clears a suspicion or moves a removal.

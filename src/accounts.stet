@@ -4,9 +4,12 @@ import ./events { Entry, Event }
 import ./refusal { Refusal }
 import ./values { KeyHash, Name }
 
-// These quotas never stand in the way of a removal, a suspicion or a recovery attempt.
+// These quotas never stand in the way of a removal, a suspicion or a recovery attempt. The first
+// two leave out dismissed devices, and the vouches by them and for them.
 pub const max_devices = 1_000
 pub const max_vouches = 4_000
+const max_devices_in_all = 3_000
+const max_vouches_in_all = 12_000
 
 // The word that one device gave for the device at position `device` in its account.
 pub data Vouch { device: Size, at: Moment }
@@ -20,6 +23,9 @@ pub data Device {
   vouches_given: List<Vouch> = [],
   removed_at: Moment? = none,
 }
+
+// A thief can remove a device, but only the team can mark one, so only the team can make room.
+fn Device.is_dismissed(self) -> Bool { @is_suspect and @removed_at is not none }
 
 // A removed device keeps its place, its name and its key, so that it can still be told things and
 // no newcomer can take over its notices.
@@ -118,7 +124,7 @@ spec fn vouches_among(devices: [Device], test: fn(Device) -> Bool) -> Int {
 
 spec fn takes_room(device: Device) -> Bool { not device.is_suspect or device.removed_at is none }
 
-// The events that NOTES.md says an account takes.
+// The events that an account takes, by NOTES.md's rules and README.md's quotas.
 pub spec fn accepts(devices: [Device], event: Event) -> Bool {
   match event {
     :open(..) => devices.size == 0
@@ -241,7 +247,7 @@ pub fn Account.apply(edit self, entry: Entry) {
       if voucher is some(voucher_name) { @vouch(name, voucher_name, entry.at) }
     }
     :vouch(name, voucher) => {
-      if @devices.sum(device => device.vouches_given.size) >= max_vouches { fail Refusal.full }
+      if not @has_room_for_vouch() { fail Refusal.full }
       @vouch(name, voucher, entry.at)
     }
     // The remover isn't checked, or a thief could hide a removal by using one that's refused.
@@ -273,11 +279,25 @@ fn Account.position_of_present(self, name: Name) -> Size {
   position
 }
 
+fn Account.has_room_for_device(self) -> Bool {
+  @devices.size < max_devices_in_all
+    and @devices.count(device => not device.is_dismissed()) < max_devices
+}
+
+fn Account.has_room_for_vouch(self) -> Bool {
+  in_all = @devices.sum(voucher => voucher.vouches_given.size)
+  counted = @devices.sum(voucher => voucher.vouches_given.count(vouch => {
+    not voucher.is_dismissed() and not @devices[vouch.device].is_dismissed()
+  }))
+
+  in_all < max_vouches_in_all and counted < max_vouches
+}
+
 fn Account.add(edit self, take device: Device) {
   proved require device.vouches_given.is_empty()
 
   if @devices.any(other => other.name == device.name) { fail Refusal.exists }
-  if @devices.size >= max_devices { fail Refusal.full }
+  if not @has_room_for_device() { fail Refusal.full }
   @devices.push(device)
 }
 
