@@ -6,8 +6,11 @@ import time
 from broker import TOKEN, Client, start
 
 DEVICES, VOUCHES, LISTENERS, ATTEMPTS = 1000, 4000, 300, 110
+DISMISSED = 2000
 ACCOUNT, CONTACT, ORIGIN = "a" * 64, "c" * 320, "o" * 1000
-LONG_AGO = "AT 2020-01-01T00:00:00Z"
+
+# Vouches from then have settled, and devices that were removed then still hear of attempts.
+TEN_DAYS_AGO = time.strftime("AT %Y-%m-%dT%H:%M:%SZ", time.gmtime(time.time() - 10 * 86400))
 
 
 def name(number):
@@ -22,16 +25,33 @@ def listen(number, after=0):
     return Client(f"LISTEN {ACCOUNT} {name(number)} {key(number)} {after}")
 
 
-# The devices make one long chain, in which each vouched for the next.
-def fill_account(feed):
-    events = [f"OPEN {ACCOUNT} {name(0)} {key(0)}"]
-    events += [f"ADD {ACCOUNT} {name(i)} {key(i)} BY {name(i - 1)}" for i in range(1, DEVICES)]
-    backward = [(i - gap, i) for gap in range(1, 5) for i in range(gap, DEVICES)]
-    for device, voucher in backward[: VOUCHES - (DEVICES - 1)]:
+# These devices make one long chain, in which each vouched for the next, and use up the vouches.
+def chain(numbers):
+    links = list(zip(numbers[1:], numbers))
+    backward = [pair for gap in range(1, 5) for pair in zip(numbers, numbers[gap:])]
+    events = [f"ADD {ACCOUNT} {name(i)} {key(i)} BY {name(voucher)}" for i, voucher in links]
+    for device, voucher in backward[: VOUCHES - len(links)]:
         events.append(f"VOUCH {ACCOUNT} {name(device)} BY {name(voucher)}")
 
+    return events
+
+
+def dismissals(numbers):
+    return [f"{verb} {ACCOUNT} {name(i)}" for i in numbers for verb in ["SUSPECT", "REMOVE"]]
+
+
+# The account is filled three times, and the team makes room after the first two.
+def fill_account(feed):
+    events = [f"OPEN {ACCOUNT} {name(0)} {key(0)}"]
+    for first in range(DEVICES, DEVICES + DISMISSED, DEVICES):
+        others = range(first + 1, first + DEVICES)
+        events += [f"ADD {ACCOUNT} {name(first)} {key(first)}", *dismissals([first])]
+        events += chain([0, *others]) + dismissals(others)
+
+    events += chain(range(DEVICES))
     for number, event in enumerate(events, 1):
-        assert feed.ask(f"{LONG_AGO} {event}") == f"OK {number}"
+        told = f" {event.split()[2]}=bare" if event.startswith("REMOVE") else ""
+        assert feed.ask(f"{TEN_DAYS_AGO} {event}") == f"OK {number}{told}"
 
     assert feed.ask(f"ADD {ACCOUNT} one-more {key(0)}") == "ERR full"
     assert feed.ask(f"VOUCH {ACCOUNT} {name(0)} BY {name(900)}") == "ERR full"
@@ -42,11 +62,14 @@ def fill_account(feed):
 def tell_everyone(feed):
     assert feed.ask(f"SUSPECT {ACCOUNT} {name(500)}").startswith("OK")
     standings = [line.split()[1] for line in feed.listing(f"DEVICES {ACCOUNT}")]
-    assert standings == ["established"] * 500 + ["doubtful"] * 500
+    assert standings == (
+        ["established"] + ["doubtful"] * DISMISSED + ["established"] * 499 + ["doubtful"] * 500
+    )
 
     listeners = {i: listen(i) for i in range(500 - LISTENERS // 2, 500 + LISTENERS // 2)}
     for _ in range(ATTEMPTS):
-        assert len(feed.ask(f"RECOVER {ACCOUNT} {CONTACT} {ORIGIN}").split()) == 2 + DEVICES
+        told = feed.ask(f"RECOVER {ACCOUNT} {CONTACT} {ORIGIN}").split()[2:]
+        assert len(told) == DEVICES + DISMISSED
 
     # Nobody has read anything yet, and that hasn't held up the feed.
     for i, listener in listeners.items():
