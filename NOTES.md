@@ -1,14 +1,7 @@
 # Notes
 
 ## Open questions
-SPEC.md is a brief, so these are decisions that the owner may want to change.
-- **Should a removal or an attempt that arrives late still be told?** Here one that's dated before its account's latest event, or ahead of the broker's clock, is refused, so the feed has to send it again without `AT`. The broker could take it at the account's time instead.
-- **What makes a device established?** Here it takes a chain of vouches, each at least 7 days old, from the account's first device or from one that the team has confirmed. So a thief whom a stolen device vouched for is established after 7 days, unless the team marks one of them as suspect.
-- **How recent is "recently removed"?** Here it's 30 days.
-- **May a removed device object if it's suspect, or depends solely on a suspect?** Here it may not, and it gets bare notices. That also silences the objection of an owner's laptop whose only voucher was the stolen phone.
-- **Does removing a device withdraw its word?** Here it doesn't, or replacing an old phone would demote the new one, and a thief could demote the owner's other devices. Only marking it as suspect does. So if the owner removes a thief's device, the team still has to mark it, or those that it vouched for may become established.
 - **What does an objection do?** Here it's saved for the team to act on. It restores and demotes nothing, since the removed device may be the thief's.
-- **Who loses a connection when the broker is full?** Here it's the newest device of the account that has the most, leaving out those that have just signed in, as README.md says. No device that signs in is turned away. So a device has to reconnect when it's reset. If there are more honest devices than connections, they take turns, and hear late.
 
 ## Rules that must always hold
 1. If my device is removed, it hears about it, whoever removed it, however long it's offline, and however many other devices are listening.
@@ -31,9 +24,10 @@ SPEC.md is a brief, so these are decisions that the owner may want to change.
 - Suspicion is final, and a suspect can't be confirmed. To undo a mistake, add the device under a new name.
 - A removed device can be confirmed or marked as suspect, but can't vouch or be vouched for.
 - A removal's remover is recorded as the feed names it, even if that device has been removed or was never added.
+- A thief whom a stolen device vouched for is established after 7 days, even if that device is removed, unless the team marks one of them as suspect.
 - What a suspect adds, vouches for or removes is still recorded, but its word counts for nothing.
 - A device can't vouch for itself, or twice for the same device.
-- An event can't be dated in the future, or before its account's latest event. If the clock is set back, an account's time stops at its latest event.
+- If the clock is set back, an account's time stops at its latest event.
 - A device has one connection at a time, and a new one resets the old one.
 - An account's devices are served in turn, so a thief's can slow that account's others, but not the feed. A thief with many accounts can still slow the feed.
 - An objection to the same notice is saved once, however often it's sent. It isn't an event in the history.

@@ -64,7 +64,7 @@ A request is one line of words, of up to 2,048 bytes unless it's a feed's `RECOV
 | `CONFIRM account device` | The team has checked a device itself, so chains may start there. |
 | `RECOVER account contact origin…` | Someone asks for a recovery to be sent to `contact`. The origin is free text. |
 
-The feed chooses each device's key, which should be random, and has to be 16 to 128 printable ASCII characters. An event happens now, unless `AT time` comes before it. Its reply comes once it's on disk, and has its number in the account's history, and `device=amount` for each device that's told.
+The feed chooses each device's key, which should be random, and has to be 16 to 128 printable ASCII characters. An event happens now, unless `AT time` comes before it. Send live events undated, since one that's dated in the future, or before its account's latest event, is refused. Its reply comes once it's on disk, and has its number in the account's history, and `device=amount` for each device that's told.
 
 **An attempt's details** are a thief's to choose, so nothing after the account's name gets a `RECOVER` refused, or its connection closed. **The feed still has to keep line feeds out of them,** since a line feed ends the request, and what follows it runs as another. Notices and `HISTORY` show the details as they're cleaned, in this order:
 1. Only the line's first 2,048 bytes are read. The rest is dropped, however long, and never runs.
