@@ -110,6 +110,7 @@ test "a full account gets back just the room of those that are marked and remove
   vouches: Set<(Puppet, Puppet)>,
   verdicts: Set<Verdict>,
 ) {
+  set_time_limit(120s)  // Each case fills an account.
   pairs = vouches.keys().filter(((device, voucher)) => device != voucher)
   var account = after(Puppet.all.map(puppet => add(puppet.name, none)))
   account.take_all(pairs.map(((device, voucher)) => Event.vouch(device.name, voucher.name)))
