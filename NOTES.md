@@ -1,7 +1,7 @@
 # Notes
 
 ## Open questions
-- **What does an objection do?** Here it's saved for the team to act on. It restores and demotes nothing, since the removed device may be the thief's.
+- **Should a dispute hold later attempts too?** Here it holds only its own, as the ticket says. So a thief can try again, and that attempt is ready in 72 hours unless it's disputed as well.
 
 ## Rules that must always hold
 1. If my device is removed, it hears about it, whoever removed it, however long it's offline, and however many other devices are listening.
@@ -9,11 +9,14 @@
 3. Contact details go only to a device that was established at the attempt, and still is when it's told.
 4. Marking a device as suspect demotes it and those that depend solely on its word, and no others.
 5. A bare notice never contains contact details or an objection code.
-6. Only a recently removed device can object, and only with the code that it was sent.
+6. A device can object only if it was recently removed and gives the code that it was sent, or by disputing an attempt whose details it may see.
 7. What the broker has confirmed is never lost or rewritten, even by a crash.
 8. Nothing that a thief puts on an attempt's line keeps my devices from hearing of it, or of the events sent after it.
 9. A notice is always one line that's safe to print, and cleaned details are as private as any others.
 10. No room is made in an account without the team's mark.
+11. No recovery is granted within 72 hours of its attempt, or over a standing objection that got `OK`, even after a crash.
+12. Only the team can end an objection. Nothing that a thief does releases a hold.
+13. An attempt has at most one outcome, which never changes.
 
 ## Other rules
 - An attempt of over 2,048 bytes is saved, told and answered at once, even if its line never ends.
@@ -30,5 +33,8 @@
 - If the clock is set back, an account's time stops at its latest event.
 - A device has one connection at a time, and a new one resets the old one.
 - An account's devices are served in turn, so a thief's can slow that account's others, but not the feed. A thief with many accounts can still slow the feed.
-- An objection to the same notice is saved once, however often it's sent. It isn't an event in the history.
+- An objection to the same notice is saved once, however often it's sent, and whether by `OBJECT` or `DISPUTE`. It isn't an event in the history.
+- An objection only holds attempts up. It restores and demotes nothing, since its device may be the thief's.
+- `OBJECT` or `DISPUTE` of a notice of a grant or a denial gets `ERR no_chance`.
+- A device that was told of a grant or a denial can still read which it was once it's `gone`.
 - Nothing is ever deleted, including the contact details of old attempts.
