@@ -53,8 +53,12 @@ fn respond(who: SignedIn, line: [u8]) -> Text {
 }
 
 fn object(who: SignedIn, line: [u8]) -> Text {
-  (event, code) = protocol.parse_objection(line)
-  database.change(rules.no_caller(), (state, tx) => state.object(who, event, code, tx.now))
+  protest = protocol.parse_protest(line)
+  database.change(rules.no_caller(), (state, tx) => match protest {
+    :object(event, code) => state.object(who, event, code, tx.now)
+    :dispute(event) => state.dispute(who, event, tx.now)
+  })
+
   "OK"
 }
 

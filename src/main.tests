@@ -626,6 +626,48 @@ test "a code is no good after 30 days, or once its device is demoted" {
   })
 }
 
+// ## Disputes
+
+// Ann's phone and laptop are established, and a thief's device isn't. Event 4 is an attempt that
+// was made four days ago, and all three devices have heard of it and are still listening.
+fn with_old_attempt(scenario: fn()) {
+  with_server(() => {
+    expect feed("AT 2026-12-31T00:00:00Z OPEN ann phone {key_of("phone")}") == "OK 1"
+    expect feed("AT 2027-01-10T00:00:00Z ADD ann laptop {key_of("laptop")} BY phone") == "OK 2"
+    expect feed("AT 2027-02-24T00:00:00Z ADD ann thief {key_of("thief")}") == "OK 3"
+    expect feed("AT 2027-02-25T00:00:00Z {attempt}") == "OK 4 phone=full laptop=full thief=bare"
+    for device in ["phone", "laptop", "thief"] { _ = listen(device) }
+    scenario()
+  })
+}
+
+test "only a device that would be sent an attempt's details can dispute it" {
+  with_old_attempt(() => {
+    expect send("thief", "DISPUTE 4") == "ERR no_chance"
+    for number in [0, 2, 5] { expect send("laptop", "DISPUTE {number}") == "ERR no_chance" }
+
+    // The thief is established now, but wasn't then. The laptop was then, but isn't now.
+    expect feed("CONFIRM ann thief") == "OK 5"
+    expect feed("SUSPECT ann phone") == "OK 6"
+    for device in ["laptop", "thief"] { expect send(device, "DISPUTE 4") == "ERR no_chance" }
+    expect objections() == []
+  })
+}
+
+test "a dispute is saved as its device's one objection to that notice" {
+  with_old_attempt(() => {
+    for _ in 0..2 { expect send("laptop", "DISPUTE 4") == "OK" }
+    expect objections() == ["1 ann laptop 4"]
+
+    _ = feed("REMOVE ann laptop BY thief")
+    close("laptop")
+    code = code_in(listen("laptop"))
+    for number in [4, 5] { expect send("laptop", "DISPUTE {number}") == "ERR no_chance" }
+    expect send("laptop", "OBJECT 4 {code}") == "OK"
+    expect objections() == ["1 ann laptop 4"]
+  })
+}
+
 // ## Secrets
 
 // Returns all that three doubtful devices are sent: a stranger, a suspect, and a removed device
@@ -652,6 +694,7 @@ fn sent_to_doubtful_devices(details: Str, remover: Str, knows_code: Bool) -> Lis
     for device in doubtful {
       sent.push(receive(device))
       for number in 5..=9 {
+        sent.push(send(device, "DISPUTE {number}"))
         for code in codes {
           sent.push(send(device, "OBJECT {number} {if knows_code { code } else { "a-guess" }}"))
         }
@@ -668,7 +711,7 @@ test "all that a doubtful device is sent is the same, whatever the details and t
   expect sent == sent_to_doubtful_devices(longest, "stranger", knows_code: false)
 
   expect gist(sent[1]) == ["5 removal bare", "6 recovery bare"]
-  expect sent.count(text => text == "ERR no_chance") == 30
+  expect sent.count(text => text == "ERR no_chance") == 45
 }
 
 // ## Races and failures
@@ -786,5 +829,18 @@ test "whatever fails, a confirmed objection is kept, and a retry doesn't repeat 
     expect code_in(listen("phone")) == code
     expect send("phone", "OBJECT 4 {code}") == "OK"
     expect objections() == ["1 ann phone 4"]
+  })
+}
+
+test "a repeated dispute gets its OK only once the first is on disk" {
+  with_old_attempt(() => {
+    set_disk_fault(:slow(3s))
+    expect write_bytes("laptop", "DISPUTE 4\n", 100ms).bytes().is_empty()
+    expect send("again", "LISTEN ann laptop {key_of("laptop")} 4") == "OK"
+    expect send("again", "DISPUTE 4") == "OK"
+
+    set_disk_fault(:ok)  // Or the restart would be slow too.
+    restart_after_power_loss()
+    expect objections() == ["1 ann laptop 4"]
   })
 }

@@ -28,6 +28,7 @@ type Step =
   | recover
   | wait(Wait)
   | object         // Every device objects to every event, with a right code and a wrong one.
+  | dispute        // Every device disputes every event.
   | other_account  // The steps that follow are for the other account.
 
 // The model starts again from the first fact after every step, so a longer run is slow.
@@ -74,7 +75,7 @@ fn Model.accepts(self, step: Step) -> Bool {
     :confirm(device) =>
       @has_device(device) and not @is_confirmed(device) and not @has(:suspect(device))
     :suspect(device) => @has_device(device) and not @has(step)
-    :recover | :wait(_) | :object | :other_account => true
+    :recover | :wait(_) | :object | :dispute | :other_account => true
   }
 }
 
@@ -153,7 +154,7 @@ fn Model.event(self, step: Step) -> Event? {
     :confirm(device) => :confirm(device.name)
     :suspect(device) => :suspect(device.name)
     :recover => :recover(attempt_at(@owner, @next_number()))
-    :wait(_) | :object | :other_account => none
+    :wait(_) | :object | :dispute | :other_account => none
   }
 }
 
@@ -226,11 +227,25 @@ fn Comparison.object_to_everything(edit self, model: Model, device: Device) {
     is_offered = model.notice(device, number) is some(line) and line.contains("CODE")
     is_accepted = @change(state => state.object(who, number, Code(code), now)) is not none
     expect is_accepted == is_offered
-
-    objection = Objection { at: now, account: who.account, device: who.device, event: number }
-    is_repeated = @objections.any(it => Objection { ..it, at: now } == objection)
-    if is_offered and not is_repeated { @objections.push(objection) }
+    if is_offered { @note_objection(who, number, now) }
   }
+}
+
+fn Comparison.dispute_everything(edit self, model: Model, device: Device) {
+  who = @sign_in(model, device) else return
+  now = day(model.today)
+  for number in 1..=model.next_number() {
+    is_full = model.notice(device, number) is some(line) and line.contains(" full ")
+    is_accepted = @change(state => state.dispute(who, number, now)) is not none
+    expect is_accepted == is_full
+    if is_full { @note_objection(who, number, now) }
+  }
+}
+
+fn Comparison.note_objection(edit self, who: SignedIn, number: Int, now: Moment) {
+  objection = Objection { at: now, account: who.account, device: who.device, event: number }
+  is_repeated = @objections.any(it => Objection { ..it, at: now } == objection)
+  if not is_repeated { @objections.push(objection) }
 }
 
 fn Comparison.listed_objections(self) -> List<Objection> {
@@ -262,6 +277,7 @@ fn expect_agreement(steps: [Step]) {
       for device in Device.all {
         expect both.told_by_broker(model, device) == model.told(device)
         if step is :object { both.object_to_everything(model, device) }
+        if step is :dispute { both.dispute_everything(model, device) }
       }
     }
 
@@ -287,7 +303,7 @@ test "from a chain of vouches, devices are told what the model says" (steps: Ste
     :wait(:six_days),
     :recover,
   ]
-  expect_agreement(chain + steps + [:recover, :object])
+  expect_agreement(chain + steps + [:recover, :object, :dispute])
 }
 
 // They seldom remove a device either, so this starts with the same takeover in each account.

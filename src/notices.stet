@@ -186,3 +186,14 @@ pub fn Notice.check_objection(self, standing: Standing, code: Code) {
   if disclosure(@standing_at_event, standing) is not :object { fail Refusal.no_chance }
   if not values.is_same_code(code, @code) { fail Refusal.wrong_code }
 }
+
+pub fn Notice.check_dispute(self, standing: Standing) {
+  // **Disputes.** One is accepted exactly when its device would be sent the attempt's details.
+  claim succeeds
+    == (@incident is :recovery(_)
+      and @standing_at_event is :established
+      and standing is :established)
+
+  is_full = @incident is :recovery(_) and disclosure(@standing_at_event, standing) is :full
+  if not is_full { fail Refusal.no_chance }
+}

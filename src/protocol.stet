@@ -19,6 +19,9 @@ pub type Request =
   | history(account: Name, after: Number)
   | objections(after: Int)
 
+// What a listening device may send about one of its notices.
+pub type Protest = object(notice: Number, code: Code) | dispute(notice: Number)
+
 pub fn parse_greeting(line: [u8]) -> Greeting {
   match words_of(line)[..] {
     ["FEED", token] => :feed(token)
@@ -86,10 +89,12 @@ fn parse_record(words: [Str], at: Moment?) -> Request {
   :record(parse_name(words[1]), event, at)
 }
 
-// An objection is all that a listening device may send. This returns its notice's number and code.
-pub fn parse_objection(line: [u8]) -> (Number, Code) {
-  ["OBJECT", number, code] = words_of(line)[..] else fail Refusal.unknown
-  (parse_number(number), Code(code))
+pub fn parse_protest(line: [u8]) -> Protest {
+  match words_of(line)[..] {
+    ["OBJECT", number, code] => :object(parse_number(number), Code(code))
+    ["DISPUTE", number] => :dispute(parse_number(number))
+    else => fail Refusal.unknown
+  }
 }
 
 fn text_of(bytes: [u8]) -> Str { bytes.utf8() else fail Refusal.unknown }

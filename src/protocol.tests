@@ -11,6 +11,7 @@ table Keyword | text: Str {
   by          | "BY"
   listen      | "LISTEN"
   object      | "OBJECT"
+  dispute     | "DISPUTE"
   name        | "a-name-or-a-long-key"
 }
 
@@ -23,7 +24,7 @@ test "no line makes a parser panic" (words: List<Word>, ending: List<u8>) {
   for line in [concat([texts.join(" ")]), concat([texts.join(" "), ending])] {
     _ = parse_greeting(line) catch _ {}
     _ = parse_request(line) catch _ {}
-    _ = parse_objection(line) catch _ {}
+    _ = parse_protest(line) catch _ {}
   }
 }
 
@@ -34,6 +35,10 @@ expect parse_request("RECOVER") fails :unknown
 expect parse_request("HISTORY ann -1") fails :bad
 expect parse_request("HISTORY ann 99999999999999999999") fails :bad
 expect parse_request("DEVICES {"a".repeat(65)}") fails :bad
+expect parse_request("DISPUTE 4") fails :unknown
+expect parse_protest("DISPUTE") fails :unknown
+expect parse_protest("DISPUTE 4 a-code") fails :unknown
+expect parse_protest("DISPUTE four") fails :bad
 
 fn details_in(line: [u8]) -> Text? {
   :record("ann", :recover(attempt), _) = parse_request(line) else return none

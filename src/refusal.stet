@@ -14,7 +14,7 @@ pub type Refusal =
   | full        // The account has its quota of devices or vouches.
   | future      // The event's time hasn't come yet.
   | order       // The event's time is before that of the account's latest event.
-  | no_chance   // The device has no such notice, or may not object to it now.
+  | no_chance   // The device has no such notice, or may not object to it or dispute it now.
   | wrong_code  // That isn't the notice's objection code.
 
 // Such a client may be guessing, or speaking another protocol, so its later lines mustn't run.

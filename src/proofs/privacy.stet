@@ -8,11 +8,12 @@ fn outcome<T>(f: fn() -> T fails Refusal) -> Outcome<T> {
   :replied(f() catch refusal { return :refused(refusal) })
 }
 
-// All that a device can learn about one event: its notice, and the reply to an objection.
-data View { lines: Outcome<List<Text>>?, objection: Outcome<Bool> }
+// All that a device can learn about one event: its notice, and the replies to an objection and to a
+// dispute.
+data View { lines: Outcome<List<Text>>?, objection: Outcome<Bool>, dispute: Outcome<Bool> }
 
 fn view_of(state: State, who: SignedIn, number: Number, guess: Code, clock: Moment) -> View {
-  var draft = copy state
+  var draft = copy state, other_draft = copy state
   View {
     lines: if state.notice(who, number) is some(notice) {
       outcome(() => state.lines_for(who, [notice], clock))
@@ -22,6 +23,11 @@ fn view_of(state: State, who: SignedIn, number: Number, guess: Code, clock: Mome
     objection: outcome(() => {
       // allow(lost-edit): Only the reply matters here.
       draft.object(who, number, guess, clock)
+      true
+    }),
+    dispute: outcome(() => {
+      // allow(lost-edit): Only the reply matters here.
+      other_draft.dispute(who, number, clock)
       true
     }),
   }
