@@ -124,7 +124,7 @@ spec fn vouches_among(devices: [Device], test: fn(Device) -> Bool) -> Int {
 
 spec fn takes_room(device: Device) -> Bool { not device.is_suspect or device.removed_at is none }
 
-// The events that an account takes, by NOTES.md's rules and README.md's quotas.
+// The events that an account's devices allow, by NOTES.md's rules and README.md's quotas.
 pub spec fn accepts(devices: [Device], event: Event) -> Bool {
   match event {
     :open(..) => devices.size == 0
@@ -143,7 +143,7 @@ pub spec fn accepts(devices: [Device], event: Event) -> Bool {
       device.name == name and not device.is_suspect and not device.is_confirmed
     }
     :suspect(name) => any device in devices { device.name == name and not device.is_suspect }
-    :recover(_) => true
+    :recover(_) | :deny(_) => true
   }
 }
 
@@ -266,7 +266,7 @@ pub fn Account.apply(edit self, entry: Entry) {
       if @devices[position].is_suspect { fail Refusal.exists }
       @devices[position].is_suspect = true
     }
-    :recover(_) => {}
+    :recover(_) | :deny(_) => {}
   }
 
   @event_count += 1

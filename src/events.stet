@@ -3,6 +3,9 @@ import ./values { Contact, KeyHash, Name, Origin }
 
 pub data Attempt { contact: Contact, origin: Origin }
 
+// How an attempt ended.
+pub type Outcome = granted | denied
+
 pub type Event =
   | open(device: Name, key: KeyHash)
   | add(device: Name, key: KeyHash, voucher: Name?)
@@ -11,6 +14,7 @@ pub type Event =
   | confirm(device: Name)
   | suspect(device: Name)
   | recover(Attempt)
+  | deny(attempt: Number)
 
 // An event's place in its account's history, counting from 1.
 pub type Number = Int
@@ -27,6 +31,7 @@ pub fn Entry.describe(self) -> Text {
     :confirm(device) => "confirm {device}"
     :suspect(device) => "suspect {device}"
     :recover(attempt) => "recover {attempt.contact} {attempt.origin}"
+    :deny(attempt) => "deny {attempt}"
   }
 
   "{@at} {what}"

@@ -3,7 +3,6 @@ import server/listener
 import server/rules
 import server/store
 import ./accounts { Account }
-import ./notices
 import ./protocol { max_line_size, Request }
 import ./refusal { Refusal }
 import ./state { database }
@@ -46,9 +45,7 @@ fn respond(request: Request) -> Text {
     :record(account, event, at) => {
       recorded =
         database.change(rules.no_caller(), (state, tx) => state.record(account, event, at, tx.now))
-      told = recorded.audience.map(
-        it => " {it.device}={notices.disclosure(it.standing, it.standing).name}"
-      )
+      told = recorded.audience.map(it => " {it.device}={it.disclosure_of(event).name}")
       "OK {recorded.number}{told.join("")}"
     }
     :devices(account) => listing(describe_devices(database.state().account(account), Clock.now()))

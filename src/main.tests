@@ -668,6 +668,59 @@ test "a dispute is saved as its device's one objection to that notice" {
   })
 }
 
+// ## Outcomes
+
+const told_to_all = "phone=bare laptop=bare thief=bare"
+
+test "an attempt is denied once, and every device is told the same" {
+  with_old_attempt(() => {
+    devices = feed("DEVICES ann")
+    expect feed("AT 2027-02-25T00:00:00Z DENY ann 4") == "OK 5 {told_to_all}"
+    for device in ["phone", "laptop", "thief"] {
+      expect receive(device) == "NOTICE 5 2027-02-25T00:00:00.000Z denied 4"
+    }
+
+    restart_after_power_loss()
+    expect feed("HISTORY ann 4") == "OK 1\n5 2027-02-25T00:00:00.000Z deny 4"
+    expect feed("DEVICES ann") == devices
+    expect feed("DENY ann 4") == "ERR ended"
+  })
+}
+
+test "an outcome is refused for its account or its date, and then unless it's for an attempt" {
+  with_old_attempt(() => {
+    verb = "DENY"
+    expect feed("{verb} ann four") == "ERR bad"
+    expect feed("{verb} nobody 4") == "ERR no_account"
+    expect feed("AT 2027-02-24T00:00:00Z {verb} ann 99") == "ERR order"
+    expect feed("AT 9999-01-01T00:00:00Z {verb} ann 99") == "ERR future"
+    for number in [0, 3, 5, 99] { expect feed("{verb} ann {number}") == "ERR no_attempt" }
+
+    expect feed("OPEN bo phone {key_of("bo")}") == "OK 1"
+    expect feed("{verb} bo 4") == "ERR no_attempt"
+  })
+}
+
+test "an outcome is told to those who would hear of an attempt then, and none can object to it" {
+  with_old_attempt(() => {
+    _ = feed("REMOVE ann phone BY thief")
+    move_clock(30 * 24h)
+    _ = feed("REMOVE ann laptop BY thief")
+    _ = feed(addition("ann", "tablet"))
+    expect feed("DENY ann 4") == "OK 8 laptop=bare thief=bare tablet=bare"
+    expect gist(receive("phone")) == ["5 removal object CODE by thief"]
+    expect gist(listen("tablet")) == ["8 denied 4"]
+
+    notices = receive("laptop")
+    expect gist(notices) == ["6 removal object CODE by thief", "8 denied 4"]
+    expect send("laptop", "OBJECT 8 {code_in(notices)}") == "ERR no_chance"
+
+    move_clock(30 * 24h)
+    close("laptop")
+    expect gist(listen("laptop", after: 5)) == ["6 removal bare", "8 denied 4"]
+  })
+}
+
 // ## Secrets
 
 // Returns all that three doubtful devices are sent: a stranger, a suspect, and a removed device

@@ -1,6 +1,6 @@
 // Decides who hears of an event, and how much each is told.
 import ./accounts { Account, Device }
-import ./events { Attempt, Entry, Number }
+import ./events { Attempt, Entry, Event, Number, Outcome }
 import ./refusal { Refusal }
 import ./trust { Standing }
 import ./values { Code, Name }
@@ -20,10 +20,15 @@ pub table disclosure(at_event: Standing, at_reading: Standing) -> Disclosure {
 
 pub data Recipient { device: Name, standing: Standing }
 
+// How much it's told of this event, if it reads its notice at once.
+pub fn Recipient.disclosure_of(self, event: Event) -> Disclosure {
+  if event is :deny(_) { :bare } else { disclosure(@standing, @standing) }
+}
+
 // `device` is as the event left it. Claims and the store's rules check `audience` against this.
 pub fn hears_of(device: Device, entry: Entry) -> Bool {
   match entry.event {
-    :recover(_) => not (device.removed_at is some(at) and entry.at - at >= 30 * 24h)
+    :recover(_) | :deny(_) => not (device.removed_at is some(at) and entry.at - at >= 30 * 24h)
     :remove(removed, _) => removed == device.name
     else => false
   }
@@ -36,8 +41,9 @@ pub fn audience(account: Account, entry: Entry) -> List<Recipient> {
     result.any(it => it.device == removed)
   }
 
-  // **Attempts.** Every device hears of one, unless it was removed 30 days or more before.
-  claim if entry.event is :recover(_) {
+  // **Attempts.** Every device hears of one, or of its outcome, unless it was removed 30 days or
+  // more before.
+  claim if entry.event is :recover(_) | :deny(_) {
     every device in account.devices {
       if not (device.removed_at is some(at) and entry.at - at >= 30 * 24h) {
         result.any(it => it.device == device.name)
@@ -55,7 +61,7 @@ pub fn audience(account: Account, entry: Entry) -> List<Recipient> {
   }
 
   match entry.event {
-    :recover(_) => everyone(account, entry.at).filter(it => it.standing is not :gone)
+    :recover(_) | :deny(_) => everyone(account, entry.at).filter(it => it.standing is not :gone)
     :remove(removed, _) => everyone(account, entry.at).filter(it => it.device == removed)
     :open(..) | :add(..) | :vouch(..) | :confirm(_) | :suspect(_) => []
   }
@@ -70,7 +76,7 @@ fn everyone(account: Account, at: Moment) -> List<Recipient> {
 }
 
 // What a notice is about.
-pub type Incident = recovery(Attempt) | removal(remover: Name?)
+pub type Incident = recovery(Attempt) | removal(remover: Name?) | ending(attempt: Number, Outcome)
 
 // All that one device could be told of one event. Only `line` decides how much of it is.
 pub type Notice {
@@ -96,6 +102,7 @@ pub spec fn Notice.is_about(
     and match @incident {
       :recovery(attempt) => entry.event == :recover(attempt)
       :removal(remover) => entry.event is :remove(_, actual_remover) and actual_remover == remover
+      :ending(attempt, outcome) => outcome is :denied and entry.event == :deny(attempt)
     }
 }
 
@@ -106,12 +113,13 @@ pub fn Notice.about(
   standing_at_event: Standing,
   code: Code,
 ) -> Notice? {
-  claim (result is not none) == (entry.event is :recover(_) | :remove(..))
+  claim (result is not none) == (entry.event is :recover(_) | :remove(..) | :deny(_))
   claim if result is some(notice) { notice.is_about(number, entry, standing_at_event, code) }
 
   incident: Incident = match entry.event {
     :recover(attempt) => :recovery(attempt)
     :remove(_, remover) => :removal(remover)
+    :deny(attempt) => :ending(attempt, :denied)
     :open(..) | :add(..) | :vouch(..) | :confirm(_) | :suspect(_) => return none
   }
 
@@ -124,6 +132,12 @@ pub fn Notice.line(self, standing: Standing) -> Text {
   claim if standing is :doubtful | :gone or @standing_at_event is :doubtful | :gone {
     result == "NOTICE {@number} {@at} recovery bare"
       or result == "NOTICE {@number} {@at} removal bare"
+      or @incident is :ending(..)
+  }
+
+  // **Outcomes.** Every device gets the same line, which says only how which attempt ended.
+  claim if @incident is :ending(attempt, outcome) {
+    result == "NOTICE {@number} {@at} {outcome.name} {attempt}"
   }
 
   // An established device gets the details, and one that may object gets its code.
@@ -138,6 +152,7 @@ pub fn Notice.line(self, standing: Standing) -> Text {
       :recovery(_) => result == "NOTICE {@number} {@at} recovery object {@code}"
       :removal(remover) =>
         result == "NOTICE {@number} {@at} removal object {@code}{events.by_phrase(remover)}"
+      :ending(..) => true
     }
   }
 
@@ -147,6 +162,7 @@ pub fn Notice.line(self, standing: Standing) -> Text {
       :recovery(_) => (@standing_at_event is :established and standing is :established)
         or result == "NOTICE {@number} {@at} recovery bare"
       :removal(_) => result == "NOTICE {@number} {@at} removal bare"
+      :ending(..) => true
     }
   }
 
@@ -157,6 +173,7 @@ pub fn Notice.line(self, standing: Standing) -> Text {
     (:recovery(_), :bare) => "{heading} recovery bare"
     (:removal(remover), :object) => "{heading} removal object {@code}{events.by_phrase(remover)}"
     (:removal(_), :full | :bare) => "{heading} removal bare"
+    (:ending(attempt, outcome), _) => "{heading} {outcome.name} {attempt}"
   }
 }
 
@@ -179,10 +196,12 @@ pub proof fn code_is_hidden(notice: Notice, standing: Standing, other: Code) {
 pub fn Notice.check_objection(self, standing: Standing, code: Code) {
   // **Objections.** One is accepted exactly when its device is being offered that code.
   claim succeeds
-    == (standing is :may_object
+    == (@incident is :recovery(_) | :removal(_)
+      and standing is :may_object
       and @standing_at_event is :established | :may_object
       and code == @code)
 
+  if @incident is :ending(..) { fail Refusal.no_chance }
   if disclosure(@standing_at_event, standing) is not :object { fail Refusal.no_chance }
   if not values.is_same_code(code, @code) { fail Refusal.wrong_code }
 }

@@ -83,6 +83,7 @@ fn parse_record(words: [Str], at: Moment?) -> Request {
     ["REMOVE", _, device, "BY", remover] => :remove(parse_name(device), parse_name(remover))
     ["CONFIRM", _, device] => :confirm(parse_name(device))
     ["SUSPECT", _, device] => :suspect(parse_name(device))
+    ["DENY", _, attempt] => :deny(parse_number(attempt))
     else => fail Refusal.unknown
   }
 

@@ -14,6 +14,8 @@ pub type Refusal =
   | full        // The account has its quota of devices or vouches.
   | future      // The event's time hasn't come yet.
   | order       // The event's time is before that of the account's latest event.
+  | no_attempt  // That event isn't an attempt on the account.
+  | ended       // The attempt has been granted or denied already.
   | no_chance   // The device has no such notice, or may not object to it or dispute it now.
   | wrong_code  // That isn't the notice's objection code.
 

@@ -1,10 +1,10 @@
 // The saved data, and the rules that every change to it has to follow.
-part proofs/privacy
+part attempts, proofs/privacy
 
 import server/saved_state
 import server/store
 import ./accounts { Account }
-import ./events { Entry, Event, Number }
+import ./events { Entry, Event, Number, Outcome }
 import ./notices { Notice, Recipient }
 import ./refusal { Refusal }
 import ./trust { Standing }
@@ -41,6 +41,7 @@ pub type State {
   history: store.Table<(Name, Number), Entry, store.OnDisk> = store.Table(),
   notices: Notices = store.Table(),
   objections: store.Table<Int, Objection, store.OnDisk, ObjectionIndexes> = store.Table(),
+  outcomes: store.Table<(Name, Number), Outcome, store.OnDisk> = store.Table(),  // by attempt
 }
 
 pub State is store.Tables
@@ -74,6 +75,10 @@ pub State is saved_state.Stored {
     kept_objections =
       tx.keeps_rule("an objection is never changed or removed", objections_are_fixed)
     proved require kept_objections
+
+    outcomes_are_fixed = after.outcomes.all_old_rows(before.outcomes, _ => false)
+    kept_outcomes = tx.keeps_rule("an outcome is never changed or removed", outcomes_are_fixed)
+    proved require kept_outcomes
 
     removals_are_told = after.accounts.all_changes(before.accounts, (name, was, now) => {
       old_account = was else return true
@@ -179,7 +184,8 @@ pub fn State.record(
     succeeds
       == ((event is :open(..) or old @accounts.row(name) is not none)
         and (if stated_time is some(at) { was.allows_date(at, now) })
-        and accounts.accepts(was.devices, event))
+        and accounts.accepts(was.devices, event)
+        and (if event is :deny(attempt) { (old self).is_open(name, attempt) }))
   }
 
   // **No hiding.** Whoever is behind it, and whatever they did first, a device that's on an account
@@ -213,6 +219,7 @@ pub fn State.record(
 
   entry = Entry { at: account.time_of_next_event(stated_time, now), event }
   account.apply(entry)
+  if event is :deny(attempt) { @deny(name, attempt) }
 
   number = account.event_count
   audience = notices.audience(account, entry)

@@ -1,11 +1,18 @@
 // These tests break each rule in `State.rules` on purpose, which `State.record` never does.
 import ./examples { add, after, day, key_hash }
 
-// Returns whether the rules allow this edit, to an account whose laptop has been removed.
+const attempt: Event = :recover(events.Attempt { contact: "thief@example.com", origin: "Lisbon" })
+
+// Returns whether the rules allow this edit. Ann's laptop has been removed, and Bo has had an
+// attempt denied.
 fn is_allowed(make_edit: fn(edit State) fails Refusal) -> Bool {
   var before = State {}
   for event in [:open("phone", key_hash("phone")), add("laptop", none), :remove("laptop", none)] {
     _ = before.record("ann", event, none, day(0))
+  }
+
+  for event in [:open("phone", key_hash("phone")), attempt, :deny(2)] {
+    _ = before.record("bo", event, none, day(0))
   }
 
   before.objections.insert(1, Objection { at: day(0), account: "ann", device: "laptop", event: 3 })
@@ -26,7 +33,6 @@ test "a device can't be removed without a notice" {
 }
 
 test "an attempt can't be saved without a notice for each device, even a recently removed one" {
-  attempt: Event = :recover(events.Attempt { contact: "thief@example.com", origin: "Lisbon" })
   expect is_allowed(state => { _ = state.record("ann", attempt, none, day(0)) })
 
   left_out = each("phone", "laptop")
@@ -48,4 +54,9 @@ test "no event, notice or objection can be removed" {
   expect not is_allowed(state => state.objections.remove(1))
   expect not is_allowed(state => state.history.remove(("ann", 3)))
   expect not is_allowed(state => state.notices.remove(("ann", "laptop", 3)))
+}
+
+test "an outcome can't be changed or removed" {
+  expect not is_allowed(state => state.outcomes.put(("bo", 2), :granted))
+  expect not is_allowed(state => state.outcomes.remove(("bo", 2)))
 }

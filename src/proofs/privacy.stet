@@ -2,30 +2,30 @@
 // code.
 part of state
 
-type Outcome<T> = replied(T) | refused(Refusal)
+type Reply<T> = replied(T) | refused(Refusal)
 
-fn outcome<T>(f: fn() -> T fails Refusal) -> Outcome<T> {
+fn reply_of<T>(f: fn() -> T fails Refusal) -> Reply<T> {
   :replied(f() catch refusal { return :refused(refusal) })
 }
 
 // All that a device can learn about one event: its notice, and the replies to an objection and to a
 // dispute.
-data View { lines: Outcome<List<Text>>?, objection: Outcome<Bool>, dispute: Outcome<Bool> }
+data View { lines: Reply<List<Text>>?, objection: Reply<Bool>, dispute: Reply<Bool> }
 
 fn view_of(state: State, who: SignedIn, number: Number, guess: Code, clock: Moment) -> View {
   var draft = copy state, other_draft = copy state
   View {
     lines: if state.notice(who, number) is some(notice) {
-      outcome(() => state.lines_for(who, [notice], clock))
+      reply_of(() => state.lines_for(who, [notice], clock))
     } else {
       none
     },
-    objection: outcome(() => {
+    objection: reply_of(() => {
       // allow(lost-edit): Only the reply matters here.
       draft.object(who, number, guess, clock)
       true
     }),
-    dispute: outcome(() => {
+    dispute: reply_of(() => {
       // allow(lost-edit): Only the reply matters here.
       other_draft.dispute(who, number, clock)
       true
@@ -53,6 +53,7 @@ spec fn look_alike(a: State, b: State, who: SignedIn, number: Number, clock: Mom
           and match (entry.event, other_entry.event) {
             (:recover(attempt), :recover(other)) => if may_see_details { attempt == other }
             (:remove(_, remover), :remove(_, other)) => if may_see_code { remover == other }
+            (:deny(_), _) => entry.event == other_entry.event
             else => false
           }
       }
