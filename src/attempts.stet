@@ -1,5 +1,89 @@
-// How recovery attempts end.
+// What holds a recovery attempt up, and how it ends.
 part of state
+
+const waiting_period = 72h
+
+// The most holds that are listed for one attempt.
+const max_holds_listed = 10
+
+// A standing objection, by its number in OBJECTIONS.
+pub data Hold { objection: Int, device: Name }
+
+pub type Status = ended(Outcome) | held(List<Hold>) | waiting | ready
+
+pub data ListedAttempt { number: Number, at: Moment, status: Status }
+
+// ## Holds
+
+fn suspects_in(account: Account) -> Set<Name> {
+  Set.of(account.devices.filter_map(device => if device.is_suspect { device.name } else { none }))
+}
+
+// Returns the earliest of the standing objections to that event.
+fn State.holds_from(self, name: Name, event: Number, suspects: Set<Name>) -> List<Hold> {
+  var holds = List<Hold>()
+  for row in @objections.all_with_key(it => it.event, (name, event)) {
+    hold = Hold { objection: row.key(), device: row.value().device }
+    if not suspects.has(hold.device) { holds.push(hold) }
+    if holds.size == max_holds_listed { break }
+  }
+
+  holds
+}
+
+// These hold each of the account's attempts that has no outcome.
+fn State.holds_from_removals(self, name: Name, suspects: Set<Name>) -> List<Hold> {
+  removals = @history.all_with_key(it => it.removal, name).keys()
+  earliest(removals.flat_map(key => @holds_from(name, key.1, suspects)))
+}
+
+fn earliest(take holds: List<Hold>) -> List<Hold> {
+  holds.sort_by(hold => hold.objection)
+  holds.truncate(max_holds_listed)
+  holds
+}
+
+// ## Listing
+
+pub fn State.attempts_after(self, name: Name, after: Number, clock: Moment) -> List<ListedAttempt> {
+  account = @account(name)
+  suspects = suspects_in(account)
+  from_removals = @holds_from_removals(name, suspects)
+  page = @history.all_by(it => it.attempt).under(name).after((name, after)).limit(page_size)
+  page.map(row => {
+    (number, at) = (row.key().1, row.value().at)
+    status: Status = match @outcomes.get((name, number)) {
+      some(outcome) => :ended(outcome)
+      none => open_status(
+        earliest(from_removals + @holds_from(name, number, suspects)),
+        waited: account.current_time(clock) - at,
+      )
+    }
+
+    ListedAttempt { number, at, status }
+  })
+}
+
+fn open_status(take holds: List<Hold>, waited: Duration) -> Status {
+  if not holds.is_empty() {
+    :held(holds)
+  } else if waited < waiting_period {
+    :waiting
+  } else {
+    :ready
+  }
+}
+
+pub fn Status.describe(self) -> Text {
+  match self {
+    :ended(outcome) => outcome.name
+    :held(holds) => "held {holds.map(it => "{it.objection}:{it.device}").join(" ")}"
+    :waiting => "waiting"
+    :ready => "ready"
+  }
+}
+
+// ## Outcomes
 
 // Whether that event is an attempt on this account, and has no outcome yet.
 spec fn State.is_open(self, name: Name, attempt: Number) -> Bool {

@@ -53,6 +53,12 @@ fn respond(request: Request) -> Text {
       entries = store.read_state(database.state(), state => state.history_after(account, after))
       listing(entries.map(((number, entry)) => "{number} {entry.describe()}"))
     }
+    :attempts(account, after) => {
+      clock = Clock.now()
+      attempts =
+        store.read_state(database.state(), state => state.attempts_after(account, after, clock))
+      listing(attempts.map(it => "{it.number} {it.at} {it.status.describe()}"))
+    }
     :objections(after) => {
       objections = store.read_state(database.state(), state => state.objections_after(after))
       listing(objections.map(((id, it)) => "{id} {it.at} {it.account} {it.device} {it.event}"))

@@ -574,8 +574,10 @@ test "the team makes room for a device by marking and removing another, in eithe
 
 fn code_in(notice: Str) -> Text { notice.words().get(5) else panic("the notice has no code") }
 
-// Lists the objections, without their times.
-fn objections(request: Str = "OBJECTIONS") -> List<Text> {
+fn objections(request: Str = "OBJECTIONS") -> List<Text> { untimed_listing(request) }
+
+// Returns a listing's lines, without their times.
+fn untimed_listing(request: Str) -> List<Text> {
   feed(request).lines()[1..].map(line => {
     words = line.words().list()
     "{words[0]} {words[2..].join(" ")}"
@@ -718,6 +720,94 @@ test "an outcome is told to those who would hear of an attempt then, and none ca
     move_clock(30 * 24h)
     close("laptop")
     expect gist(listen("laptop", after: 5)) == ["6 removal bare", "8 denied 4"]
+  })
+}
+
+// ## Holds
+
+fn attempts(request: Str = "ATTEMPTS ann") -> List<Text> { untimed_listing(request) }
+
+// A listening device is removed by the thief, and objects to that.
+fn remove_over_objection(device: Str, number: Int) {
+  expect feed("REMOVE ann {device} BY thief") == "OK {number} {device}=object"
+  expect send(device, "OBJECT {number} {code_in(receive(device))}") == "OK"
+}
+
+test "an account's attempts are listed a page at a time" {
+  with_old_attempt(() => {
+    expect feed("OPEN anna phone {key_of("anna")}") == "OK 1"
+    expect feed("ATTEMPTS anna") == "OK 0"
+    _ = feed("RECOVER anna anna@example.com Oslo")
+    expect feed("ATTEMPTS ann") == "OK 1\n4 2027-02-25T00:00:00.000Z ready"
+    expect feed("ATTEMPTS nobody") == "ERR no_account"
+    expect feed("ATTEMPTS ann -1") == "ERR bad"
+
+    expect feed("DENY ann 4") == "OK 5 {told_to_all}"
+    feed_all(List.filled(101, Text(attempt)) + [addition("ann", "tablet")], last_number: 107)
+    expect attempts() == ["4 denied"] + List.filled_by(99, i => "{i + 6} waiting")
+    expect attempts("ATTEMPTS ann 104") == ["105 waiting", "106 waiting"]
+  })
+}
+
+test "a dispute holds its attempt until that very device is marked" {
+  with_old_attempt(() => {
+    expect send("laptop", "DISPUTE 4") == "OK"
+    expect feed("SUSPECT ann phone") == "OK 5"
+    expect send("laptop", "DISPUTE 4") == "ERR no_chance"
+    expect attempts() == ["4 held 1:laptop"]
+
+    expect feed("SUSPECT ann laptop") == "OK 6"
+    expect attempts() == ["4 ready"]
+  })
+}
+
+test "an objection to a removal holds earlier and later attempts, on its own account only" {
+  with_old_attempt(() => {
+    remove_over_objection("phone", 5)
+    expect feed(attempt) == "OK 6 phone=object laptop=full thief=bare"
+    expect gist(receive("laptop")) == ["6 {full_details}"]
+    expect send("laptop", "DISPUTE 6") == "OK"
+    expect attempts() == ["4 held 1:phone", "6 held 1:phone 2:laptop"]
+
+    expect feed("OPEN bo phone {key_of("bo")}") == "OK 1"
+    _ = feed("RECOVER bo bo@example.com Oslo")
+    expect attempts("ATTEMPTS bo") == ["2 waiting"]
+  })
+}
+
+test "an objection outlasts its device, and a held attempt can be denied" {
+  with_old_attempt(() => {
+    remove_over_objection("phone", 5)
+    move_clock(31 * 24h)
+    expect feed("DEVICES ann").contains("phone gone removed")
+    expect attempts() == ["4 held 1:phone"]
+
+    expect feed("DENY ann 4") == "OK 6 laptop=bare thief=bare"
+    expect receive("phone") == ""
+    expect attempts() == ["4 denied"]
+  })
+}
+
+test "the ten lowest of an attempt's standing objections are listed" {
+  with_server(() => {
+    expect feed("OPEN ann phone {key_of("phone")}") == "OK 1"
+    devices = List.filled_by(13, i => "t{i}")
+    for device in devices { _ = feed(addition("ann", device)) }
+    for device in devices { _ = feed("REMOVE ann {device}") }
+    expect feed(attempt).starts_with("OK 28 ")
+
+    // The last device to be removed objects first. That many, here and there, object to their
+    // removals, and the rest to the attempt.
+    to_removals = each(0, 6, 13)
+    for i, device in devices.reversed() {
+      notice = listen(device).lines()[if i * 5 % 13 < to_removals { 0 } else { 1 }]
+      expect send(device, "OBJECT {notice.words().list()[1]} {code_in(notice)}") == "OK"
+    }
+
+    holds = List.filled_by(13, i => "{i + 1}:t{12 - i}")
+    expect attempts() == ["28 held {holds[..10].join(" ")}"]
+    for device in ["t12", "t11"] { _ = feed("SUSPECT ann {device}") }
+    expect attempts() == ["28 held {holds[2..12].join(" ")}"]
   })
 }
 

@@ -17,6 +17,7 @@ pub type Request =
   | record(account: Name, event: Event, at: Moment?)
   | devices(account: Name)
   | history(account: Name, after: Number)
+  | attempts(account: Name, after: Number)
   | objections(after: Int)
 
 // What a listening device may send about one of its notices.
@@ -43,6 +44,8 @@ pub fn parse_request(line: [u8]) -> Request {
     ["DEVICES", account] => :devices(parse_name(account))
     ["HISTORY", account] => :history(parse_name(account), 0)
     ["HISTORY", account, after] => :history(parse_name(account), parse_number(after))
+    ["ATTEMPTS", account] => :attempts(parse_name(account), 0)
+    ["ATTEMPTS", account, after] => :attempts(parse_name(account), parse_number(after))
     ["OBJECTIONS"] => :objections(0)
     ["OBJECTIONS", after] => :objections(parse_number(after))
     ["AT", at, ..] => parse_record(words[2..], parse_time(at))

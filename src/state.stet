@@ -28,17 +28,27 @@ type Notices = store.Table<NoticeKey, SavedNotice, store.OnDisk>
 // order. They're numbered from 1, across all accounts.
 pub data Objection { at: Moment, account: Name, device: Name, event: Number }
 
-data ObjectionIndexes { notice: store.Index<NoticeKey> }
+data ObjectionIndexes { notice: store.Index<NoticeKey>, event: store.Index<(Name, Number)> }
 
 ObjectionIndexes is store.Indexes<Int, Objection> {
   fn add_keys(edit self, _id: Int, objection: Objection) {
     @notice.add_unique((objection.account, objection.device, objection.event))
+    @event.add((objection.account, objection.event))
+  }
+}
+
+data HistoryIndexes { attempt: store.Index<(Name, Number)>, removal: store.Index<Name> }
+
+HistoryIndexes is store.Indexes<(Name, Number), Entry> {
+  fn add_keys(edit self, key: (Name, Number), entry: Entry) {
+    if entry.event is :recover(_) { @attempt.add(key) }
+    if entry.event is :remove(..) { @removal.add(key.0) }
   }
 }
 
 pub type State {
   accounts: store.Table<Name, Account> = store.Table(),
-  history: store.Table<(Name, Number), Entry, store.OnDisk> = store.Table(),
+  history: store.Table<(Name, Number), Entry, store.OnDisk, HistoryIndexes> = store.Table(),
   notices: Notices = store.Table(),
   objections: store.Table<Int, Objection, store.OnDisk, ObjectionIndexes> = store.Table(),
   outcomes: store.Table<(Name, Number), Outcome, store.OnDisk> = store.Table(),  // by attempt
