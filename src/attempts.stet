@@ -24,7 +24,7 @@ fn State.holds_from(self, name: Name, event: Number, suspects: Set<Name>) -> Lis
   var holds = List<Hold>()
   for row in @objections.all_with_key(it => it.event, (name, event)) {
     hold = Hold { objection: row.key(), device: row.value().device }
-    if not suspects.has(hold.device) { holds.push(hold) }
+    if not suspects.has(hold.device) and not @lifts.has(hold.objection) { holds.push(hold) }
     if holds.size == max_holds_listed { break }
   }
 
@@ -83,7 +83,15 @@ pub fn Status.describe(self) -> Text {
   }
 }
 
-// ## Outcomes
+// ## The team's rulings
+
+spec fn State.allows_ruling(self, name: Name, event: Event) -> Bool {
+  match event {
+    :deny(attempt) => @is_open(name, attempt)
+    :lift(id) => @objections.row(id) is some(it) and it.account == name and @lifts.row(id) is none
+    else => true
+  }
+}
 
 // Whether that event is an attempt on this account, and has no outcome yet.
 spec fn State.is_open(self, name: Name, attempt: Number) -> Bool {
@@ -102,4 +110,11 @@ fn State.time_of_open_attempt(self, name: Name, attempt: Number) -> Moment {
 fn State.deny(edit self, name: Name, attempt: Number) {
   _ = @time_of_open_attempt(name, attempt)
   @outcomes.insert((name, attempt), :denied)
+}
+
+fn State.lift(edit self, name: Name, id: Int, by_event: Number) {
+  objection = @objections.get(id) else fail Refusal.no_objection
+  if objection.account != name { fail Refusal.no_objection }
+  if @lifts.has(id) { fail Refusal.exists }
+  @lifts.insert(id, by_event)
 }

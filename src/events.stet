@@ -15,6 +15,7 @@ pub type Event =
   | suspect(device: Name)
   | recover(Attempt)
   | deny(attempt: Number)
+  | lift(objection: Int)
 
 // An event's place in its account's history, counting from 1.
 pub type Number = Int
@@ -32,6 +33,7 @@ pub fn Entry.describe(self) -> Text {
     :suspect(device) => "suspect {device}"
     :recover(attempt) => "recover {attempt.contact} {attempt.origin}"
     :deny(attempt) => "deny {attempt}"
+    :lift(objection) => "lift {objection}"
   }
 
   "{@at} {what}"

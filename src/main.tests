@@ -758,6 +758,7 @@ test "a dispute holds its attempt until that very device is marked" {
 
     expect feed("SUSPECT ann laptop") == "OK 6"
     expect attempts() == ["4 ready"]
+    expect feed("LIFT ann 1") == "OK 7"
   })
 }
 
@@ -772,6 +773,11 @@ test "an objection to a removal holds earlier and later attempts, on its own acc
     expect feed("OPEN bo phone {key_of("bo")}") == "OK 1"
     _ = feed("RECOVER bo bo@example.com Oslo")
     expect attempts("ATTEMPTS bo") == ["2 waiting"]
+    expect feed("LIFT bo 1") == "ERR no_objection"
+
+    expect feed("LIFT ann 1") == "OK 7"
+    expect attempts() == ["4 ready", "6 held 2:laptop"]
+    expect feed("DENY ann 6") == "OK 8 {told_to_all}"
   })
 }
 
@@ -785,6 +791,26 @@ test "an objection outlasts its device, and a held attempt can be denied" {
     expect feed("DENY ann 4") == "OK 6 laptop=bare thief=bare"
     expect receive("phone") == ""
     expect attempts() == ["4 denied"]
+  })
+}
+
+test "a lifted objection stays listed, nobody is told, and repeating it doesn't revive it" {
+  with_old_attempt(() => {
+    expect send("laptop", "DISPUTE 4") == "OK"
+    listed = feed("OBJECTIONS")
+    expect feed("LIFT nobody 1") == "ERR no_account"
+    expect feed("AT 2027-02-24T00:00:00Z LIFT ann 9") == "ERR order"
+    for id in [0, 2] { expect feed("LIFT ann {id}") == "ERR no_objection" }
+
+    expect feed("AT 2027-02-26T00:00:00Z LIFT ann 1") == "OK 5"
+    for device in ["phone", "laptop", "thief"] { expect receive(device) == "" }
+    expect send("laptop", "DISPUTE 4") == "OK"
+
+    restart_after_power_loss()
+    expect feed("LIFT ann 1") == "ERR exists"
+    expect feed("HISTORY ann 4") == "OK 1\n5 2027-02-26T00:00:00.000Z lift 1"
+    expect feed("OBJECTIONS") == listed
+    expect attempts() == ["4 ready"]
   })
 }
 
@@ -806,7 +832,7 @@ test "the ten lowest of an attempt's standing objections are listed" {
 
     holds = List.filled_by(13, i => "{i + 1}:t{12 - i}")
     expect attempts() == ["28 held {holds[..10].join(" ")}"]
-    for device in ["t12", "t11"] { _ = feed("SUSPECT ann {device}") }
+    for event in ["SUSPECT ann t12", "LIFT ann 2"] { _ = feed(event) }
     expect attempts() == ["28 held {holds[2..12].join(" ")}"]
   })
 }

@@ -63,7 +63,7 @@ pub fn audience(account: Account, entry: Entry) -> List<Recipient> {
   match entry.event {
     :recover(_) | :deny(_) => everyone(account, entry.at).filter(it => it.standing is not :gone)
     :remove(removed, _) => everyone(account, entry.at).filter(it => it.device == removed)
-    :open(..) | :add(..) | :vouch(..) | :confirm(_) | :suspect(_) => []
+    :open(..) | :add(..) | :vouch(..) | :confirm(_) | :suspect(_) | :lift(_) => []
   }
 }
 
@@ -120,7 +120,7 @@ pub fn Notice.about(
     :recover(attempt) => :recovery(attempt)
     :remove(_, remover) => :removal(remover)
     :deny(attempt) => :ending(attempt, :denied)
-    :open(..) | :add(..) | :vouch(..) | :confirm(_) | :suspect(_) => return none
+    :open(..) | :add(..) | :vouch(..) | :confirm(_) | :suspect(_) | :lift(_) => return none
   }
 
   Notice { number, at: entry.at, incident, standing_at_event, code }

@@ -87,6 +87,7 @@ fn parse_record(words: [Str], at: Moment?) -> Request {
     ["CONFIRM", _, device] => :confirm(parse_name(device))
     ["SUSPECT", _, device] => :suspect(parse_name(device))
     ["DENY", _, attempt] => :deny(parse_number(attempt))
+    ["LIFT", _, objection] => :lift(parse_number(objection))
     else => fail Refusal.unknown
   }
 

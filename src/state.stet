@@ -52,6 +52,7 @@ pub type State {
   notices: Notices = store.Table(),
   objections: store.Table<Int, Objection, store.OnDisk, ObjectionIndexes> = store.Table(),
   outcomes: store.Table<(Name, Number), Outcome, store.OnDisk> = store.Table(),  // by attempt
+  lifts: store.Table<Int, Number, store.OnDisk> = store.Table(),  // the event, by objection
 }
 
 pub State is store.Tables
@@ -89,6 +90,10 @@ pub State is saved_state.Stored {
     outcomes_are_fixed = after.outcomes.all_old_rows(before.outcomes, _ => false)
     kept_outcomes = tx.keeps_rule("an outcome is never changed or removed", outcomes_are_fixed)
     proved require kept_outcomes
+
+    lifts_are_fixed = after.lifts.all_old_rows(before.lifts, _ => false)
+    kept_lifts = tx.keeps_rule("a lifted objection is never revived", lifts_are_fixed)
+    proved require kept_lifts
 
     removals_are_told = after.accounts.all_changes(before.accounts, (name, was, now) => {
       old_account = was else return true
@@ -195,7 +200,7 @@ pub fn State.record(
       == ((event is :open(..) or old @accounts.row(name) is not none)
         and (if stated_time is some(at) { was.allows_date(at, now) })
         and accounts.accepts(was.devices, event)
-        and (if event is :deny(attempt) { (old self).is_open(name, attempt) }))
+        and (old self).allows_ruling(name, event))
   }
 
   // **No hiding.** Whoever is behind it, and whatever they did first, a device that's on an account
@@ -229,9 +234,14 @@ pub fn State.record(
 
   entry = Entry { at: account.time_of_next_event(stated_time, now), event }
   account.apply(entry)
-  if event is :deny(attempt) { @deny(name, attempt) }
 
   number = account.event_count
+  match event {
+    :deny(attempt) => @deny(name, attempt)
+    :lift(objection) => @lift(name, objection, number)
+    :open(..) | :add(..) | :vouch(..) | :remove(..) | :confirm(_) | :suspect(_) | :recover(_) => {}
+  }
+
   audience = notices.audience(account, entry)
   save_notices(edit @notices, name, number, audience)
   @history.insert((name, number), entry)

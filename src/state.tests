@@ -4,7 +4,7 @@ import ./examples { add, after, day, key_hash }
 const attempt: Event = :recover(events.Attempt { contact: "thief@example.com", origin: "Lisbon" })
 
 // Returns whether the rules allow this edit. Ann's laptop has been removed, and Bo has had an
-// attempt denied.
+// attempt denied and an objection lifted.
 fn is_allowed(make_edit: fn(edit State) fails Refusal) -> Bool {
   var before = State {}
   for event in [:open("phone", key_hash("phone")), add("laptop", none), :remove("laptop", none)] {
@@ -16,6 +16,8 @@ fn is_allowed(make_edit: fn(edit State) fails Refusal) -> Bool {
   }
 
   before.objections.insert(1, Objection { at: day(0), account: "ann", device: "laptop", event: 3 })
+  before.objections.insert(2, Objection { at: day(0), account: "bo", device: "phone", event: 2 })
+  _ = before.record("bo", :lift(2), none, day(0))
 
   var changed = copy before, tx = saved_state.fake_tx("", day(0))
   make_edit(edit changed)
@@ -60,3 +62,5 @@ test "an outcome can't be changed or removed" {
   expect not is_allowed(state => state.outcomes.put(("bo", 2), :granted))
   expect not is_allowed(state => state.outcomes.remove(("bo", 2)))
 }
+
+test "a lifted objection can't be revived" { expect not is_allowed(state => state.lifts.remove(2)) }
