@@ -143,7 +143,7 @@ pub spec fn accepts(devices: [Device], event: Event) -> Bool {
       device.name == name and not device.is_suspect and not device.is_confirmed
     }
     :suspect(name) => any device in devices { device.name == name and not device.is_suspect }
-    :recover(_) | :deny(_) | :lift(_) => true
+    :recover(_) | :grant(_) | :deny(_) | :lift(_) => true
   }
 }
 
@@ -266,7 +266,7 @@ pub fn Account.apply(edit self, entry: Entry) {
       if @devices[position].is_suspect { fail Refusal.exists }
       @devices[position].is_suspect = true
     }
-    :recover(_) | :deny(_) | :lift(_) => {}
+    :recover(_) | :grant(_) | :deny(_) | :lift(_) => {}
   }
 
   @event_count += 1

@@ -15,6 +15,23 @@ pub data ListedAttempt { number: Number, at: Moment, status: Status }
 
 // ## Holds
 
+// Whether there's such an objection, and the team has neither lifted it nor marked its device.
+spec fn State.stands(self, id: Int) -> Bool {
+  @objections.row(id) is some(objection)
+    and @lifts.row(id) is none
+    and @accounts.row(objection.account) is some(account)
+    and not account.devices.any(device => device.name == objection.device and device.is_suspect)
+}
+
+// Whether this objection holds that attempt, if the attempt has no outcome.
+spec fn State.holds(self, id: Int, name: Name, attempt: Number) -> Bool {
+  @stands(id)
+    and @objections.row(id) is some(objection)
+    and objection.account == name
+    and (objection.event == attempt
+      or @history.row((name, objection.event))?.event is some(:remove(..)))
+}
+
 fn suspects_in(account: Account) -> Set<Name> {
   Set.of(account.devices.filter_map(device => if device.is_suspect { device.name } else { none }))
 }
@@ -99,12 +116,25 @@ spec fn State.is_open(self, name: Name, attempt: Number) -> Bool {
     and @outcomes.row((name, attempt)) is none
 }
 
+spec fn State.has_waited(self, name: Name, attempt: Number, at: Moment) -> Bool {
+  @history.row((name, attempt)) is some(entry) and at - entry.at >= 72h
+}
+
 // Returns when the attempt was made, and fails unless it can still be given an outcome.
 fn State.time_of_open_attempt(self, name: Name, attempt: Number) -> Moment {
   entry = @history.get((name, attempt)) else fail Refusal.no_attempt
   if entry.event is not :recover(_) { fail Refusal.no_attempt }
   if @outcomes.has((name, attempt)) { fail Refusal.ended }
   entry.at
+}
+
+// An objection holds it even if it was made after `at`, so no date gets a grant past one.
+fn State.grant(edit self, name: Name, attempt: Number, at: Moment, suspects: Set<Name>) {
+  waited = at - @time_of_open_attempt(name, attempt)
+  holds = @holds_from_removals(name, suspects) + @holds_from(name, attempt, suspects)
+  if not holds.is_empty() { fail Refusal.held }
+  if waited < waiting_period { fail Refusal.early }
+  @outcomes.insert((name, attempt), :granted)
 }
 
 fn State.deny(edit self, name: Name, attempt: Number) {

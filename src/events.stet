@@ -14,6 +14,7 @@ pub type Event =
   | confirm(device: Name)
   | suspect(device: Name)
   | recover(Attempt)
+  | grant(attempt: Number)
   | deny(attempt: Number)
   | lift(objection: Int)
 
@@ -32,6 +33,7 @@ pub fn Entry.describe(self) -> Text {
     :confirm(device) => "confirm {device}"
     :suspect(device) => "suspect {device}"
     :recover(attempt) => "recover {attempt.contact} {attempt.origin}"
+    :grant(attempt) => "grant {attempt}"
     :deny(attempt) => "deny {attempt}"
     :lift(objection) => "lift {objection}"
   }

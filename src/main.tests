@@ -685,13 +685,61 @@ test "an attempt is denied once, and every device is told the same" {
     restart_after_power_loss()
     expect feed("HISTORY ann 4") == "OK 1\n5 2027-02-25T00:00:00.000Z deny 4"
     expect feed("DEVICES ann") == devices
-    expect feed("DENY ann 4") == "ERR ended"
+    for verb in ["GRANT", "DENY"] { expect feed("{verb} ann 4") == "ERR ended" }
+  })
+}
+
+test "an attempt is granted once, and a late dispute is saved but changes nothing" {
+  with_old_attempt(() => {
+    devices = feed("DEVICES ann")
+    expect feed("GRANT ann 4") == "OK 5 {told_to_all}"
+    for device in ["phone", "laptop", "thief"] { expect gist(receive(device)) == ["5 granted 4"] }
+    expect untimed_listing("HISTORY ann 4") == ["5 grant 4"]
+    expect feed("DEVICES ann") == devices
+    expect feed("GRANT ann 5") == "ERR no_attempt"
+
+    expect send("phone", "DISPUTE 5") == "ERR no_chance"
+    expect send("phone", "DISPUTE 4") == "OK"
+    expect objections() == ["1 ann phone 4"]
+    expect attempts() == ["4 granted"]
+    for verb in ["GRANT", "DENY"] { expect feed("{verb} ann 4") == "ERR ended" }
+
+    _ = feed(attempt)
+    expect attempts() == ["4 granted", "6 waiting"]
+  })
+}
+
+test "an attempt can't be granted for 72 hours, but can be denied" {
+  with_old_attempt(() => {
+    expect feed("AT 2027-02-27T23:59:59.999Z GRANT ann 4") == "ERR early"
+    expect feed("AT 2027-02-28T00:00:00Z GRANT ann 4") == "OK 5 {told_to_all}"
+    expect feed(attempt).starts_with("OK 6 ")
+    expect attempts() == ["4 granted", "6 waiting"]
+    expect feed("GRANT ann 6") == "ERR early"
+    expect feed("AT 2027-03-09T00:00:00Z GRANT ann 6") == "ERR future"
+
+    expect feed("DENY ann 6") == "OK 7 {told_to_all}"
+    for device in ["phone", "laptop", "thief"] {
+      expect gist(receive(device)).last() == "7 denied 6"
+    }
+
+    expect attempts("ATTEMPTS ann 4") == ["6 denied"]
+    expect feed("GRANT ann 6") == "ERR ended"
+  })
+}
+
+test "setting the clock back doesn't make an attempt wait again" {
+  with_old_attempt(() => {
+    _ = feed(addition("ann", "tablet"))
+    move_clock(-48h)
+    expect attempts() == ["4 ready"]
+    expect feed("GRANT ann 4").starts_with("OK 6 ")
   })
 }
 
 test "an outcome is refused for its account or its date, and then unless it's for an attempt" {
   with_old_attempt(() => {
-    verb = "DENY"
+    verb = each("GRANT", "DENY")
     expect feed("{verb} ann four") == "ERR bad"
     expect feed("{verb} nobody 4") == "ERR no_account"
     expect feed("AT 2027-02-24T00:00:00Z {verb} ann 99") == "ERR order"
@@ -749,6 +797,28 @@ test "an account's attempts are listed a page at a time" {
   })
 }
 
+test "no date, removal or crash gets a grant past a dispute, until the team lifts it" {
+  with_old_attempt(() => {
+    expect send("laptop", "DISPUTE 4") == "OK"
+    expect attempts() == ["4 held 1:laptop"]
+    expect feed("GRANT ann 4") == "ERR held"
+    expect feed("AT 2027-02-28T00:00:00Z GRANT ann 4") == "ERR held"
+
+    expect feed("REMOVE ann laptop BY thief") == "OK 5 laptop=object"
+    restart_after_power_loss()
+    expect feed("GRANT ann 4") == "ERR held"
+
+    close("laptop")
+    code = code_in(listen("laptop"))
+    expect send("laptop", "DISPUTE 4") == "ERR no_chance"
+    expect feed("LIFT ann 1") == "OK 6"
+    expect feed("LIFT ann 1") == "ERR exists"
+    expect send("laptop", "OBJECT 4 {code}") == "OK"
+    expect feed("LIFT ann 2") == "ERR no_objection"
+    expect feed("GRANT ann 4") == "OK 7 {told_to_all}"
+  })
+}
+
 test "a dispute holds its attempt until that very device is marked" {
   with_old_attempt(() => {
     expect send("laptop", "DISPUTE 4") == "OK"
@@ -769,6 +839,7 @@ test "an objection to a removal holds earlier and later attempts, on its own acc
     expect gist(receive("laptop")) == ["6 {full_details}"]
     expect send("laptop", "DISPUTE 6") == "OK"
     expect attempts() == ["4 held 1:phone", "6 held 1:phone 2:laptop"]
+    for number in [4, 6] { expect feed("GRANT ann {number}") == "ERR held" }
 
     expect feed("OPEN bo phone {key_of("bo")}") == "OK 1"
     _ = feed("RECOVER bo bo@example.com Oslo")
@@ -787,6 +858,7 @@ test "an objection outlasts its device, and a held attempt can be denied" {
     move_clock(31 * 24h)
     expect feed("DEVICES ann").contains("phone gone removed")
     expect attempts() == ["4 held 1:phone"]
+    expect feed("GRANT ann 4") == "ERR held"
 
     expect feed("DENY ann 4") == "OK 6 laptop=bare thief=bare"
     expect receive("phone") == ""

@@ -22,13 +22,14 @@ pub data Recipient { device: Name, standing: Standing }
 
 // How much it's told of this event, if it reads its notice at once.
 pub fn Recipient.disclosure_of(self, event: Event) -> Disclosure {
-  if event is :deny(_) { :bare } else { disclosure(@standing, @standing) }
+  if event is :grant(_) | :deny(_) { :bare } else { disclosure(@standing, @standing) }
 }
 
 // `device` is as the event left it. Claims and the store's rules check `audience` against this.
 pub fn hears_of(device: Device, entry: Entry) -> Bool {
   match entry.event {
-    :recover(_) | :deny(_) => not (device.removed_at is some(at) and entry.at - at >= 30 * 24h)
+    :recover(_) | :grant(_) | :deny(_) =>
+      not (device.removed_at is some(at) and entry.at - at >= 30 * 24h)
     :remove(removed, _) => removed == device.name
     else => false
   }
@@ -43,7 +44,7 @@ pub fn audience(account: Account, entry: Entry) -> List<Recipient> {
 
   // **Attempts.** Every device hears of one, or of its outcome, unless it was removed 30 days or
   // more before.
-  claim if entry.event is :recover(_) | :deny(_) {
+  claim if entry.event is :recover(_) | :grant(_) | :deny(_) {
     every device in account.devices {
       if not (device.removed_at is some(at) and entry.at - at >= 30 * 24h) {
         result.any(it => it.device == device.name)
@@ -61,7 +62,8 @@ pub fn audience(account: Account, entry: Entry) -> List<Recipient> {
   }
 
   match entry.event {
-    :recover(_) | :deny(_) => everyone(account, entry.at).filter(it => it.standing is not :gone)
+    :recover(_) | :grant(_) | :deny(_) =>
+      everyone(account, entry.at).filter(it => it.standing is not :gone)
     :remove(removed, _) => everyone(account, entry.at).filter(it => it.device == removed)
     :open(..) | :add(..) | :vouch(..) | :confirm(_) | :suspect(_) | :lift(_) => []
   }
@@ -102,7 +104,8 @@ pub spec fn Notice.is_about(
     and match @incident {
       :recovery(attempt) => entry.event == :recover(attempt)
       :removal(remover) => entry.event is :remove(_, actual_remover) and actual_remover == remover
-      :ending(attempt, outcome) => outcome is :denied and entry.event == :deny(attempt)
+      :ending(attempt, :granted) => entry.event == :grant(attempt)
+      :ending(attempt, :denied) => entry.event == :deny(attempt)
     }
 }
 
@@ -113,12 +116,13 @@ pub fn Notice.about(
   standing_at_event: Standing,
   code: Code,
 ) -> Notice? {
-  claim (result is not none) == (entry.event is :recover(_) | :remove(..) | :deny(_))
+  claim (result is not none) == (entry.event is :recover(_) | :remove(..) | :grant(_) | :deny(_))
   claim if result is some(notice) { notice.is_about(number, entry, standing_at_event, code) }
 
   incident: Incident = match entry.event {
     :recover(attempt) => :recovery(attempt)
     :remove(_, remover) => :removal(remover)
+    :grant(attempt) => :ending(attempt, :granted)
     :deny(attempt) => :ending(attempt, :denied)
     :open(..) | :add(..) | :vouch(..) | :confirm(_) | :suspect(_) | :lift(_) => return none
   }

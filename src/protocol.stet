@@ -86,6 +86,7 @@ fn parse_record(words: [Str], at: Moment?) -> Request {
     ["REMOVE", _, device, "BY", remover] => :remove(parse_name(device), parse_name(remover))
     ["CONFIRM", _, device] => :confirm(parse_name(device))
     ["SUSPECT", _, device] => :suspect(parse_name(device))
+    ["GRANT", _, attempt] => :grant(parse_number(attempt))
     ["DENY", _, attempt] => :deny(parse_number(attempt))
     ["LIFT", _, objection] => :lift(parse_number(objection))
     else => fail Refusal.unknown

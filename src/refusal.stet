@@ -16,6 +16,8 @@ pub type Refusal =
   | order         // The event's time is before that of the account's latest event.
   | no_attempt    // That event isn't an attempt on the account.
   | ended         // The attempt has been granted or denied already.
+  | held          // A standing objection holds the attempt.
+  | early         // The attempt was made under 72 hours before the grant.
   | no_objection  // That isn't an objection on the account.
   | no_chance     // The device has no such notice, or may not object to it or dispute it now.
   | wrong_code    // That isn't the notice's objection code.

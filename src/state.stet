@@ -195,12 +195,25 @@ pub fn State.record(
 
   // **Recording.** An event is refused only for a listed reason. Otherwise it gets the next number
   // in its account's history, and changes that account as it says, and no other.
-  claim if (old self).is_valid() {
+  claim if (old self).is_valid() and event is not :grant(_) {
     succeeds
       == ((event is :open(..) or old @accounts.row(name) is not none)
         and (if stated_time is some(at) { was.allows_date(at, now) })
         and accounts.accepts(was.devices, event)
         and (old self).allows_ruling(name, event))
+  }
+
+  // **Granting.** It takes an open attempt that's 72 hours old, and then only a hold refuses it.
+  claim if (old self).is_valid() and event is :grant(attempt) {
+    is_due = old @accounts.row(name) is not none
+      and (if stated_time is some(at) { was.allows_date(at, now) })
+      and (old self).is_open(name, attempt)
+      and (old self).has_waited(name, attempt, expected.at)
+    if succeeds {
+      is_due
+    } else {
+      not is_due or any id: Int { (old self).holds(id, name, attempt) }
+    }
   }
 
   // **No hiding.** Whoever is behind it, and whatever they did first, a device that's on an account
@@ -237,6 +250,7 @@ pub fn State.record(
 
   number = account.event_count
   match event {
+    :grant(attempt) => @grant(name, attempt, entry.at, suspects_in(account))
     :deny(attempt) => @deny(name, attempt)
     :lift(objection) => @lift(name, objection, number)
     :open(..) | :add(..) | :vouch(..) | :remove(..) | :confirm(_) | :suspect(_) | :recover(_) => {}

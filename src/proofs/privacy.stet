@@ -53,7 +53,7 @@ spec fn look_alike(a: State, b: State, who: SignedIn, number: Number, clock: Mom
           and match (entry.event, other_entry.event) {
             (:recover(attempt), :recover(other)) => if may_see_details { attempt == other }
             (:remove(_, remover), :remove(_, other)) => if may_see_code { remover == other }
-            (:deny(_), _) => entry.event == other_entry.event
+            (:grant(_) | :deny(_), _) => entry.event == other_entry.event
             else => false
           }
       }
