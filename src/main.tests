@@ -1085,3 +1085,72 @@ test "a repeated dispute gets its OK only once the first is on disk" {
     expect objections() == ["1 ann laptop 4"]
   })
 }
+
+test "when a grant races with a denial and another grant, the attempt gets one outcome" {
+  with_old_attempt(() => {
+    verbs = ["GRANT", "DENY", "GRANT"]
+    for i in 0..3 { expect send("feed {i}", "FEED {token}") == "OK" }
+    replies =
+      simulate(only: [], () => tasks.map_index(3, i => send("feed {i}", "{verbs[i]} ann 4")))
+
+    expect replies.sorted() == ["ERR ended", "ERR ended", "OK 5 {told_to_all}"]
+    outcome = if replies[1] == "ERR ended" { "granted" } else { "denied" }
+    expect attempts() == ["4 {outcome}"]
+    expect gist(receive("phone")) == ["5 {outcome} 4"]
+  })
+}
+
+test "when a grant races with a dispute, the attempt is held exactly when the grant is refused" {
+  with_old_attempt(() => {
+    (reply, heard) = simulate(
+      only: [],
+      () => tasks.all(() => feed("GRANT ann 4"), () => send("laptop", "DISPUTE 4")),
+    )
+
+    lines = "{heard}\n{receive("laptop")}".trim().lines().sorted()
+    expect lines.last() == "OK" and objections() == ["1 ann laptop 4"]
+    if reply == "ERR held" {
+      expect attempts() == ["4 held 1:laptop"] and lines.size == 1
+    } else {
+      expect reply == "OK 5 {told_to_all}"
+      expect attempts() == ["4 granted"] and gist(lines[0]) == ["5 granted 4"]
+    }
+  })
+}
+
+test "a dispute that's still on its way to a slow disk holds a grant" {
+  with_old_attempt(() => {
+    set_disk_fault(:slow(700ms))
+    expect write_bytes("laptop", "DISPUTE 4\n", 100ms).bytes().is_empty()
+    expect feed("GRANT ann 4") == "ERR held"
+  })
+}
+
+test "whatever fails, a confirmed dispute holds its attempt" {
+  with_old_attempt(() => {
+    reply = simulate(() => send("laptop", "DISPUTE 4"))
+
+    sign_in_after_pending_saves()
+    is_saved = send("later feed", "OBJECTIONS") != "OK 0"
+    expect is_saved or reply != "OK"
+    expect send("later feed", "GRANT ann 4")
+      == if is_saved { "ERR held" } else { "OK 5 {told_to_all}" }
+  })
+}
+
+test "whatever fails, an attempt is granted exactly when that's told, and a confirmed grant is kept" {
+  with_old_attempt(() => {
+    reply = simulate(() => feed("GRANT ann 4"))
+
+    sign_in_after_pending_saves()
+    is_granted = send("later feed", "ATTEMPTS ann").ends_with("granted")
+    expect is_granted or not reply.starts_with("OK")
+    expect send("later feed", "DENY ann 4")
+      == if is_granted { "ERR ended" } else { "OK 5 {told_to_all}" }
+    for device in ["phone", "laptop", "thief"] {
+      close(device)
+      expect gist(listen(device, after: 4))
+        == [if is_granted { "5 granted 4" } else { "5 denied 4" }]
+    }
+  })
+}

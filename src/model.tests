@@ -1,5 +1,5 @@
-// Compares what devices are told with a slow, plain model, which is written from README.md's words
-// and calls none of the broker's rules.
+// Compares what devices and the team are told with a slow, plain model, which is written from
+// README.md's words and calls none of the broker's rules.
 import ./events { Attempt, Event }
 import ./examples { add, day, key_hash }
 import ./refusal { Refusal }
@@ -11,6 +11,7 @@ type Device = phone | laptop | tablet | watch | thief
 
 table Wait            | days: Int {
   a_day               | 1
+  two_days            | 2
   six_days            | 6
   a_week              | 7
   the_rest_of_a_month | 23
@@ -19,6 +20,17 @@ table Wait            | days: Int {
 // The accounts' devices have the same names and keys, so only the account tells them apart.
 type Owner = ann | anna
 
+// Which of the account's attempts or objections a step is about, or which of a device's notices.
+type Pick = first | middle | last
+
+fn Pick.among(self, numbers: [Int]) -> Int? {
+  numbers.get(match self {
+    :first => 0
+    :middle => numbers.size / 2
+    :last => numbers.size - 1
+  })
+}
+
 type Step =
   | add(Device, voucher: Device?)
   | vouch(Device, voucher: Device)
@@ -26,6 +38,10 @@ type Step =
   | confirm(Device)
   | suspect(Device)
   | recover
+  | grant(Pick)
+  | deny(Pick)
+  | lift(Pick)
+  | protest(Device, Pick)  // It objects to one notice, and disputes it.
   | wait(Wait)
   | object         // Every device objects to every event, with a right code and a wrong one.
   | dispute        // Every device disputes every event.
@@ -34,10 +50,13 @@ type Step =
 // The model starts again from the first fact after every step, so a longer run is slow.
 type Steps = List<Step> where it.size <= 40
 
-data Fact { day: Int, step: Step }
+// `target` is the number of the attempt or the objection that the step picked.
+data Fact { day: Int, step: Step, target: Int? }
+
+data Protest { id: Int, device: Device, event: Int }
 
 // One account. Its opening is event 1, so the fact at position 0 is event 2.
-type Model { owner: Owner, facts: List<Fact> = [], today: Int = 0 }
+type Model { owner: Owner, facts: List<Fact> = [], protests: List<Protest> = [], today: Int = 0 }
 
 fn Model.has(self, step: Step) -> Bool { @facts.any(fact => fact.step == step) }
 
@@ -75,7 +94,8 @@ fn Model.accepts(self, step: Step) -> Bool {
     :confirm(device) =>
       @has_device(device) and not @is_confirmed(device) and not @has(:suspect(device))
     :suspect(device) => @has_device(device) and not @has(step)
-    :recover | :wait(_) | :object | :dispute | :other_account => true
+    :grant(_) | :deny(_) | :lift(_) => @event(step) is some(event) and @refusal_of(event) is none
+    :recover | :protest(..) | :wait(_) | :object | :dispute | :other_account => true
   }
 }
 
@@ -114,24 +134,66 @@ fn attempt_at(owner: Owner, number: Int) -> Attempt {
   Attempt { contact: "{owner.name}-{number}@example.com", origin: "desk {number} of {owner.name}" }
 }
 
+fn Model.step_at(self, number: Int) -> Step? { @facts.get(number - 2)?.step }
+
+fn Model.numbers(self) -> List<Int> { List.filled_by(@next_number(), i => i + 1) }
+
+fn Model.attempts(self) -> List<Int> { @numbers().filter(it => @step_at(it) is some(:recover)) }
+
+fn Model.target_of(self, step: Step) -> Int? {
+  match step {
+    :grant(pick) | :deny(pick) => pick.among(@attempts())
+    :lift(pick) => pick.among(@protests.map(it => it.id))
+    else => none
+  }
+}
+
+fn Model.is_lifted(self, id: Int) -> Bool {
+  @facts.any(it => it.step is :lift(_) and it.target == id)
+}
+
+// What ATTEMPTS says of the attempt with this number.
+fn Model.status(self, number: Int) -> Text {
+  if @facts.any(it => it.step is :grant(_) and it.target == number) { return "granted" }
+  if @facts.any(it => it.step is :deny(_) and it.target == number) { return "denied" }
+
+  holding = @protests
+    .filter(it => not @is_lifted(it.id) and not @has(:suspect(it.device)))
+    .filter(it => it.event == number or @step_at(it.event) is some(:remove(..)))
+    .map(it => " {it.id}:{it.device.name}")
+  if not holding.is_empty() { return "held{holding.first_items(10).join("")}" }
+  if @today - @facts[number - 2].day < 3 { "waiting" } else { "ready" }
+}
+
+fn Model.refusal_of(self, ruling: Event) -> Refusal? {
+  match ruling {
+    :grant(number) | :deny(number) if not @attempts().has(number) => :no_attempt
+    :grant(number) | :deny(number) if @status(number)[..] is "granted" | "denied" => :ended
+    :grant(number) if @status(number).starts_with("held") => :held
+    :grant(number) if @status(number) == "waiting" => :early
+    :lift(id) if not @protests.any(it => it.id == id) => :no_objection
+    :lift(id) if @is_lifted(id) => :exists
+    else => none
+  }
+}
+
 // The notice of that event that the device would be sent today, with CODE for its code.
 fn Model.notice(self, device: Device, number: Int) -> Text? {
   fact = try @facts.get(number - 2)
   then = Model { owner: @owner, facts: copy @facts[..number - 1], today: fact.day }
   has_code = (then.is_established(device) or then.may_object(device)) and @may_object(device)
+  hears_of_attempts = then.is_present(device) or then.was_removed_recently(device)
   words = match fact.step {
     :recover if then.is_established(device) and @is_established(device) => {
       attempt = attempt_at(@owner, number)
       "recovery full {attempt.contact} {attempt.origin}"
     }
-    :recover if then.is_present(device) or then.was_removed_recently(device) => if has_code {
-      "recovery object CODE"
-    } else {
-      "recovery bare"
-    }
+    :recover if hears_of_attempts => if has_code { "recovery object CODE" } else { "recovery bare" }
     :remove(removed, _) if removed == device and not has_code => "removal bare"
     :remove(removed, none) if removed == device => "removal object CODE"
     :remove(removed, some(by)) if removed == device => "removal object CODE by {by.name}"
+    :grant(_) if hears_of_attempts => "granted {try fact.target}"
+    :deny(_) if hears_of_attempts => "denied {try fact.target}"
     else => return none
   }
 
@@ -154,7 +216,10 @@ fn Model.event(self, step: Step) -> Event? {
     :confirm(device) => :confirm(device.name)
     :suspect(device) => :suspect(device.name)
     :recover => :recover(attempt_at(@owner, @next_number()))
-    :wait(_) | :object | :dispute | :other_account => none
+    :grant(_) => :grant(try @target_of(step))
+    :deny(_) => :deny(try @target_of(step))
+    :lift(_) => :lift(try @target_of(step))
+    :protest(..) | :wait(_) | :object | :dispute | :other_account => none
   }
 }
 
@@ -186,7 +251,7 @@ fn Comparison.record(edit self, owner: Owner, step: Step) {
   expect (recorded is not none) == model.accepts(step)
 
   reply = recorded else return
-  @models[Int(owner)].facts.push(Fact { day: model.today, step })
+  @models[Int(owner)].facts.push(Fact { day: model.today, step, target: model.target_of(step) })
   hearers =
     Device.all.filter(device => @models[Int(owner)].notice(device, reply.number) is not none)
   expect reply.number == model.next_number()
@@ -216,10 +281,10 @@ fn Comparison.told_by_broker(edit self, model: Model, device: Device) -> List<Te
   }
 }
 
-fn Comparison.object_to_everything(edit self, model: Model, device: Device) {
+fn Comparison.object(edit self, model: Model, device: Device, numbers: [Int]) {
   who = @sign_in(model, device) else return
   now = day(model.today)
-  for number in 1..=model.next_number() {
+  for number in numbers {
     code = copy @codes.get((who.account, who.device, number)) else "a-guess"
     other_code = @codes.values().last_where(it => it != code) else "another-guess"
     expect @change(state => state.object(who, number, Code(other_code), now)) is none
@@ -227,25 +292,65 @@ fn Comparison.object_to_everything(edit self, model: Model, device: Device) {
     is_offered = model.notice(device, number) is some(line) and line.contains("CODE")
     is_accepted = @change(state => state.object(who, number, Code(code), now)) is not none
     expect is_accepted == is_offered
-    if is_offered { @note_objection(who, number, now) }
+    if is_offered { @note_objection(model, device, number) }
   }
 }
 
-fn Comparison.dispute_everything(edit self, model: Model, device: Device) {
+fn Comparison.dispute(edit self, model: Model, device: Device, numbers: [Int]) {
   who = @sign_in(model, device) else return
   now = day(model.today)
-  for number in 1..=model.next_number() {
+  for number in numbers {
     is_full = model.notice(device, number) is some(line) and line.contains(" full ")
     is_accepted = @change(state => state.dispute(who, number, now)) is not none
     expect is_accepted == is_full
-    if is_full { @note_objection(who, number, now) }
+    if is_full { @note_objection(model, device, number) }
   }
 }
 
-fn Comparison.note_objection(edit self, who: SignedIn, number: Int, now: Moment) {
-  objection = Objection { at: now, account: who.account, device: who.device, event: number }
-  is_repeated = @objections.any(it => Objection { ..it, at: now } == objection)
-  if not is_repeated { @objections.push(objection) }
+fn Comparison.protest(edit self, owner: Owner, device: Device, pick: Pick) {
+  model = copy @models[Int(owner)]
+  number =
+    pick.among(model.numbers().filter(it => model.notice(device, it) is not none)) else return
+  @object(model, device, [number])
+  @dispute(model, device, [number])
+}
+
+fn Comparison.note_objection(edit self, model: Model, device: Device, event: Int) {
+  edit protests = @models[Int(model.owner)].protests
+  if protests.any(it => it.device == device and it.event == event) { return }
+
+  @objections.push(Objection {
+    at: day(model.today),
+    account: model.owner.name,
+    device: device.name,
+    event,
+  })
+
+  protests.push(Protest { id: @objections.size, device, event })
+}
+
+fn Comparison.listed_attempts(self, model: Model) -> List<Text> {
+  var listed = List<Text>(), after = 0
+  loop {
+    page = @state.attempts_after(model.owner.name, after, day(model.today))
+    after = page.last()?.number else return listed
+    for it in page { listed.push("{it.number} {it.at} {it.status.describe()}") }
+  }
+}
+
+// Each is tried on a copy, and the objections include the other account's.
+fn Comparison.try_every_ruling(self, model: Model) {
+  var rulings = List.filled_by(@objections.size + 2, id => Event.lift(id))
+  for number in model.numbers() { rulings.extend([:grant(number), :deny(number)]) }
+  for ruling in rulings {
+    expect refusal_by(copy @state, model.owner, ruling, day(model.today))
+      == model.refusal_of(ruling)
+  }
+}
+
+fn refusal_by(take state: State, owner: Owner, event: Event, now: Moment) -> Refusal? {
+  _ = state.record(owner.name, event, none, now) catch reason { return reason }
+  none
 }
 
 fn Comparison.listed_objections(self) -> List<Objection> {
@@ -270,19 +375,26 @@ fn expect_agreement(steps: [Step]) {
     match step {
       :wait(wait) => for edit model in both.models { model.today += wait.days }
       :other_account => owner = if owner is :ann { :anna } else { :ann }
+      :protest(device, pick) => both.protest(owner, device, pick)
       else => both.record(owner, step)
     }
 
     for model in copy both.models {
       for device in Device.all {
         expect both.told_by_broker(model, device) == model.told(device)
-        if step is :object { both.object_to_everything(model, device) }
-        if step is :dispute { both.dispute_everything(model, device) }
+        if step is :object { both.object(model, device, model.numbers()) }
+        if step is :dispute { both.dispute(model, device, model.numbers()) }
       }
     }
 
     expect both.listed_objections() == both.objections
+    for model in both.models {
+      expect both.listed_attempts(model)
+        == model.attempts().map(it => "{it} {day(model.facts[it - 2].day)} {model.status(it)}")
+    }
   }
+
+  for model in both.models { both.try_every_ruling(model) }
 }
 
 test "from a new account, devices are told what the model says" (steps: Steps) {
@@ -317,4 +429,21 @@ test "after a takeover, devices object as the model says" (steps: Steps) {
     :other_account,
   ]
   expect_agreement(takeover + [:wait(:a_day)] + takeover + steps + [:object])
+}
+
+// And they seldom lift a hold, so each account starts with attempts that are held in both ways.
+test "attempts are held and ended as the model says" (steps: Steps) {
+  protests: List<Step> = [
+    :add(:laptop, :phone),
+    :add(:tablet, :phone),
+    :wait(:a_week),
+    :recover,
+    :recover,
+    :protest(:laptop, :first),
+    :remove(:tablet, none),
+    :protest(:tablet, :last),
+    :recover,
+    :other_account,
+  ]
+  expect_agreement(protests + protests + [:lift(:last), :wait(:two_days)] + steps)
 }
