@@ -78,6 +78,18 @@ def tell_everyone(feed):
             assert listener.read().split(" ", 3)[3] == expected
 
 
+# The owner's objection to a removal holds every attempt.
+def end_attempt(feed):
+    attempts = [line.split() for line in feed.listing(f"ATTEMPTS {ACCOUNT}")]
+    assert [words[2:] for words in attempts] == [["held", f"1:{name(0)}"]] * 100
+
+    first = attempts[0][0]
+    assert feed.ask(f"GRANT {ACCOUNT} {first}") == "ERR held"
+    assert feed.ask(f"LIFT {ACCOUNT} 1").startswith("OK")
+    assert feed.ask(f"GRANT {ACCOUNT} {first}") == "ERR early"
+    assert feed.ask(f"DENY {ACCOUNT} {first}").count("=bare") == DEVICES + DISMISSED
+
+
 def timed(step, *arguments):
     began = time.monotonic()
     step(*arguments)
@@ -104,6 +116,7 @@ try:
     assert owner.ask(f"OBJECT {removal} {code}") == "OK"
     [objection] = Client(f"FEED {TOKEN}").listing("OBJECTIONS")
     assert objection.split()[2:] == [ACCOUNT, name(0), str(removal)]
+    timed(end_attempt, Client(f"FEED {TOKEN}"))
 
     broker.terminate()
     assert broker.wait(10) == 0
