@@ -15,66 +15,76 @@ pub data ListedAttempt { number: Number, at: Moment, status: Status }
 
 // ## Holds
 
-// Whether there's such an objection, and the team has neither lifted it nor marked its device.
-spec fn State.stands(self, id: Int) -> Bool {
+// The prover doesn't know what an index on disk holds, so these two lookups are only tested.
+fn State.objections_to(self, name: Name, event: Number) -> List<Int> {
+  @objections.all_with_key(it => it.event, (name, event)).keys()
+}
+
+// These count against each of the account's attempts that has no outcome.
+fn State.objections_to_removals(self, name: Name) -> List<Int> {
+  removals = @history.all_with_key(it => it.removal, name).keys()
+  removals.flat_map(key => @objections_to(name, key.1)).sorted()
+}
+
+spec fn State.is_suspect(self, name: Name, device: Name) -> Bool {
+  @accounts.row(name) is some(account)
+    and any it in account.devices { it.name == device and it.is_suspect }
+}
+
+// Whether the team has neither lifted this objection, nor marked its device on that account.
+spec fn State.stands(self, name: Name, id: Int) -> Bool {
   @objections.row(id) is some(objection)
     and @lifts.row(id) is none
-    and @accounts.row(objection.account) is some(account)
-    and not account.devices.any(device => device.name == objection.device and device.is_suspect)
+    and not @is_suspect(name, objection.device)
 }
 
-// Whether this objection holds that attempt, if the attempt has no outcome.
-spec fn State.holds(self, id: Int, name: Name, attempt: Number) -> Bool {
-  @stands(id)
-    and @objections.row(id) is some(objection)
-    and objection.account == name
-    and (objection.event == attempt
-      or @history.row((name, objection.event))?.event is some(:remove(..)))
+fn State.suspects_on(self, name: Name) -> Set<Name> {
+  claim succeeds == (@accounts.row(name) is not none)
+  claim if succeeds {
+    every device: Name { result.has(device) == @is_suspect(name, device) }
+  }
+
+  Set.of(@account(name).devices.filter(it => it.is_suspect).map(it => it.name))
 }
 
-fn suspects_in(account: Account) -> Set<Name> {
-  Set.of(account.devices.filter_map(device => if device.is_suspect { device.name } else { none }))
-}
+// Returns the first few of these objections that still stand.
+fn State.holds_among(self, ids: [Int], suspects: Set<Name>) -> List<Hold> {
+  claim result.is_empty() == every id in ids {
+    @lifts.row(id) is not none or (@objections.row(id) is some(it) and suspects.has(it.device))
+  }
 
-// Returns the earliest of the standing objections to that event.
-fn State.holds_from(self, name: Name, event: Number, suspects: Set<Name>) -> List<Hold> {
   var holds = List<Hold>()
-  for row in @objections.all_with_key(it => it.event, (name, event)) {
-    hold = Hold { objection: row.key(), device: row.value().device }
-    if not suspects.has(hold.device) and not @lifts.has(hold.objection) { holds.push(hold) }
+  for id in ids {
+    if @lifts.has(id) { continue }
+
+    objection = @objections.get(id) else panic("it was just listed")
+    if not suspects.has(objection.device) {
+      holds.push(Hold { objection: id, device: objection.device })
+    }
+
     if holds.size == max_holds_listed { break }
   }
 
   holds
 }
 
-// These hold each of the account's attempts that has no outcome.
-fn State.holds_from_removals(self, name: Name, suspects: Set<Name>) -> List<Hold> {
-  removals = @history.all_with_key(it => it.removal, name).keys()
-  earliest(removals.flat_map(key => @holds_from(name, key.1, suspects)))
-}
-
-fn earliest(take holds: List<Hold>) -> List<Hold> {
-  holds.sort_by(hold => hold.objection)
-  holds.truncate(max_holds_listed)
-  holds
-}
-
 // ## Listing
 
 pub fn State.attempts_after(self, name: Name, after: Number, clock: Moment) -> List<ListedAttempt> {
-  account = @account(name)
-  suspects = suspects_in(account)
-  from_removals = @holds_from_removals(name, suspects)
+  now = @account(name).current_time(clock)
+  suspects = @suspects_on(name)
+
+  // These are sifted once, for the whole page.
+  to_removals = @holds_among(@objections_to_removals(name), suspects).map(it => it.objection)
   page = @history.all_by(it => it.attempt).under(name).after((name, after)).limit(page_size)
   page.map(row => {
     (number, at) = (row.key().1, row.value().at)
     status: Status = match @outcomes.get((name, number)) {
       some(outcome) => :ended(outcome)
-      none => open_status(
-        earliest(from_removals + @holds_from(name, number, suspects)),
-        waited: account.current_time(clock) - at,
-      )
+      none => {
+        against = (to_removals + @objections_to(name, number)).sorted()
+        open_status(@holds_among(against, suspects), waited: now - at)
+      }
     }
 
     ListedAttempt { number, at, status }
@@ -122,6 +132,9 @@ spec fn State.has_waited(self, name: Name, attempt: Number, at: Moment) -> Bool 
 
 // Returns when the attempt was made, and fails unless it can still be given an outcome.
 fn State.time_of_open_attempt(self, name: Name, attempt: Number) -> Moment {
+  claim succeeds == @is_open(name, attempt)
+  claim if succeeds { @history.row((name, attempt))?.at == result }
+
   entry = @history.get((name, attempt)) else fail Refusal.no_attempt
   if entry.event is not :recover(_) { fail Refusal.no_attempt }
   if @outcomes.has((name, attempt)) { fail Refusal.ended }
@@ -129,10 +142,16 @@ fn State.time_of_open_attempt(self, name: Name, attempt: Number) -> Moment {
 }
 
 // An objection holds it even if it was made after `at`, so no date gets a grant past one.
-fn State.grant(edit self, name: Name, attempt: Number, at: Moment, suspects: Set<Name>) {
+fn State.grant(edit self, name: Name, attempt: Number, at: Moment, against: [Int]) {
+  // **Holds.** A grant that's due is refused exactly when one of these objections still stands.
+  claim succeeds
+    == (old @accounts.row(name) is not none
+      and (old self).is_open(name, attempt)
+      and (old self).has_waited(name, attempt, at)
+      and not any id in against { (old self).stands(name, id) })
+
   waited = at - @time_of_open_attempt(name, attempt)
-  holds = @holds_from_removals(name, suspects) + @holds_from(name, attempt, suspects)
-  if not holds.is_empty() { fail Refusal.held }
+  if not @holds_among(against, @suspects_on(name)).is_empty() { fail Refusal.held }
   if waited < waiting_period { fail Refusal.early }
   @outcomes.insert((name, attempt), :granted)
 }

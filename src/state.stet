@@ -115,6 +115,8 @@ pub State is saved_state.Stored {
     if not tx.skips_proof {
       proved require if before.is_valid() { after.is_valid() }
       proved require after.has_earned_notices(before)
+      proved require after.has_earned_outcomes(before)
+      proved require if before.is_valid() { after.keeps_objections_standing(before) }
     }
   }
 }
@@ -132,6 +134,35 @@ spec fn State.has_earned_notices(self, before: State) -> Bool {
             and notices.hears_of(device, entry)
             and saved.standing_at_event == trust.standing_at(account.devices, position, entry.at)
         }
+    }
+  }
+}
+
+// The entry that this change added to the end of that account's history, if any.
+spec fn State.new_entry(self, before: State, name: Name) -> Entry? {
+  key = (name, (try @accounts.row(name)).event_count)
+  if before.history.row(key) is none { @history.row(key) } else { none }
+}
+
+// Whether each new outcome is an attempt's, by the team's ruling, and no grant is within 72 hours.
+spec fn State.has_earned_outcomes(self, before: State) -> Bool {
+  every key: (Name, Number) {
+    if before.outcomes.row(key) is none and @outcomes.row(key) is some(outcome) {
+      before.is_open(key.0, key.1) and @new_entry(before, key.0) is some(entry) and match outcome {
+        :granted => entry.event == :grant(key.1) and before.has_waited(key.0, key.1, entry.at)
+        :denied => entry.event == :deny(key.1)
+      }
+    }
+  }
+}
+
+// Whether each objection that stood still does, unless the team lifted it or marked its own device.
+spec fn State.keeps_objections_standing(self, before: State) -> Bool {
+  every id: Int {
+    if before.objections.row(id) is some(it) and before.stands(it.account, id) {
+      @stands(it.account, id)
+        or (@new_entry(before, it.account) is some(entry)
+          and (entry.event == :lift(id) or entry.event == :suspect(it.device)))
     }
   }
 }
@@ -203,7 +234,8 @@ pub fn State.record(
         and (old self).allows_ruling(name, event))
   }
 
-  // **Granting.** It takes an open attempt that's 72 hours old, and then only a hold refuses it.
+  // **Granting.** It takes an open attempt that's 72 hours old, and only an objection stops it
+  // then.
   claim if (old self).is_valid() and event is :grant(attempt) {
     is_due = old @accounts.row(name) is not none
       and (if stated_time is some(at) { was.allows_date(at, now) })
@@ -212,7 +244,7 @@ pub fn State.record(
     if succeeds {
       is_due
     } else {
-      not is_due or any id: Int { (old self).holds(id, name, attempt) }
+      not is_due or any id: Int { (old self).stands(name, id) }
     }
   }
 
@@ -239,6 +271,16 @@ pub fn State.record(
       and @accounts.differs_only_at(old @accounts, name)
   }
 
+  // **Rulings.** Each is saved as the team gave it, so it can't be given again.
+  claim if succeeds {
+    match event {
+      :grant(attempt) => @outcomes.row((name, attempt)) is some(:granted)
+      :deny(attempt) => @outcomes.row((name, attempt)) is some(:denied)
+      :lift(id) => @lifts.row(id) is not none
+      else => true
+    }
+  }
+
   var account = if event is :open(..) and not @accounts.has(name) {
     Account()
   } else {
@@ -250,7 +292,10 @@ pub fn State.record(
 
   number = account.event_count
   match event {
-    :grant(attempt) => @grant(name, attempt, entry.at, suspects_in(account))
+    :grant(attempt) => {
+      against = @objections_to_removals(name) + @objections_to(name, attempt)
+      @grant(name, attempt, entry.at, against)
+    }
     :deny(attempt) => @deny(name, attempt)
     :lift(objection) => @lift(name, objection, number)
     :open(..) | :add(..) | :vouch(..) | :remove(..) | :confirm(_) | :suspect(_) | :recover(_) => {}
