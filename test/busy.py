@@ -66,7 +66,8 @@ try:
     assert feed.ask(f"OPEN bo phone {key('phone')}") == "OK 1"
     last = fill_account(feed)
 
-    for request in ["OBJECT {last} a-guess", "OBJECT {last} {code}", "OBJECT bad words", None]:
+    objections = ["OBJECT {last} a-guess", "OBJECT {last} {code}", "OBJECT bad words"]
+    for request in [*objections, "DISPUTE {last}", None]:
         print(request or "replaying")
         puppets = repeating(request, last) if request else replaying()
         expect_prompt_feed(feed)
