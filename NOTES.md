@@ -1,7 +1,7 @@
 # Notes
 
 ## Open questions
-- **Should a dispute hold later attempts too?** Here it holds only its own, as the ticket says. So a thief can try again, and that attempt is ready in 72 hours unless it's disputed as well.
+- **Should a device that's established at a grant, but wasn't at its attempt, be told the contact?** The ticket says that it is, but rule 3 forbids that, and the ticket doesn't name the rule. So here it gets the bare notice and is listed as `bare`, whether it was doubtful at the attempt or joined later. Rule 3 also makes the notice bare for a device that's no longer established when it's sent. The cost is that an owner's new device isn't told where the account went. To tell it, rule 3 has to change.
 
 ## Rules that must always hold
 1. If my device is removed, it hears about it, whoever removed it, however long it's offline, and however many other devices are listening.
@@ -17,6 +17,8 @@
 11. No recovery is granted within 72 hours of its attempt, or over a standing objection that got `OK`, even after a crash.
 12. Only the team can end an objection. Nothing that a thief does releases a hold.
 13. An attempt has at most one outcome, which never changes.
+14. A grant's notice never names any contact but that of the attempt that was granted.
+15. Every device that would hear of an attempt at the time of a grant hears of that grant, even if it may not see the contact.
 
 ## Other rules
 - An attempt of over 2,048 bytes is saved, told and answered at once, even if its line never ends.
@@ -34,7 +36,8 @@
 - A device has one connection at a time, and a new one resets the old one.
 - An account's devices are served in turn, so a thief's can slow that account's others, but not the feed. A thief with many accounts can still slow the feed.
 - An objection to the same notice is saved once, however often it's sent, and whether by `OBJECT` or `DISPUTE`. It isn't an event in the history.
+- A dispute holds only its own attempt, since a later one may be the owner's.
 - An objection only holds attempts up. It restores and demotes nothing, since its device may be the thief's.
-- `OBJECT` or `DISPUTE` of a notice of a grant or a denial gets `ERR no_chance`.
-- A device that was told of a grant or a denial can still read which it was once it's `gone`.
+- `OBJECT` or `DISPUTE` of a notice of a grant or a denial gets `ERR no_chance`, even if the notice is full.
+- A device that was told of a grant or a denial can still read which it was once it's `gone`, but not the contact.
 - Nothing is ever deleted, including the contact details of old attempts.
