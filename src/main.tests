@@ -674,6 +674,8 @@ test "a dispute is saved as its device's one objection to that notice" {
 
 const told_to_all = "phone=bare laptop=bare thief=bare"
 
+const full_grant = "granted 4 to thief@example.com"
+
 test "an attempt is denied once, and every device is told the same" {
   with_old_attempt(() => {
     devices = feed("DEVICES ann")
@@ -693,7 +695,8 @@ test "an attempt is granted once, and a late dispute is saved but changes nothin
   with_old_attempt(() => {
     devices = feed("DEVICES ann")
     expect feed("GRANT ann 4") == "OK 5 {told_to_all}"
-    for device in ["phone", "laptop", "thief"] { expect gist(receive(device)) == ["5 granted 4"] }
+    for device in ["phone", "laptop"] { expect gist(receive(device)) == ["5 {full_grant}"] }
+    expect gist(receive("thief")) == ["5 granted 4"]
     expect untimed_listing("HISTORY ann 4") == ["5 grant 4"]
     expect feed("DEVICES ann") == devices
     expect feed("GRANT ann 5") == "ERR no_attempt"
@@ -768,6 +771,108 @@ test "an outcome is told to those who would hear of an attempt then, and none ca
     move_clock(30 * 24h)
     close("laptop")
     expect gist(listen("laptop", after: 5)) == ["6 removal bare", "8 denied 4"]
+  })
+}
+
+// ## Where a grant went
+
+fn listen_again(device: Str, after: Int) -> Text {
+  close(device)
+  listen(device, after)
+}
+
+test "a grant's notice is the same after a crash, and can't be objected to in either form" {
+  with_old_attempt(() => {
+    expect feed("GRANT ann 4").starts_with("OK 5 ")
+    line = receive("phone")
+    expect gist(line) == ["5 {full_grant}"]
+
+    restart_after_power_loss()
+    for device in ["phone", "laptop"] { expect listen_again(device, after: 4) == line }
+    expect gist(listen_again("thief", after: 4)) == ["5 granted 4"]
+    for device in ["phone", "thief"] {
+      for protest in ["DISPUTE 5", "OBJECT 5 a-guess"] {
+        expect send(device, protest) == "ERR no_chance"
+      }
+    }
+
+    expect objections() == []
+    expect untimed_listing("HISTORY ann 4") == ["5 grant 4"]
+    expect attempts() == ["4 granted"]
+  })
+}
+
+const eighty_hours_ago = "AT 2027-02-25T16:00:00Z"
+
+test "each grant names its own attempt's contact" {
+  with_old_attempt(() => {
+    _ = feed("{eighty_hours_ago} RECOVER ann ann@example.org Porto")
+    for number in [4, 5] { _ = feed("GRANT ann {number}") }
+    expect gist(receive("laptop"))[1..] == ["6 {full_grant}", "7 granted 5 to ann@example.org"]
+  })
+}
+
+test "a grant's contact is cleaned and cut as the history shows it" {
+  with_old_attempt(() => {
+    for details in ["", "{"a".repeat(400)} Porto", "a\u{1b}b@example.com Porto"] {
+      _ = feed("{eighty_hours_ago} RECOVER ann {details}")
+    }
+
+    for number in 5..=7 { _ = feed("GRANT ann {number}") }
+    expect gist(receive("phone"))[3..] == [
+      "8 granted 5 to -",
+      "9 granted 6 to {"a".repeat(317)}...",
+      "10 granted 7 to a?b@example.com",
+    ]
+  })
+}
+
+test "a removed device hears of a grant, with no contact and no code" {
+  with_old_attempt(() => {
+    _ = feed("REMOVE ann laptop BY thief")
+    code = code_in(receive("laptop"))
+    expect feed("GRANT ann 4").starts_with("OK 6 ")
+    expect gist(receive("phone")) == ["6 {full_grant}"]
+    expect gist(receive("laptop")) == ["6 granted 4"]
+    expect send("laptop", "OBJECT 6 {code}") == "ERR no_chance"
+  })
+}
+
+test "a device that was doubtful at a grant never gets the contact from it" {
+  with_old_attempt(() => {
+    expect feed("SUSPECT ann phone") == "OK 5"
+    expect feed("GRANT ann 4") == "OK 6 phone=bare laptop=bare thief=bare"
+    line = receive("laptop")
+    expect gist(line) == ["6 granted 4"]
+    for device in ["phone", "thief"] { expect receive(device) == line }
+
+    expect feed("CONFIRM ann laptop") == "OK 7"
+    expect listen_again("laptop", after: 5) == line
+  })
+}
+
+test "a device that settled or joined after an attempt hears of its grant, but not the contact" {
+  with_old_attempt(() => {
+    expect feed("VOUCH ann thief BY phone") == "OK 5"
+    expect feed("{addition("ann", "tablet")} BY phone") == "OK 6"
+    move_clock(7 * 24h)
+    expect feed("DEVICES ann").ends_with("thief established\ntablet established")
+
+    expect feed("GRANT ann 4").starts_with("OK 7 ")
+    expect gist(receive("phone")) == ["7 {full_grant}"]
+    expect gist(receive("thief")) == ["7 granted 4"]
+    expect gist(listen("tablet")) == ["7 granted 4"]
+  })
+}
+
+test "a device that has been demoted or removed since a grant doesn't get the contact" {
+  with_old_attempt(() => {
+    _ = feed("GRANT ann 4")
+    _ = feed(each("SUSPECT ann phone", "SUSPECT ann laptop", "REMOVE ann laptop"))
+    expect gist(listen_again("laptop", after: 4))[0] == "5 granted 4"
+
+    move_clock(30 * 24h)
+    expect gist(listen_again("laptop", after: 4))[0] == "5 granted 4"
   })
 }
 
@@ -1096,7 +1201,8 @@ test "when a grant races with a denial and another grant, the attempt gets one o
     expect replies.sorted() == ["ERR ended", "ERR ended", "OK 5 {told_to_all}"]
     outcome = if replies[1] == "ERR ended" { "granted" } else { "denied" }
     expect attempts() == ["4 {outcome}"]
-    expect gist(receive("phone")) == ["5 {outcome} 4"]
+    expect gist(receive("phone"))
+      == [if outcome == "granted" { "5 {full_grant}" } else { "5 denied 4" }]
   })
 }
 
@@ -1113,7 +1219,7 @@ test "when a grant races with a dispute, the attempt is held exactly when the gr
       expect attempts() == ["4 held 1:laptop"] and lines.size == 1
     } else {
       expect reply == "OK 5 {told_to_all}"
-      expect attempts() == ["4 granted"] and gist(lines[0]) == ["5 granted 4"]
+      expect attempts() == ["4 granted"] and gist(lines[0]) == ["5 {full_grant}"]
     }
   })
 }
@@ -1149,8 +1255,8 @@ test "whatever fails, an attempt is granted exactly when that's told, and a conf
       == if is_granted { "ERR ended" } else { "OK 5 {told_to_all}" }
     for device in ["phone", "laptop", "thief"] {
       close(device)
-      expect gist(listen(device, after: 4))
-        == [if is_granted { "5 granted 4" } else { "5 denied 4" }]
+      grant = if device == "thief" { "granted 4" } else { full_grant }
+      expect gist(listen(device, after: 4)) == [if is_granted { "5 {grant}" } else { "5 denied 4" }]
     }
   })
 }

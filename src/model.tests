@@ -177,10 +177,20 @@ fn Model.refusal_of(self, ruling: Event) -> Refusal? {
   }
 }
 
+// The account as that event left it.
+fn Model.as_of(self, number: Int) -> Model {
+  Model { owner: @owner, facts: copy @facts[..number - 1], today: @facts[number - 2].day }
+}
+
+// NOTES.md's rule 3.
+fn Model.may_see_contact(self, device: Device, attempt: Int) -> Bool {
+  @as_of(attempt).is_established(device) and @is_established(device)
+}
+
 // The notice of that event that the device would be sent today, with CODE for its code.
 fn Model.notice(self, device: Device, number: Int) -> Text? {
   fact = try @facts.get(number - 2)
-  then = Model { owner: @owner, facts: copy @facts[..number - 1], today: fact.day }
+  then = @as_of(number)
   has_code = (then.is_established(device) or then.may_object(device)) and @may_object(device)
   hears_of_attempts = then.is_present(device) or then.was_removed_recently(device)
   words = match fact.step {
@@ -192,6 +202,11 @@ fn Model.notice(self, device: Device, number: Int) -> Text? {
     :remove(removed, _) if removed == device and not has_code => "removal bare"
     :remove(removed, none) if removed == device => "removal object CODE"
     :remove(removed, some(by)) if removed == device => "removal object CODE by {by.name}"
+    :grant(_)
+      if fact.target is some(attempt)
+        and then.is_established(device)
+        and @may_see_contact(device, attempt) =>
+          "granted {attempt} to {attempt_at(@owner, attempt).contact}"
     :grant(_) if hears_of_attempts => "granted {try fact.target}"
     :deny(_) if hears_of_attempts => "denied {try fact.target}"
     else => return none
@@ -446,4 +461,20 @@ test "attempts are held and ended as the model says" (steps: Steps) {
     :other_account,
   ]
   expect_agreement(protests + protests + [:lift(:last), :wait(:two_days)] + steps)
+}
+
+// The tablet settles between the two attempts, and the watch joins after both.
+test "a grant's contact is told as the model says" (steps: Steps) {
+  attempts: List<Step> = [
+    :add(:laptop, :phone),
+    :wait(:a_week),
+    :add(:tablet, :laptop),
+    :recover,
+    :wait(:a_week),
+    :recover,
+    :add(:watch, :phone),
+    :wait(:a_week),
+    :other_account,
+  ]
+  expect_agreement(attempts + attempts + [:grant(:first)] + steps + [:grant(:middle)])
 }

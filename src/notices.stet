@@ -1,12 +1,12 @@
 // Decides who hears of an event, and how much each is told.
 import ./accounts { Account, Device }
-import ./events { Attempt, Entry, Event, Number, Outcome }
+import ./events { Attempt, Entry, Event, Number }
 import ./refusal { Refusal }
 import ./trust { Standing }
-import ./values { Code, Name }
+import ./values { Code, Contact, Name }
 
 pub type Disclosure =
-  | full    // It has the attempt's contact details and origin.
+  | full    // It has the attempt's contact, and its origin too unless it's of a grant.
   | object  // It has an objection code, and no contact details.
   | bare    // It only says what kind of thing happened, and when.
 
@@ -16,6 +16,17 @@ pub table disclosure(at_event: Standing, at_reading: Standing) -> Disclosure {
   :established                | :established => :full
   :established or :may_object | :may_object  => :object
   _                           | _            => :bare
+}
+
+// A grant's notice repeats its attempt's contact, so it's limited by the standing at the attempt
+// too. That's none for a device that didn't hear of the attempt.
+pub table grant_disclosure(
+  at_attempt: Standing?,
+  at_grant: Standing,
+  at_reading: Standing,
+) -> Disclosure {
+  some(:established) | :established | :established => :full
+  _                  | _            | _            => :bare
 }
 
 pub data Recipient { device: Name, standing: Standing }
@@ -77,8 +88,15 @@ fn everyone(account: Account, at: Moment) -> List<Recipient> {
   })
 }
 
+// What one device's notice of a grant needs from the attempt that was granted.
+pub data Granted { contact: Contact, standing_at_attempt: Standing? }
+
 // What a notice is about.
-pub type Incident = recovery(Attempt) | removal(remover: Name?) | ending(attempt: Number, Outcome)
+pub type Incident =
+  | recovery(Attempt)
+  | removal(remover: Name?)
+  | grant(attempt: Number, Granted)
+  | denial(attempt: Number)
 
 // All that one device could be told of one event. Only `line` decides how much of it is.
 pub type Notice {
@@ -96,6 +114,7 @@ pub spec fn Notice.is_about(
   entry: Entry,
   standing_at_event: Standing,
   code: Code,
+  granted: Granted?,
 ) -> Bool {
   @number == number
     and @at == entry.at
@@ -104,26 +123,29 @@ pub spec fn Notice.is_about(
     and match @incident {
       :recovery(attempt) => entry.event == :recover(attempt)
       :removal(remover) => entry.event is :remove(_, actual_remover) and actual_remover == remover
-      :ending(attempt, :granted) => entry.event == :grant(attempt)
-      :ending(attempt, :denied) => entry.event == :deny(attempt)
+      :grant(attempt, facts) => entry.event == :grant(attempt) and granted == facts
+      :denial(attempt) => entry.event == :deny(attempt)
     }
 }
 
-// Returns none if it isn't the kind of event that devices hear of.
+// Returns none if it isn't the kind of event that devices hear of. Only a grant needs `granted`.
 pub fn Notice.about(
   number: Number,
   entry: Entry,
   standing_at_event: Standing,
   code: Code,
+  granted: Granted?,
 ) -> Notice? {
   claim (result is not none) == (entry.event is :recover(_) | :remove(..) | :grant(_) | :deny(_))
-  claim if result is some(notice) { notice.is_about(number, entry, standing_at_event, code) }
+  claim if result is some(notice) {
+    notice.is_about(number, entry, standing_at_event, code, granted)
+  }
 
   incident: Incident = match entry.event {
     :recover(attempt) => :recovery(attempt)
     :remove(_, remover) => :removal(remover)
-    :grant(attempt) => :ending(attempt, :granted)
-    :deny(attempt) => :ending(attempt, :denied)
+    :grant(attempt) => :grant(attempt, granted else panic("a grant comes with its attempt"))
+    :deny(attempt) => :denial(attempt)
     :open(..) | :add(..) | :vouch(..) | :confirm(_) | :suspect(_) | :lift(_) => return none
   }
 
@@ -136,12 +158,22 @@ pub fn Notice.line(self, standing: Standing) -> Text {
   claim if standing is :doubtful | :gone or @standing_at_event is :doubtful | :gone {
     result == "NOTICE {@number} {@at} recovery bare"
       or result == "NOTICE {@number} {@at} removal bare"
-      or @incident is :ending(..)
+      or (@incident is :grant(attempt, _) and result == "NOTICE {@number} {@at} granted {attempt}")
+      or @incident is :denial(_)
   }
 
-  // **Outcomes.** Every device gets the same line, which says only how which attempt ended.
-  claim if @incident is :ending(attempt, outcome) {
-    result == "NOTICE {@number} {@at} {outcome.name} {attempt}"
+  // **Denials.** Every device gets the same line, which says only which attempt was denied.
+  claim if @incident is :denial(attempt) { result == "NOTICE {@number} {@at} denied {attempt}" }
+
+  // **Grants.** The contact is added just for a device that's established at all three times.
+  claim if @incident is :grant(attempt, granted) {
+    if granted.standing_at_attempt is some(:established)
+        and @standing_at_event is :established
+        and standing is :established {
+      result == "NOTICE {@number} {@at} granted {attempt} to {granted.contact}"
+    } else {
+      result == "NOTICE {@number} {@at} granted {attempt}"
+    }
   }
 
   // An established device gets the details, and one that may object gets its code.
@@ -156,7 +188,7 @@ pub fn Notice.line(self, standing: Standing) -> Text {
       :recovery(_) => result == "NOTICE {@number} {@at} recovery object {@code}"
       :removal(remover) =>
         result == "NOTICE {@number} {@at} removal object {@code}{events.by_phrase(remover)}"
-      :ending(..) => true
+      :grant(..) | :denial(_) => true
     }
   }
 
@@ -166,7 +198,7 @@ pub fn Notice.line(self, standing: Standing) -> Text {
       :recovery(_) => (@standing_at_event is :established and standing is :established)
         or result == "NOTICE {@number} {@at} recovery bare"
       :removal(_) => result == "NOTICE {@number} {@at} removal bare"
-      :ending(..) => true
+      :grant(..) | :denial(_) => true
     }
   }
 
@@ -177,7 +209,13 @@ pub fn Notice.line(self, standing: Standing) -> Text {
     (:recovery(_), :bare) => "{heading} recovery bare"
     (:removal(remover), :object) => "{heading} removal object {@code}{events.by_phrase(remover)}"
     (:removal(_), :full | :bare) => "{heading} removal bare"
-    (:ending(attempt, outcome), _) => "{heading} {outcome.name} {attempt}"
+    (:grant(attempt, granted), _) => match grant_disclosure(
+      granted.standing_at_attempt, @standing_at_event, standing,
+    ) {
+      :full => "{heading} granted {attempt} to {granted.contact}"
+      :object | :bare => "{heading} granted {attempt}"
+    }
+    (:denial(attempt), _) => "{heading} denied {attempt}"
   }
 }
 
@@ -205,7 +243,7 @@ pub fn Notice.check_objection(self, standing: Standing, code: Code) {
       and @standing_at_event is :established | :may_object
       and code == @code)
 
-  if @incident is :ending(..) { fail Refusal.no_chance }
+  if @incident is :grant(..) | :denial(_) { fail Refusal.no_chance }
   if disclosure(@standing_at_event, standing) is not :object { fail Refusal.no_chance }
   if not values.is_same_code(code, @code) { fail Refusal.wrong_code }
 }

@@ -5,7 +5,7 @@ import server/saved_state
 import server/store
 import ./accounts { Account }
 import ./events { Entry, Event, Number, Outcome }
-import ./notices { Notice, Recipient }
+import ./notices { Granted, Notice, Recipient }
 import ./refusal { Refusal }
 import ./trust { Standing }
 import ./values { Code, KeyHash, Name }
@@ -450,7 +450,23 @@ fn State.save_objection(edit self, who: SignedIn, event: Number, now: Moment) {
 spec fn State.is_own_notice(self, who: SignedIn, notice: Notice) -> Bool {
   @notices.row((who.account, who.device, notice.number)) is some(saved)
     and @history.row((who.account, notice.number)) is some(entry)
-    and notice.is_about(notice.number, entry, saved.standing_at_event, saved.code)
+    and notice.is_about(
+      notice.number,
+      entry,
+      saved.standing_at_event,
+      saved.code,
+      @saved_facts_of_grant(who, entry.event),
+    )
+}
+
+// For a grant, this is the contact of that very attempt, and this device's own standing at it.
+spec fn State.saved_facts_of_grant(self, who: SignedIn, event: Event) -> Granted? {
+  :grant(number) = event else return none
+  :recover(attempt) = (try @history.row((who.account, number))).event else return none
+  Granted {
+    contact: attempt.contact,
+    standing_at_attempt: @notices.row((who.account, who.device, number))?.standing_at_event,
+  }
 }
 
 pub fn State.has_notice_after(self, who: SignedIn, after: Number) -> Bool {
@@ -495,5 +511,20 @@ fn State.notice(self, who: SignedIn, number: Number) -> Notice? {
 
   saved = try @notices.get((who.account, who.device, number))
   entry = @history.get((who.account, number)) else panic("a notice is saved with its event")
-  Notice.about(number, entry, saved.standing_at_event, saved.code)
+  granted = if entry.event is :grant(attempt) { @granted(who, attempt) } else { none }
+  Notice.about(number, entry, saved.standing_at_event, saved.code, granted)
+}
+
+fn State.granted(self, who: SignedIn, number: Number) -> Granted {
+  some(:recover(attempt)) =
+    @history.get((who.account, number))?.event else panic("only an attempt can be granted")
+  Granted {
+    contact: attempt.contact,
+    standing_at_attempt: @standing_at_event(who.account, who.device, number),
+  }
+}
+
+// Returns none if the device didn't hear of that event.
+fn State.standing_at_event(self, name: Name, device: Name, event: Number) -> Standing? {
+  @notices.get((name, device, event))?.standing_at_event
 }

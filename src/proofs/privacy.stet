@@ -53,12 +53,33 @@ spec fn look_alike(a: State, b: State, who: SignedIn, number: Number, clock: Mom
           and match (entry.event, other_entry.event) {
             (:recover(attempt), :recover(other)) => if may_see_details { attempt == other }
             (:remove(_, remover), :remove(_, other)) => if may_see_code { remover == other }
-            (:grant(_) | :deny(_), _) => entry.event == other_entry.event
+            (:grant(attempt), _) => entry.event == other_entry.event
+              and agree_on_granted(a, b, who, attempt, may_see_details)
+            (:deny(_), _) => entry.event == other_entry.event
             else => false
           }
       }
       else => false
     }
+}
+
+// The origin may always differ. So may the contact, unless the device was established at the
+// attempt too.
+spec fn agree_on_granted(
+  a: State,
+  b: State,
+  who: SignedIn,
+  number: Number,
+  may_see_details: Bool,
+) -> Bool {
+  key = (who.account, who.device, number)
+  then = a.notices.row(key)?.standing_at_event
+  b.notices.row(key)?.standing_at_event == then
+    and (if may_see_details and then is some(:established) {
+      a.history.row((who.account, number))?.event is some(:recover(attempt))
+        and b.history.row((who.account, number))?.event is some(:recover(other))
+        and attempt.contact == other.contact
+    })
 }
 
 // **Secrets.** Contact details, origins, removers and codes make no difference to a device that may
