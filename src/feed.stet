@@ -45,7 +45,7 @@ fn respond(request: Request) -> Text {
     :record(account, event, at) => {
       recorded =
         database.change(rules.no_caller(), (state, tx) => state.record(account, event, at, tx.now))
-      told = recorded.audience.map(it => " {it.device}={it.disclosure_of(event).name}")
+      told = recorded.audience.map(it => " {it.device}={it.disclosure.name}")
       "OK {recorded.number}{told.join("")}"
     }
     :devices(account) => listing(describe_devices(database.state().account(account), Clock.now()))

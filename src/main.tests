@@ -674,6 +674,8 @@ test "a dispute is saved as its device's one objection to that notice" {
 
 const told_to_all = "phone=bare laptop=bare thief=bare"
 
+const told_of_grant = "phone=full laptop=full thief=bare"
+
 const full_grant = "granted 4 to thief@example.com"
 
 test "an attempt is denied once, and every device is told the same" {
@@ -694,7 +696,7 @@ test "an attempt is denied once, and every device is told the same" {
 test "an attempt is granted once, and a late dispute is saved but changes nothing" {
   with_old_attempt(() => {
     devices = feed("DEVICES ann")
-    expect feed("GRANT ann 4") == "OK 5 {told_to_all}"
+    expect feed("GRANT ann 4") == "OK 5 {told_of_grant}"
     for device in ["phone", "laptop"] { expect gist(receive(device)) == ["5 {full_grant}"] }
     expect gist(receive("thief")) == ["5 granted 4"]
     expect untimed_listing("HISTORY ann 4") == ["5 grant 4"]
@@ -715,7 +717,7 @@ test "an attempt is granted once, and a late dispute is saved but changes nothin
 test "an attempt can't be granted for 72 hours, but can be denied" {
   with_old_attempt(() => {
     expect feed("AT 2027-02-27T23:59:59.999Z GRANT ann 4") == "ERR early"
-    expect feed("AT 2027-02-28T00:00:00Z GRANT ann 4") == "OK 5 {told_to_all}"
+    expect feed("AT 2027-02-28T00:00:00Z GRANT ann 4") == "OK 5 {told_of_grant}"
     expect feed(attempt).starts_with("OK 6 ")
     expect attempts() == ["4 granted", "6 waiting"]
     expect feed("GRANT ann 6") == "ERR early"
@@ -783,7 +785,7 @@ fn listen_again(device: Str, after: Int) -> Text {
 
 test "a grant's notice is the same after a crash, and can't be objected to in either form" {
   with_old_attempt(() => {
-    expect feed("GRANT ann 4").starts_with("OK 5 ")
+    expect feed("GRANT ann 4") == "OK 5 {told_of_grant}"
     line = receive("phone")
     expect gist(line) == ["5 {full_grant}"]
 
@@ -831,7 +833,7 @@ test "a removed device hears of a grant, with no contact and no code" {
   with_old_attempt(() => {
     _ = feed("REMOVE ann laptop BY thief")
     code = code_in(receive("laptop"))
-    expect feed("GRANT ann 4").starts_with("OK 6 ")
+    expect feed("GRANT ann 4") == "OK 6 phone=full laptop=bare thief=bare"
     expect gist(receive("phone")) == ["6 {full_grant}"]
     expect gist(receive("laptop")) == ["6 granted 4"]
     expect send("laptop", "OBJECT 6 {code}") == "ERR no_chance"
@@ -858,7 +860,7 @@ test "a device that settled or joined after an attempt hears of its grant, but n
     move_clock(7 * 24h)
     expect feed("DEVICES ann").ends_with("thief established\ntablet established")
 
-    expect feed("GRANT ann 4").starts_with("OK 7 ")
+    expect feed("GRANT ann 4") == "OK 7 phone=full laptop=full thief=bare tablet=bare"
     expect gist(receive("phone")) == ["7 {full_grant}"]
     expect gist(receive("thief")) == ["7 granted 4"]
     expect gist(listen("tablet")) == ["7 granted 4"]
@@ -920,7 +922,7 @@ test "no date, removal or crash gets a grant past a dispute, until the team lift
     expect feed("LIFT ann 1") == "ERR exists"
     expect send("laptop", "OBJECT 4 {code}") == "OK"
     expect feed("LIFT ann 2") == "ERR no_objection"
-    expect feed("GRANT ann 4") == "OK 7 {told_to_all}"
+    expect feed("GRANT ann 4") == "OK 7 phone=full laptop=bare thief=bare"
   })
 }
 
@@ -1198,11 +1200,15 @@ test "when a grant races with a denial and another grant, the attempt gets one o
     replies =
       simulate(only: [], () => tasks.map_index(3, i => send("feed {i}", "{verbs[i]} ann 4")))
 
-    expect replies.sorted() == ["ERR ended", "ERR ended", "OK 5 {told_to_all}"]
-    outcome = if replies[1] == "ERR ended" { "granted" } else { "denied" }
+    (outcome, told, notice) = if replies[1] == "ERR ended" {
+      ("granted", told_of_grant, full_grant)
+    } else {
+      ("denied", told_to_all, "denied 4")
+    }
+
+    expect replies.sorted() == ["ERR ended", "ERR ended", "OK 5 {told}"]
     expect attempts() == ["4 {outcome}"]
-    expect gist(receive("phone"))
-      == [if outcome == "granted" { "5 {full_grant}" } else { "5 denied 4" }]
+    expect gist(receive("phone")) == ["5 {notice}"]
   })
 }
 
@@ -1218,9 +1224,25 @@ test "when a grant races with a dispute, the attempt is held exactly when the gr
     if reply == "ERR held" {
       expect attempts() == ["4 held 1:laptop"] and lines.size == 1
     } else {
-      expect reply == "OK 5 {told_to_all}"
+      expect reply == "OK 5 {told_of_grant}"
       expect attempts() == ["4 granted"] and gist(lines[0]) == ["5 {full_grant}"]
     }
+  })
+}
+
+test "grants that race with each other each name their own attempt's contact" {
+  with_old_attempt(() => {
+    _ = feed("{eighty_hours_ago} RECOVER ann ann@example.org Porto")
+    expect send("other feed", "FEED {token}") == "OK"
+    replies = simulate(
+      only: [],
+      () => tasks.all(() => feed("GRANT ann 4"), () => send("other feed", "GRANT ann 5")),
+    )
+
+    (of_4, of_5) = if replies.0.starts_with("OK 6") { (6, 7) } else { (7, 6) }
+    expect replies == ("OK {of_4} {told_of_grant}", "OK {of_5} {told_of_grant}")
+    expect gist(receive("phone"))[1..]
+      == ["{of_4} {full_grant}", "{of_5} granted 5 to ann@example.org"].sorted()
   })
 }
 
@@ -1240,7 +1262,7 @@ test "whatever fails, a confirmed dispute holds its attempt" {
     is_saved = send("later feed", "OBJECTIONS") != "OK 0"
     expect is_saved or reply != "OK"
     expect send("later feed", "GRANT ann 4")
-      == if is_saved { "ERR held" } else { "OK 5 {told_to_all}" }
+      == if is_saved { "ERR held" } else { "OK 5 {told_of_grant}" }
   })
 }
 

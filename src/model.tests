@@ -267,11 +267,22 @@ fn Comparison.record(edit self, owner: Owner, step: Step) {
 
   reply = recorded else return
   @models[Int(owner)].facts.push(Fact { day: model.today, step, target: model.target_of(step) })
-  hearers =
-    Device.all.filter(device => @models[Int(owner)].notice(device, reply.number) is not none)
+  hearers = Device.all.filter_map(device => {
+    "{device.name}={amount_in(try @models[Int(owner)].notice(device, reply.number))}"
+  })
+
   expect reply.number == model.next_number()
-  expect reply.audience.map(it => Text(it.device)).sorted()
-    == hearers.map(it => Text(it.name)).sorted()
+  expect reply.audience.map(it => "{it.device}={it.disclosure.name}").sorted() == hearers.sorted()
+}
+
+fn amount_in(line: Str) -> Str {
+  if line.contains("@example.com") {
+    "full"
+  } else if line.contains("CODE") {
+    "object"
+  } else {
+    "bare"
+  }
 }
 
 // Notes the line's code, which has to be its own and never change, and writes CODE in its place.

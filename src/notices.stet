@@ -1,6 +1,6 @@
 // Decides who hears of an event, and how much each is told.
 import ./accounts { Account, Device }
-import ./events { Attempt, Entry, Event, Number }
+import ./events { Attempt, Entry, Number }
 import ./refusal { Refusal }
 import ./trust { Standing }
 import ./values { Code, Contact, Name }
@@ -30,11 +30,6 @@ pub table grant_disclosure(
 }
 
 pub data Recipient { device: Name, standing: Standing }
-
-// How much it's told of this event, if it reads its notice at once.
-pub fn Recipient.disclosure_of(self, event: Event) -> Disclosure {
-  if event is :grant(_) | :deny(_) { :bare } else { disclosure(@standing, @standing) }
-}
 
 // `device` is as the event left it. Claims and the store's rules check `audience` against this.
 pub fn hears_of(device: Device, entry: Entry) -> Bool {

@@ -5,7 +5,7 @@ import server/saved_state
 import server/store
 import ./accounts { Account }
 import ./events { Entry, Event, Number, Outcome }
-import ./notices { Granted, Notice, Recipient }
+import ./notices { Disclosure, Granted, Notice, Recipient }
 import ./refusal { Refusal }
 import ./trust { Standing }
 import ./values { Code, KeyHash, Name }
@@ -210,7 +210,10 @@ pub fn State.account(self, name: Name) -> Account {
   @accounts.get(name) else fail Refusal.no_account
 }
 
-pub data Recorded { number: Number, audience: List<Recipient> }
+// How much a device is told of an event, if it reads its notice at once.
+pub data Told { device: Name, disclosure: Disclosure }
+
+pub data Recorded { number: Number, audience: List<Told> }
 
 // Applies an event, adds it to the account's history, and saves its notices. It happened at
 // `stated_time` if there is one, and otherwise now. If this fails, discard the State.
@@ -305,7 +308,19 @@ pub fn State.record(
   save_notices(edit @notices, name, number, audience)
   @history.insert((name, number), entry)
   @accounts.put(name, account)
-  Recorded { number, audience }
+  Recorded { number, audience: audience.map(recipient => @told(name, recipient, event)) }
+}
+
+fn State.told(self, name: Name, recipient: Recipient, event: Event) -> Told {
+  Recipient { device, standing } = recipient
+  disclosure: Disclosure = match event {
+    :grant(attempt) =>
+      notices.grant_disclosure(@standing_at_event(name, device, attempt), standing, standing)
+    :deny(_) => :bare
+    else => notices.disclosure(standing, standing)
+  }
+
+  Told { device, disclosure }
 }
 
 fn save_notices(edit saved: Notices, name: Name, number: Number, audience: [Recipient]) {
