@@ -12,6 +12,9 @@ ACCOUNT, CONTACT, ORIGIN = "a" * 64, "c" * 320, "o" * 1000
 # Vouches from then have settled, and devices that were removed then still hear of attempts.
 TEN_DAYS_AGO = time.strftime("AT %Y-%m-%dT%H:%M:%SZ", time.gmtime(time.time() - 10 * 86400))
 
+# Those vouches had just settled, and an attempt from then can just be granted.
+THREE_DAYS_AGO = time.strftime("AT %Y-%m-%dT%H:%M:%SZ", time.gmtime(time.time() - 3 * 86400))
+
 
 def name(number):
     return str(number).rjust(64, "d")
@@ -58,15 +61,25 @@ def fill_account(feed):
     assert len(feed.listing(f"HISTORY {ACCOUNT}")) == 100
 
 
+# Each device on the chain is told the longest contact, and each dismissed one still hears.
+def grant_attempt(feed):
+    attempt = feed.ask(f"{THREE_DAYS_AGO} RECOVER {ACCOUNT} {CONTACT} {ORIGIN}").split()[1]
+    reply = feed.ask(f"GRANT {ACCOUNT} {attempt}")
+    assert (reply.count("=full"), reply.count("=bare")) == (DEVICES, DISMISSED)
+    for i in range(0, DEVICES + DISMISSED, 37):
+        expected = f"granted {attempt} to {CONTACT}" if i < DEVICES else f"granted {attempt}"
+        assert listen(i, attempt).read().split(" ", 3)[3] == expected
+
+
 # A suspect in the middle of the chain demotes the half that follows it.
 def tell_everyone(feed):
-    assert feed.ask(f"SUSPECT {ACCOUNT} {name(500)}").startswith("OK")
+    suspicion = int(feed.ask(f"SUSPECT {ACCOUNT} {name(500)}").removeprefix("OK "))
     standings = [line.split()[1] for line in feed.listing(f"DEVICES {ACCOUNT}")]
     assert standings == (
         ["established"] + ["doubtful"] * DISMISSED + ["established"] * 499 + ["doubtful"] * 500
     )
 
-    listeners = {i: listen(i) for i in range(500 - LISTENERS // 2, 500 + LISTENERS // 2)}
+    listeners = {i: listen(i, suspicion) for i in range(500 - LISTENERS // 2, 500 + LISTENERS // 2)}
     for _ in range(ATTEMPTS):
         told = feed.ask(f"RECOVER {ACCOUNT} {CONTACT} {ORIGIN}").split()[2:]
         assert len(told) == DEVICES + DISMISSED
@@ -78,9 +91,12 @@ def tell_everyone(feed):
             assert listener.read().split(" ", 3)[3] == expected
 
 
-# The owner's objection to a removal holds every attempt.
+# The owner's objection to a removal holds every attempt but the one that was granted.
 def end_attempt(feed):
-    attempts = [line.split() for line in feed.listing(f"ATTEMPTS {ACCOUNT}")]
+    granted, _, state = feed.listing(f"ATTEMPTS {ACCOUNT}")[0].split()
+    assert state == "granted"
+
+    attempts = [line.split() for line in feed.listing(f"ATTEMPTS {ACCOUNT} {granted}")]
     assert [words[2:] for words in attempts] == [["held", f"1:{name(0)}"]] * 100
 
     first = attempts[0][0]
@@ -100,6 +116,7 @@ broker = start()
 try:
     feed = Client(f"FEED {TOKEN}")
     timed(fill_account, feed)
+    timed(grant_attempt, feed)
     timed(tell_everyone, feed)
 
     # The account had no room for this remover, which mustn't hide the removal.
