@@ -284,6 +284,16 @@ pub fn State.record(
     }
   }
 
+  // **A grant's reply.** It lists a device as full exactly when that device was established at both
+  // the attempt and the grant, and otherwise as bare.
+  claim if succeeds and event is :grant(attempt) {
+    every it in result.audience {
+      is_trusted = @was_established_at(name, it.device, attempt)
+        and @was_established_at(name, it.device, result.number)
+      if is_trusted { it.disclosure is :full } else { it.disclosure is :bare }
+    }
+  }
+
   var account = if event is :open(..) and not @accounts.has(name) {
     Account()
   } else {
@@ -311,7 +321,18 @@ pub fn State.record(
   Recorded { number, audience: audience.map(recipient => @told(name, recipient, event)) }
 }
 
+spec fn State.was_established_at(self, name: Name, device: Name, event: Number) -> Bool {
+  @notices.row((name, device, event))?.standing_at_event is some(:established)
+}
+
 fn State.told(self, name: Name, recipient: Recipient, event: Event) -> Told {
+  claim result.device == recipient.device
+  claim if event is :grant(attempt) {
+    is_trusted =
+      @was_established_at(name, recipient.device, attempt) and recipient.standing is :established
+    if is_trusted { result.disclosure is :full } else { result.disclosure is :bare }
+  }
+
   Recipient { device, standing } = recipient
   disclosure: Disclosure = match event {
     :grant(attempt) =>
@@ -324,7 +345,10 @@ fn State.told(self, name: Name, recipient: Recipient, event: Event) -> Told {
 }
 
 fn save_notices(edit saved: Notices, name: Name, number: Number, audience: [Recipient]) {
-  claim every recipient in audience { saved.row((name, recipient.device, number)) is not none }
+  claim every recipient in audience {
+    saved.row((name, recipient.device, number))?.standing_at_event == recipient.standing
+  }
+
   claim adds_only_for(old saved, saved, name, number, audience)
 
   for recipient in audience {
