@@ -56,7 +56,7 @@ A chain may be just the device itself. So a suspect is doubtful, and so is a dev
 
 A notice is limited by its device's standing both at the event and when it's sent. It's full only if the device was established at both times. It has a code only if the device may object now, and wasn't doubtful then. Otherwise it's bare, as all of a `gone` device's old notices are.
 
-A grant or a denial is told to every device that would hear of an attempt at that time. That notice is the same whatever the device's standing, and nobody can object to it.
+A grant or a denial is told to every device that would hear of an attempt at that time, and nobody can object to it. A denial's notice is the same for all. A grant's is full, and names the attempt's contact but not its origin, for a device that was established at the attempt and at the grant, and still is when it's sent. It's bare for the rest, including a device that joined or became established after the attempt (NOTES.md, rule 3).
 
 ## What holds an attempt up
 A device objects with the code in its notice, or *disputes* an attempt whose notice would be full if it were sent now. Either is saved as an objection, once for each device and notice.
@@ -120,6 +120,7 @@ An attempt's state is the first of these that fits: `granted` or `denied`; `held
     NOTICE number time recovery bare
     NOTICE number time removal object code [by remover]
     NOTICE number time removal bare
+    NOTICE number time granted N to contact
     NOTICE number time granted N
     NOTICE number time denied N
 
@@ -127,7 +128,7 @@ An attempt's state is the first of these that fits: `granted` or `denied`; `held
 
 **Memory.** Every account is kept in memory, and connections may take half of it. Once three quarters are in use, new accounts get `ERR down`, and a large account's events may fail too. So keep the accounts under a quarter of the machine's memory, or of STET_MEMORY if that's set.
 
-**Older data.** The first start on data from before attempts had outcomes indexes the history and the objections, and requests wait meanwhile. That took half a second for 100,000 objections. The older build can't start on the data once a ruling has been saved.
+**Older data.** The first start on data from before attempts had outcomes indexes the history and the objections, and requests wait meanwhile. That took half a second for 100,000 objections. The older build can't start on the data once a ruling has been saved. Grants that were saved before their notices named a contact are told like new ones.
 
 **Errors.** src/refusal.stet explains most of the words, and a refused request changes nothing. The connection is closed after a refused first line, and after `unknown`, `long` (the line is), `busy` (try later) and `down`. Only a feed's is kept open until it stops sending, so another client that has sent more may see a reset. After `down` or no reply, the request may have been saved. It's safe to send it again, though a repeated `RECOVER` is told as a second attempt. A repeated `GRANT` gets `ERR ended` whichever way the attempt ended, so look in `ATTEMPTS` before going ahead.
 
@@ -158,9 +159,11 @@ The first and the last of those are also checked as the broker runs, and nothing
 
 **What a device is told** (src/notices.stet, src/state.stet, src/proofs/privacy.stet)
 - A device can sign in exactly when it gives the key that was saved for it, even after it's removed.
-- A page of notices holds only that device's, in order. Each has its own event's number, time and details, and is full, has a code or is bare just as "Who is told what" says, by that device's own standing then and now. One of a grant or a denial says just which it was, and of which attempt.
+- A page of notices holds only that device's, in order. Each has its own event's number, time and details, and is full, has a code or is bare just as "Who is told what" says, by that device's own standing then and now. One of a denial says just which attempt was denied.
+- A grant's notice says which attempt was granted, and can name only that attempt's contact. It does so exactly when its device was established at the attempt and at the grant, and still is.
+- A device in a grant's reply is full exactly when it was established at both the attempt and the grant, and is otherwise bare. That the reply leaves no device out is only tested.
 - An objection is accepted exactly when its device may object to that notice, and gives that notice's code. A dispute is accepted exactly when that notice would be full. Each can save nothing but that objection.
-- A notice, and the reply to any `OBJECT` or `DISPUTE`, is the same whatever the contact and the origin are, unless the device was established then and still is. It's the same whatever the code and the remover are, unless the device may object to it. Neither depends on another device's notices, or on another account.
+- A notice, and the reply to any `OBJECT` or `DISPUTE`, is the same whatever the contact and the origin are, unless the device was established at the attempt and still is. A grant's never depends on the origin. It's the same whatever the code and the remover are, unless the device may object to it. Neither depends on another device's notices, or on another account.
 
 ### Where the proofs stop
 They begin at a parsed request and end at the lines to send. They cover the calls that return, and trust the store's tables. Some rely on names being unique, which is proved of a new store and of every change, but isn't checked in saved files. They say nothing of timing, and a notice's number does show how many events its account has had.
@@ -175,4 +178,4 @@ The rest is only tested:
 - That a device gets a connection when the broker is full, and that a thief's devices can't push out their account's oldest, use up the memory or hold up the feed. In a fast flood of silent connections, a client may get `ERR busy`, and nearly always does if its first line comes 20 ms late, so keep the broker on a network that you trust.
 - That what was confirmed survives a crash.
 
-The tests compare two accounts' notices, objections, attempts and rulings with a plain model, and cleaned details with another, compare what doubtful devices are sent under different secrets, and simulate races, crashes and disk faults. The scripts in test/ run the built program on the largest account, on 20,979 objections, on an older build's data, with more devices than it has connections or memory for, and under floods of clients and of requests.
+The tests compare two accounts' notices, objections, attempts and rulings with a plain model, and cleaned details with another, compare what doubtful devices are sent under different secrets, and simulate races, crashes and disk faults. The scripts in test/ run the built program on the largest account, on 20,979 objections, on older builds' data, with more devices than it has connections or memory for, and under floods of clients and of requests.
