@@ -133,10 +133,12 @@ An attempt's state is the first of these that fits: `granted` or `denied`; `held
 **Errors.** src/refusal.stet explains most of the words, and a refused request changes nothing. The connection is closed after a refused first line, and after `unknown`, `long` (the line is), `busy` (try later) and `down`. Only a feed's is kept open until it stops sending, so another client that has sent more may see a reset. After `down` or no reply, the request may have been saved. It's safe to send it again, though a repeated `RECOVER` is told as a second attempt. A repeated `GRANT` gets `ERR ended` whichever way the attempt ended, so look in `ATTEMPTS` before going ahead.
 
 ## What's proved
+The proofs cover what the broker decides about a request once it's parsed. It's only tested that a notice then reaches its device, and that an accepted objection holds a grant up. "Where the proofs stop" has the rest.
+
 **Events and time** (src/accounts.stet, src/state.stet)
 - An event other than a grant is refused exactly when NOTES.md's rules, the table of rulings, a quota or its date rule it out. So a valid removal, suspicion or attempt is always taken, as long as the store can save it.
 - `ADD` and `VOUCH` have exactly the room that "When an account is full" gives. A device that the team hasn't marked always counts, and so does a vouch between two of those.
-- An undated removal of a device that's on its account is taken, and saved with a notice for that device, whoever the remover is.
+- An undated removal of a device that's on its account is taken, and saved with a notice for that device, whoever the remover is, as long as the remover's name is well formed.
 - An event that's taken gets its account's next number, goes in the history, and changes just what it says: who joined, who vouched for whom and when, who was removed and when, and who is confirmed or suspect. No other account changes.
 - A name means one device, which keeps its key and its place on the list. No event clears a suspicion or moves a removal.
 - An account's time is the clock's, or its latest event's if that's later. An undated event gets that time, and a dated one lies between the latest event and that time. The 7 days and the 30 days are counted in it.
@@ -146,7 +148,8 @@ An attempt's state is the first of these that fits: `granted` or `denied`; `held
 - Marking a device as suspect leaves another without a chain exactly when all of its chains included the suspect.
 
 **Outcomes and holds** (src/attempts.stet, src/state.stet)
-- Only a `GRANT` or a `DENY` gives an attempt its outcome, and only if it has none. No grant's time is under 72 hours after its attempt's, and a ruling that's taken is saved as it was given.
+- Only a `GRANT` or a `DENY` gives an attempt its outcome, and only if it has none. A ruling that's taken is saved as it was given.
+- A grant's time is at least 72 hours after its attempt's. The feed can backdate an attempt, so devices may have had less time than that to object.
 - A grant that's otherwise allowed is refused exactly when one of the objections that were found against its attempt still stands. Finding them is only tested.
 - No change ends a saved objection but a `LIFT` of it, or a `SUSPECT` of its own device.
 
@@ -159,22 +162,31 @@ The first and the last of those are also checked as the broker runs, and nothing
 
 **What a device is told** (src/notices.stet, src/state.stet, src/proofs/privacy.stet)
 - A device can sign in exactly when it gives the key that was saved for it, even after it's removed.
-- A page of notices holds only that device's, in order. Each has its own event's number, time and details, and is full, has a code or is bare just as "Who is told what" says, by that device's own standing then and now. One of a denial says just which attempt was denied.
+- A page of notices holds only that device's, in order. Each has its own event's number and time.
+- A notice is full, has a code or is bare just as "Who is told what" says, by its own device's standing then and now. Any details in it are its own event's. A denial's says just which attempt was denied.
 - A grant's notice says which attempt was granted, and can name only that attempt's contact. It does so exactly when its device was established at the attempt and at the grant, and still is.
-- A device in a grant's reply is full exactly when it was established at both the attempt and the grant, and is otherwise bare. That the reply leaves no device out is only tested.
-- An objection is accepted exactly when its device may object to that notice, and gives that notice's code. A dispute is accepted exactly when that notice would be full. Each can save nothing but that objection.
-- A notice, and the reply to any `OBJECT` or `DISPUTE`, is the same whatever the contact and the origin are, unless the device was established at the attempt and still is. A grant's never depends on the origin. It's the same whatever the code and the remover are, unless the device may object to it. Neither depends on another device's notices, or on another account.
+- A device that's listed in a grant's reply is `full` exactly when it was established at both the attempt and the grant, and is otherwise `bare`.
+- An objection is accepted exactly when its device may object to that notice, and gives that notice's code. A dispute is accepted exactly when it's of an attempt whose notice would be full now, so never of a grant. Neither can save anything but that one objection.
+- A notice, and the reply to an `OBJECT` or a `DISPUTE` of it, gives away nothing about:
+  - the contact or the origin, unless the device was established at the attempt and still is
+  - the origin, if the notice is a grant's
+  - the code or the remover, unless the device may object to that notice
+  - another device's notices, or another account
 
 ### Where the proofs stop
-They begin at a parsed request and end at the lines to send. They cover the calls that return, and trust the store's tables. Some rely on names being unique, which is proved of a new store and of every change, but isn't checked in saved files. They say nothing of timing, and a notice's number does show how many events its account has had.
+They begin at a parsed request and end at the lines to send. So "the contact" is the first word after the account's name, as it's cleaned and cut. If the feed's contact has a space in it, a grant's notice names only its first word. If the feed's contact is empty, the notice names the origin's first word.
+
+They don't rule out a panic or a failure of the store, and they trust the store's tables. Some rely on an account's devices having different names, which is proved of a new store and of every change, but isn't checked in saved files. They say nothing of timing, and a notice's number does show how many events its account has had.
 
 The rest is only tested:
 - Parsing, hashing keys, the feed's token, that codes differ, which word a refusal gives, and the wording of the feed's replies and of `by remover`.
 - That an attempt's details are cleaned as above, and that nothing in them keeps it or a later event from being told. That they're safe to print is also checked for every attempt, as the broker runs.
-- That pages leave no notice out, that a listening device is woken, and that its connection is sent those lines and nothing else that's secret.
+- That pages neither skip nor repeat a notice, that a listening device is woken, and that its connection is sent those lines and nothing else that's secret.
 - That an accepted objection is saved, and only once.
 - That a grant is checked against just the objections to its attempt and to its account's removals, with none left out, including those that an older build saved.
-- What `ATTEMPTS` lists, and that it and `GRANT` answer within a second on an account with 20,000 objections.
+- That an event's reply lists every device that's told, and the amounts in any reply but a grant's.
+- What `DEVICES`, `HISTORY`, `OBJECTIONS` and `ATTEMPTS` list.
+- That `ATTEMPTS` and `GRANT` answer within a second on an account with 20,000 objections.
 - That a device gets a connection when the broker is full, and that a thief's devices can't push out their account's oldest, use up the memory or hold up the feed. In a fast flood of silent connections, a client may get `ERR busy`, and nearly always does if its first line comes 20 ms late, so keep the broker on a network that you trust.
 - That what was confirmed survives a crash.
 
