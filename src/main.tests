@@ -670,6 +670,65 @@ test "a dispute is saved as its device's one objection to that notice" {
   })
 }
 
+// ## Odd removers
+
+// Expects this line to remove the listening phone as event 5, with no remover.
+fn expect_removal_by_nobody(line: [u8]) {
+  expect feed_bytes(concat([line, "\n"])) == "OK 5 phone=object\n"
+  expect gist(receive("phone")) == ["5 removal object CODE"]
+  expect untimed_listing("HISTORY ann 4") == ["5 remove phone"]
+  expect feed_bytes(concat([line, "\n"])) == "ERR removed\n"
+}
+
+test "a removal whose remover isn't one valid name is told as if it had none" {
+  with_old_attempt(() => {
+    date = each("", "AT 2027-02-26T00:00:00Z ")
+    remover = each(
+      concat([" Thief"]),
+      concat([" Ann's iPhone"]),
+      concat([" thief two"]),
+      concat([" ", "a".repeat(65)]),
+      concat([" S", [0xe3], "o"]),
+      List<u8>(),
+    )
+
+    expect_removal_by_nobody(concat(["{date}REMOVE ann phone BY", remover]))
+  })
+}
+
+test "any other malformed name is still refused, and a valid remover is still named" {
+  with_old_attempt(() => {
+    for line in ["REMOVE ann Phone BY thief", "VOUCH ann thief BY Phone"] {
+      expect feed(line) == "ERR bad"
+    }
+
+    expect feed("REMOVE ann phone BY thief") == "OK 5 phone=object"
+    expect gist(receive("phone")) == ["5 removal object CODE by thief"]
+  })
+}
+
+test "what follows a removal's first 2,048 bytes is dropped with its remover, and never runs" {
+  with_old_attempt(() => {
+    expect feed("{"REMOVE ann phone BY thief".pad_end(2_048)}REMOVE ann laptop\nDENY ann 4")
+      == "OK 5 phone=object\nOK 6 {told_to_all}"
+    expect untimed_listing("HISTORY ann 4") == ["5 remove phone", "6 deny 4"]
+    expect feed("DEVICES ann").contains("laptop established")
+  })
+}
+
+test "a long line is a removal only if its BY ends within 2,048 bytes" {
+  with_old_attempt(() => {
+    heading = "REMOVE ann phone BY".pad_start(2_048)
+    for line in ["{heading}E", " {heading} thief", "REMOVE ann phone".pad_end(2_049)] {
+      expect_last_reply("feed", line, "ERR long")
+      close("feed")
+      sign_in_feed()
+    }
+
+    expect_removal_by_nobody("{heading} thief")
+  })
+}
+
 // ## Outcomes
 
 const told_to_all = "phone=bare laptop=bare thief=bare"
