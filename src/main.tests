@@ -729,6 +729,21 @@ test "a long line is a removal only if its BY ends within 2,048 bytes" {
   })
 }
 
+test "nothing after a removal's BY hides it or the next event" (runs: Runs, split_at: u16) {
+  with_new_laptop(() => {
+    heading = "REMOVE ann phone BY "
+    sent = concat([odd_details.line(runs, heading), "\r\nREMOVE ann laptop\n"])
+    first_part = sent.first_items(Int(split_at) % sent.size)
+    expect feed_bytes(first_part) + feed_bytes(sent[first_part.size..])
+      == "OK 3 phone=object\nOK 4 laptop=object\n"
+
+    notice = receive("phone")
+    expect gist(notice)[0].starts_with("3 removal object CODE")
+    expect notice.cut_text(" by ").1 == odd_details.remover(runs, heading)
+    expect gist(receive("laptop")) == ["4 removal object CODE"]
+  })
+}
+
 // ## Outcomes
 
 const told_to_all = "phone=bare laptop=bare thief=bare"

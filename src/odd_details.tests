@@ -1,6 +1,6 @@
-// Draws what a thief might put on an attempt's line, and says from README.md's words how it's
-// shown. Each piece comes with its own answer, so this shares no decoding or splitting with the
-// broker.
+// Draws what a thief might put on the line of an attempt or a removal, and says from README.md's
+// words how it's shown. Each piece comes with its own answer, so this shares no decoding or
+// splitting with the broker.
 import codec
 
 // No piece begins with a continuation byte, so two never join to make a character.
@@ -38,6 +38,7 @@ pub table Piece       | hex: Str   | shown: Str {
 // These bring a detail or a line close to each of its limits.
 pub table Length | count: Int {
   short          | 1
+  near_name      | 60
   near_contact   | 315
   half_origin    | 496
   near_origin    | 995
@@ -65,8 +66,19 @@ fn pieces_of(runs: [Run]) -> List<Piece> {
   pieces
 }
 
-pub fn line(runs: [Run]) -> List<u8> {
-  concat([heading, pieces_of(runs).flat_map(piece => piece.bytes())])
+pub fn line(runs: [Run], start: Str = heading) -> List<u8> {
+  concat([start, pieces_of(runs).flat_map(piece => piece.bytes())])
+}
+
+// The remover that's named for `line(runs, start)`, where `start` ends with BY and a space.
+pub fn remover(runs: [Run], start: Str) -> Text? {
+  pieces = pieces_of(runs)
+  if start.size + pieces.sum(piece => piece.hex.size / 2) > 2_048 { return none }
+
+  words = pieces.split_where(piece => piece.shown == " ").filter(word => not word.is_empty())
+  [word] = words[..] else return none
+  if word.size > 64 or word.any(piece => piece is not :letter | :dot) { return none }
+  word.map(piece => piece.shown).join("")
 }
 
 // The contact and the origin that an established device is told for `line(runs)`.

@@ -76,3 +76,51 @@ test "an attempt's date and account are judged alike, whatever follows them" (ru
   expect parse_request(concat(["AT ", [0xe3], " RECOVER Bo", rest])) fails :unknown
   expect parse_request(concat(["AT yesterday RECOVER ", [0xe3], rest])) fails :unknown
 }
+
+fn expect_removal(runs: [Run]) {
+  for at in [none, some(Moment.epoch())] {
+    start = "{if at is some(date) { "AT {date} " } else { "" }}REMOVE ann phone BY "
+    expect parse_request(odd_details.line(runs, start))
+      == :record("ann", :remove("phone", odd_details.remover(runs, start)), at)
+  }
+}
+
+test "whatever follows BY, a removal is taken, and has a remover only if that's one name" (
+  runs: Runs,
+) {
+  expect_removal(runs)
+}
+
+test "each kind of piece is tried around a remover's name, at each limit" {
+  for piece in odd_details.Piece.all {
+    for length in odd_details.Length.all {
+      for extra in 0..=7 {
+        odd = Run { piece, length, extra, ends_word: false }
+        letter = Run { piece: :letter, length: :short, extra: 0, ends_word: false }
+        expect_removal([odd])
+        expect_removal([odd, letter])
+        expect_removal([letter, odd])
+        expect_removal([letter, odd, letter])
+      }
+    }
+  }
+}
+
+fn refusal_of(line: [u8]) -> Refusal? {
+  _ = parse_request(line) catch reason { return reason }
+  none
+}
+
+test "what comes before BY is refused just as it would be with no BY" (runs: Runs) {
+  words: List<List<u8>> = [concat(["ok"]), concat(["Bad"]), [0xe3]]
+  dates: List<List<u8>> = [[], concat(["AT yesterday "]), concat(["AT ", [0xe3], " "])]
+  rest = odd_details.line(runs, " BY ")
+  for date in dates {
+    for account in words {
+      for device in words {
+        removal = concat([date, "REMOVE ", account, " ", device])
+        expect refusal_of(concat([removal, rest])) == refusal_of(removal)
+      }
+    }
+  }
+}
