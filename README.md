@@ -66,7 +66,7 @@ An objection *stands* until the team lifts it, or marks that very device as susp
 An attempt with no outcome is *held* by each standing objection to it, and by each standing objection to any removal on its account, earlier or later. It can be denied at any time. It can be granted only while it isn't held, and from 72 hours after it was made.
 
 ## The protocol
-A request is one line of words, of up to 2,048 bytes unless it's a feed's `RECOVER`. The reply is `OK …` or `ERR word`, and a listing is `OK n` followed by n lines. A name is 1 to 64 of `a-z 0-9 . _ -`, and times are RFC 3339. There's no TLS, so keep the broker on a network that you trust.
+A request is one line of words, of up to 2,048 bytes unless it's a feed's `RECOVER`, or its `REMOVE` with a `BY`. The reply is `OK …` or `ERR word`, and a listing is `OK n` followed by n lines. A name is 1 to 64 of `a-z 0-9 . _ -`, and times are RFC 3339. There's no TLS, so keep the broker on a network that you trust.
 
 **The feed** begins with `FEED token`. FEED_TOKENS holds `name:token` pairs, with commas between them.
 
@@ -101,6 +101,8 @@ The feed chooses each device's key, which should be random, and has to be 16 to 
 2. Words are split at spaces, tabs, form feeds and carriage returns. In them, each control character, line or paragraph separator or direction mark, and each byte that isn't part of valid UTF-8, becomes one `?`.
 3. A contact over 320 bytes keeps as many whole characters as fit in 317, followed by `...`. An origin over 1,000 does likewise, with 997. If any of the line was dropped, the origin counts as over its limit.
 4. A contact or an origin that's still missing becomes `-`.
+
+**A remover's name** may be a thief's to choose too, so nothing after `BY` gets a `REMOVE` refused, or its connection closed. If what follows isn't exactly one valid name, or the line is over 2,048 bytes, the removal is taken as if it had no `BY`. The rest of a long line is dropped and never runs, but a line whose `BY` doesn't end within 2,048 bytes gets `ERR long`. The feed has to keep line feeds out of a remover's name as well.
 
 **When an account is full.** `ADD` gets `ERR full` once an account has 1,000 devices, and `VOUCH` does once it has 4,000 vouches. The team makes room with `SUSPECT` and `REMOVE`, in either order: a device that's both suspect and removed doesn't count, and nor does any vouch by it or for it. It's still listed, keeps its name and key, and gets its notices. Counting those too, `ADD` is refused for good at 3,000 devices, and `VOUCH` at 12,000 vouches. No quota refuses a new device's first vouch, a removal, a suspicion, an attempt or a ruling.
 
@@ -138,7 +140,7 @@ The proofs cover what the broker decides about a request once it's parsed. It's 
 **Events and time** (src/accounts.stet, src/state.stet)
 - An event other than a grant is refused exactly when NOTES.md's rules, the table of rulings, a quota or its date rule it out. So a valid removal, suspicion or attempt is always taken, as long as the store can save it.
 - `ADD` and `VOUCH` have exactly the room that "When an account is full" gives. A device that the team hasn't marked always counts, and so does a vouch between two of those.
-- An undated removal of a device that's on its account is taken, and saved with a notice for that device, whoever the remover is, as long as the remover's name is well formed.
+- An undated removal of a device that's on its account is taken, and saved with a notice for that device, whoever the remover is.
 - An event that's taken gets its account's next number, goes in the history, and changes just what it says: who joined, who vouched for whom and when, who was removed and when, and who is confirmed or suspect. No other account changes.
 - A name means one device, which keeps its key and its place on the list. No event clears a suspicion or moves a removal.
 - An account's time is the clock's, or its latest event's if that's later. An undated event gets that time, and a dated one lies between the latest event and that time. The 7 days and the 30 days are counted in it.
@@ -181,6 +183,7 @@ They don't rule out a panic or a failure of the store, and they trust the store'
 The rest is only tested:
 - Parsing, hashing keys, the feed's token, that codes differ, which word a refusal gives, and the wording of the feed's replies and of `by remover`.
 - That an attempt's details are cleaned as above, and that nothing in them keeps it or a later event from being told. That they're safe to print is also checked for every attempt, as the broker runs.
+- That nothing after a removal's `BY` keeps it or a later event from being told.
 - That pages neither skip nor repeat a notice, that a listening device is woken, and that its connection is sent those lines and nothing else that's secret.
 - That an accepted objection is saved, and only once.
 - That a grant is checked against just the objections to its attempt and to its account's removals, with none left out, including those that an older build saved.

@@ -24,7 +24,7 @@ pub fn serve(edit connection: listener.Connection) {
 
     connection.send("{reply}\n")
 
-    // This comes last, so that a thief can't delay an attempt's notices by making it long.
+    // This comes last, so that a thief can't delay an event's notices by making its line long.
     if line.size > max_line_size { drop_line(edit connection) }
   }
 }

@@ -401,7 +401,7 @@ test "an event that's sent along with a huge attempt still runs" {
   })
 }
 
-test "any long line but a feed's attempt ends its connection" {
+test "any long line but a feed's attempt or removal ends its connection" {
   with_new_laptop(() => {
     expect_last_reply("feed", "HISTORY {"a".repeat(3_000)}\nREMOVE ann phone", "ERR long")
     for connection in ["phone", "stranger"] {

@@ -36,7 +36,7 @@ pub fn parse_greeting(line: [u8]) -> Greeting {
 
 // Of a line that's too long, this needs only one byte more than `max_line_size`.
 pub fn parse_request(line: [u8]) -> Request {
-  if parse_attempt(line) is some(request) { return request }
+  if (parse_attempt(line) else parse_removal(line)) is some(request) { return request }
   if line.size > max_line_size { fail Refusal.long }
 
   words = words_of(line)
@@ -69,6 +69,28 @@ fn parse_attempt(line: [u8]) -> Request? {
   :record(parse_name(account), :recover(attempt), at.map(word => parse_time(word)))
 }
 
+// Returns none if the line isn't a REMOVE with a BY. What follows the BY can't make this fail.
+fn parse_removal(line: [u8]) -> Request? {
+  words = line.first_items(max_line_size).words().list()
+  (at, account, device, rest): (Str?, Str, Str, [[u8]]) = match words[..] {
+    ["REMOVE", name, removed, "BY", ..] => (none, text_of(name), text_of(removed), words[4..])
+    ["AT", date, "REMOVE", name, removed, "BY", ..] =>
+      (some(text_of(date)), text_of(name), text_of(removed), words[6..])
+    else => return none
+  }
+
+  // That may be only the start of another word.
+  if rest.is_empty() and is_cut_inside_word(line) { return none }
+
+  remover = if line.size > max_line_size { none } else { only_name_in(rest) }
+  :record(parse_name(account), :remove(parse_name(device), remover), at.map(it => parse_time(it)))
+}
+
+fn only_name_in(words: [[u8]]) -> Name? fails nothing {
+  [word] = words else return none
+  Name.of(try word.utf8())
+}
+
 fn is_cut_inside_word(line: [u8]) -> Bool {
   line.size > max_line_size
     and not line[max_line_size - 1].is_space()
@@ -83,7 +105,6 @@ fn parse_record(words: [Str], at: Moment?) -> Request {
       :add(parse_name(device), parse_key(key), parse_name(voucher))
     ["VOUCH", _, device, "BY", voucher] => :vouch(parse_name(device), parse_name(voucher))
     ["REMOVE", _, device] => :remove(parse_name(device), none)
-    ["REMOVE", _, device, "BY", remover] => :remove(parse_name(device), parse_name(remover))
     ["CONFIRM", _, device] => :confirm(parse_name(device))
     ["SUSPECT", _, device] => :suspect(parse_name(device))
     ["GRANT", _, attempt] => :grant(parse_number(attempt))

@@ -1,10 +1,17 @@
 #!/usr/bin/env python3
-# Sends the built broker an attempt that's far larger than its memory, and checks that the attempt
-# and the removal after it are both told.
+# Sends the built broker an attempt and then a removal, each far larger than its memory, and checks
+# that both are told, and that the event after them runs.
 from broker import TOKEN, Client, start
 
 KEY = "the-secret-key-of-phone"
 MEGABYTES = 2000
+
+
+def send_huge(feed, beginning):
+    feed.socket.sendall(beginning)
+    for _ in range(MEGABYTES):
+        feed.socket.sendall(b"a" * 1_000_000)
+
 
 broker = start(STET_MEMORY="128M")
 try:
@@ -12,13 +19,13 @@ try:
     assert feed.ask(f"OPEN ann phone {KEY}") == "OK 1"
     phone = Client(f"LISTEN ann phone {KEY}")
 
-    feed.socket.sendall(b"RECOVER ann x@example.com ")
-    for _ in range(MEGABYTES):
-        feed.socket.sendall(b"a" * 1_000_000)
-
+    send_huge(feed, b"RECOVER ann x@example.com ")
     assert phone.read().split(" ", 3)[3] == f"recovery full x@example.com {'a' * 997}..."
-    assert feed.ask("\nREMOVE ann phone") == "OK 2 phone=full"
+    assert feed.read() == "OK 2 phone=full"
+
+    send_huge(feed, b"\nREMOVE ann phone BY ")
+    assert phone.read().split()[3:-1] == ["removal", "object"]
     assert feed.read() == "OK 3 phone=object"
-    assert phone.read().split()[3:5] == ["removal", "object"]
+    assert feed.ask("\nDENY ann 2") == "OK 4 phone=bare"
 finally:
     broker.kill()
