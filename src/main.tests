@@ -112,7 +112,7 @@ test "a refused event changes nothing" {
   })
 }
 
-test "the history stays in order, even if the clock is set back" {
+test "an event's date has to be in order, but an undated one follows a clock that's set back" {
   with_server(() => {
     expect feed("OPEN ann phone {key_of("phone")}") == "OK 1"
     expect feed("AT 2027-01-01T00:00:00Z REMOVE ann phone") == "ERR order"
@@ -121,7 +121,7 @@ test "the history stays in order, even if the clock is set back" {
 
     move_clock(-48h)
     expect feed("REMOVE ann phone") == "OK 2 phone=object"
-    expect feed("HISTORY ann 1").starts_with("OK 1\n2 2027-03-01T")
+    expect feed("HISTORY ann 1").starts_with("OK 1\n2 2027-02-27T")
   })
 }
 
@@ -143,7 +143,7 @@ test "the team sees each device's standing change with its verdicts, and with ti
   })
 }
 
-test "setting the clock back neither demotes a device nor reopens a chance to object" {
+test "setting the clock back demotes a device that had settled, and reopens a chance to object" {
   with_server(() => {
     expect feed("OPEN ann phone {key_of("phone")}") == "OK 1"
     expect feed("ADD ann laptop {key_of("laptop")} BY phone") == "OK 2"
@@ -153,9 +153,9 @@ test "setting the clock back neither demotes a device nor reopens a chance to ob
     expect feed(attempt) == "OK 4 laptop=full"
 
     move_clock(-30 * 24h)
-    expect feed("DEVICES ann") == "OK 2\nphone gone removed\nlaptop established"
-    expect send("phone", "OBJECT 3 {code}") == "ERR no_chance"
-    expect gist(listen("laptop")) == ["4 {full_details}"]
+    expect feed("DEVICES ann") == "OK 2\nphone may_object removed\nlaptop doubtful"
+    expect send("phone", "OBJECT 3 {code}") == "OK"
+    expect gist(listen("laptop")) == ["4 recovery bare"]
   })
 }
 
@@ -807,15 +807,6 @@ test "an attempt can't be granted for 72 hours, but can be denied" {
   })
 }
 
-test "setting the clock back doesn't make an attempt wait again" {
-  with_old_attempt(() => {
-    _ = feed(addition("ann", "tablet"))
-    move_clock(-48h)
-    expect attempts() == ["4 ready"]
-    expect feed("GRANT ann 4").starts_with("OK 6 ")
-  })
-}
-
 test "an outcome is refused for its account or its date, and then unless it's for an attempt" {
   with_old_attempt(() => {
     verb = each("GRANT", "DENY")
@@ -1087,6 +1078,72 @@ test "the ten lowest of an attempt's standing objections are listed" {
     expect attempts() == ["28 held {holds[..10].join(" ")}"]
     for event in ["SUSPECT ann t12", "LIFT ann 2"] { _ = feed(event) }
     expect attempts() == ["28 held {holds[2..12].join(" ")}"]
+  })
+}
+
+// ## A wrong clock
+
+fn time_of_event(number: Int) -> Moment {
+  // The listing's first two words are OK and its size, and the next is the event's number.
+  time.parse(feed("HISTORY ann {number - 1}").words().list()[3]) else panic("that isn't a time")
+}
+
+test "an attempt under a fast clock doesn't leave its account in the future" {
+  with_server(() => {
+    expect feed("AT 2026-12-31T00:00:00Z OPEN ann phone {key_of("phone")}") == "OK 1"
+    expect feed("{addition("ann", "thief")} BY phone") == "OK 2"
+    expect feed("REMOVE ann phone BY thief") == "OK 3 phone=object"
+    expect feed(attempt) == "OK 4 phone=object thief=bare"
+    move_clock(365 * 24h)
+    expect feed(attempt) == "OK 5 thief=full"
+
+    move_clock(-365 * 24h)
+    restart_after_power_loss()
+    expect feed("DEVICES ann") == "OK 2\nphone may_object removed\nthief doubtful"
+    expect attempts() == ["4 waiting", "5 waiting"]
+    expect feed("GRANT ann 4") == "ERR early"
+    expect gist(listen("phone")) == ["3 removal object CODE by thief", "4 recovery object CODE"]
+    expect gist(listen("thief")) == ["4 recovery bare", "5 recovery bare"]
+
+    expect feed(attempt) == "OK 6 phone=object thief=bare"
+    expect "{time_of_event(5)}".starts_with("2028-02-29T")
+    expect "{time_of_event(6)}".starts_with("2027-03-01T")
+
+    move_clock(73h)
+    expect feed("GRANT ann 5") == "ERR early"
+    expect feed("GRANT ann 6") == "OK 7 phone=bare thief=bare"
+  })
+}
+
+test "waits and dates are judged by a clock that has been set back" {
+  with_old_attempt(() => {
+    expect feed(addition("ann", "tablet")) == "OK 5"
+    move_clock(-48h)
+    expect attempts() == ["4 waiting"]
+    expect feed("GRANT ann 4") == "ERR early"
+
+    expect feed("AT 2027-02-27T10:00:00Z REMOVE ann laptop") == "ERR future"
+    expect feed("AT 2027-02-27T08:00:00Z REMOVE ann laptop") == "ERR order"
+    expect feed("REMOVE ann laptop") == "OK 6 laptop=object"
+    expect "{time_of_event(6)}".starts_with("2027-02-27T09:00:")
+    expect feed("AT {time_of_event(6)} CONFIRM ann tablet") == "OK 7"
+
+    move_clock(48h)
+    expect attempts() == ["4 ready"]
+  })
+}
+
+test "events and objections follow the clock back by even half a minute" {
+  with_new_laptop(() => {
+    move_clock(7 * 24h)
+    expect feed(attempt) == "OK 3 phone=full laptop=full"
+    expect gist(receive("laptop")) == ["3 {full_details}"]
+
+    move_clock(-30s)
+    expect send("laptop", "DISPUTE 3") == "ERR no_chance"
+    expect feed("AT {time_of_event(3)} {attempt}") == "ERR future"
+    expect feed(attempt) == "OK 4 phone=full laptop=bare"
+    expect 25s < time_of_event(3) - time_of_event(4) <= 30s
   })
 }
 
