@@ -54,30 +54,23 @@ pub fn Account.position_with_key(self, name: Name, key: KeyHash) -> Size? {
   @devices.find_where(device => device.name == name and device.key.matches(key))
 }
 
-// The account's time doesn't go back past its latest event, even if the clock does.
-pub spec fn Account.time_at(self, clock: Moment) -> Moment {
-  if @latest_event_at is some(latest) and latest > clock { latest } else { clock }
-}
-
 pub fn Account.current_time(self, clock: Moment) -> Moment {
-  claim result == @time_at(clock)
-
   max(clock, @latest_event_at else clock)
 }
 
-// A made-up event may be dated in the past, but the history has to stay in order.
+// A made-up event may be dated in the past, but not before the event that it follows.
 pub spec fn Account.allows_date(self, at: Moment, clock: Moment) -> Bool {
-  at <= @time_at(clock) and (if @latest_event_at is some(latest) { latest <= at })
+  at <= clock and (if @latest_event_at is some(latest) { latest <= at })
 }
 
 pub fn Account.time_of_next_event(self, stated_time: Moment?, clock: Moment) -> Moment {
-  // **Time.** An event gets the date that it states, or else the account's time.
+  // **Time.** An event gets the date that it states, or else the clock's time.
   claim succeeds == (if stated_time is some(at) { @allows_date(at, clock) })
-  claim if succeeds { result == (stated_time else @time_at(clock)) }
+  claim if succeeds { result == (stated_time else clock) }
 
   // Only a date from the feed can shorten a wait. No date can push the account ahead of the clock.
   claim if succeeds and stated_time is none { result >= clock }
-  claim if succeeds and result > clock { @latest_event_at == result }
+  claim if succeeds { result <= clock }
 
   at = stated_time else return @current_time(clock)
   if at > @current_time(clock) { fail Refusal.future }

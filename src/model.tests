@@ -9,12 +9,17 @@ import ./values { Code }
 // With so few devices, random steps often name the same one.
 type Device = phone | laptop | tablet | watch | thief
 
+// How far the clock moves. It may have been wrong before, or be wrong afterward.
 table Wait            | days: Int {
   a_day               | 1
   two_days            | 2
   six_days            | 6
   a_week              | 7
   the_rest_of_a_month | 23
+  a_year              | 365
+  two_days_back       | -2
+  a_week_back         | -7
+  a_year_back         | -365
 }
 
 // The accounts' devices have the same names and keys, so only the account tells them apart.
@@ -64,8 +69,11 @@ fn Model.has_device(self, device: Device) -> Bool {
   device is :phone or @facts.any(fact => fact.step is :add(added, _) and added == device)
 }
 
+// What has a later time than the clock's counts as just made.
+fn Model.age_of(self, fact: Fact) -> Int { max(@today - fact.day, 0) }
+
 fn Model.days_since_removal(self, device: Device) -> Int? {
-  @today - (try @facts.first_where(fact => fact.step is :remove(it, _) and it == device)).day
+  @age_of(try @facts.first_where(fact => fact.step is :remove(it, _) and it == device))
 }
 
 fn Model.is_present(self, device: Device) -> Bool {
@@ -75,7 +83,7 @@ fn Model.is_present(self, device: Device) -> Bool {
 fn Model.is_confirmed(self, device: Device) -> Bool { device is :phone or @has(:confirm(device)) }
 
 fn Model.days_since(self, step: Step) -> Int? {
-  @today - (try @facts.first_where(fact => fact.step == step)).day
+  @age_of(try @facts.first_where(fact => fact.step == step))
 }
 
 fn Model.age_of_vouch(self, device: Device, voucher: Device) -> Int? {
@@ -162,7 +170,7 @@ fn Model.status(self, number: Int) -> Text {
     .filter(it => it.event == number or @step_at(it.event) is some(:remove(..)))
     .map(it => " {it.id}:{it.device.name}")
   if not holding.is_empty() { return "held{holding.first_items(10).join("")}" }
-  if @today - @facts[number - 2].day < 3 { "waiting" } else { "ready" }
+  if @age_of(@facts[number - 2]) < 3 { "waiting" } else { "ready" }
 }
 
 fn Model.refusal_of(self, ruling: Event) -> Refusal? {
@@ -488,4 +496,27 @@ test "a grant's contact is told as the model says" (steps: Steps) {
     :other_account,
   ]
   expect_agreement(attempts + attempts + [:grant(:first)] + steps + [:grant(:middle)])
+}
+
+// Random steps seldom put the clock back just where it was, so this does.
+test "once a wrong clock is put right, all is judged as the model says" (
+  while_wrong: Steps,
+  was_fast: Bool,
+) {
+  takeover: List<Step> = [
+    :add(:laptop, :phone),
+    :wait(:a_week),
+    :add(:thief, :phone),
+    :remove(:phone, :thief),
+    :recover,
+  ]
+  (error, correction): (Wait, Wait) = if was_fast {
+    (:a_year, :a_year_back)
+  } else {
+    (:a_year_back, :a_year)
+  }
+
+  events = while_wrong.filter(step => step is not :wait(_))
+  afterward: List<Step> = [:wait(correction), :recover, :object, :dispute, :wait(:six_days)]
+  expect_agreement(takeover + [:wait(error), :recover] + events + afterward)
 }

@@ -225,7 +225,7 @@ pub fn State.record(
   now: Moment,
 ) -> Recorded {
   spec was = old @accounts.row(name) else Account()
-  spec expected = Entry { at: stated_time else was.time_at(now), event }
+  spec expected = Entry { at: stated_time else now, event }
 
   // **Recording.** An event is refused only for a listed reason. Otherwise it gets the next number
   // in its account's history, and changes that account as it says, and no other.
@@ -249,6 +249,11 @@ pub fn State.record(
     } else {
       not is_due or any id: Int { (old self).stands(name, id) }
     }
+  }
+
+  // Whatever dates the grant and earlier events have, the clock shows that the 72 hours are over.
+  claim if succeeds and event is :grant(attempt) {
+    old @history.row((name, attempt)) is some(made) and now - made.at >= 72h
   }
 
   // **No hiding.** Whoever is behind it, and whatever they did first, a device that's on an account
@@ -412,10 +417,10 @@ pub fn State.sign_in(self, account: Name, device: Name, key: KeyHash) -> SignedI
   SignedIn { account, device, position }
 }
 
-// Whether that's this device's standing, by its own account's time.
+// Whether that's this device's standing, when the clock reads that time.
 spec fn State.has_standing(self, who: SignedIn, clock: Moment, standing: Standing) -> Bool {
   @accounts.row(who.account) is some(account)
-    and trust.has_standing(account.devices, who.device, account.time_at(clock), standing)
+    and trust.has_standing(account.devices, who.device, clock, standing)
 }
 
 fn State.standing_of(self, who: SignedIn, clock: Moment) -> Standing {

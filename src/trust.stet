@@ -176,8 +176,13 @@ pub proof fn suspect_demotes_its_dependents(
 
 pub fn standing_of(account: Account, device: Name, clock: Moment) -> Standing {
   claim succeeds == accounts.has_device(account.devices, device)
-  claim if succeeds {
-    has_standing(account.devices, device, account.time_at(clock), result)
+  claim if succeeds { has_standing(account.devices, device, clock, result) }
+
+  // Whatever times the account's other events have, a removed device gets its 30 days.
+  claim if succeeds and result is :gone {
+    any it in account.devices {
+      it.name == device and it.removed_at is some(at) and clock - at >= 30 * 24h
+    }
   }
 
   standings(account, account.current_time(clock))[account.position_of(device)]
