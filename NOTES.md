@@ -19,6 +19,7 @@
 13. An attempt has at most one outcome, which never changes.
 14. A grant's notice never names any contact but that of the attempt that was granted.
 15. Every device that would hear of an attempt at the time of a grant hears of that grant, even if it may not see the contact.
+16. Once the clock is right again, what was saved under a right clock is judged at its true age.
 
 ## Other rules
 - An attempt or a removal that's taken with over 2,048 bytes is saved, told and answered at once, even if its line never ends.
@@ -32,7 +33,7 @@
 - A thief whom a stolen device vouched for is established after 7 days, even if that device is removed, unless the team marks one of them as suspect.
 - What a suspect adds, vouches for or removes is still recorded, but its word counts for nothing.
 - A device can't vouch for itself, or twice for the same device.
-- If the clock is set back, an account's time stops at its latest event.
+- If the clock is set back, an established device can become doubtful, a `gone` one can object again, and a `ready` attempt can wait again.
 - A device has one connection at a time, and a new one resets the old one.
 - An account's devices are served in turn, so a thief's can slow that account's others, but not the feed. A thief with many accounts can still slow the feed.
 - An objection to the same notice is saved once, however often it's sent, and whether by `OBJECT` or `DISPUTE`. It isn't an event in the history.

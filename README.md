@@ -83,7 +83,7 @@ A request is one line of words, of up to 2,048 bytes unless it's a feed's `RECOV
 | `DENY account N` | That attempt is turned down. |
 | `LIFT account K` | The objection that `OBJECTIONS` numbers K ends. It stays listed, and no device is told. |
 
-The feed chooses each device's key, which should be random, and has to be 16 to 128 printable ASCII characters. An event happens now, unless `AT time` comes before it. Send live events undated, since one that's dated in the future, or before its account's latest event, is refused. Its reply comes once it's on disk, and has its number in the account's history, and `device=amount` for each device that's told.
+The feed chooses each device's key, which should be random, and has to be 16 to 128 printable ASCII characters. An event happens now, unless `AT time` comes before it. Send live events undated, since a dated one gets `ERR future` if it's after the clock, and otherwise `ERR order` if it's before the event numbered just before it. Its reply comes once it's on disk, and has its number in the account's history, and `device=amount` for each device that's told.
 
 **Rulings.** After the checks of the account and the date, the first of these that applies refuses the event:
 
@@ -130,6 +130,8 @@ An attempt's state is the first of these that fits: `granted` or `denied`; `held
 
 **Memory.** Every account is kept in memory, and connections may take half of it. Once three quarters are in use, new accounts get `ERR down`, and a large account's events may fail too. So keep the accounts under a quarter of the machine's memory, or of STET_MEMORY if that's set.
 
+**A wrong clock.** Standings and waits are judged by the clock as it reads now, and a vouch, removal or attempt with a later time than the clock's counts as just made. An undated event gets the clock's time, even if earlier events have later ones. **An event that's saved under a wrong clock keeps that time, so the team should deny attempts made then.** Its notices stay too: under a fast clock, a new device may have counted as established and a removed one as gone, and an attempt made under a slow clock is `ready` too soon.
+
 **Older data.** The first start on data from before attempts had outcomes indexes the history and the objections, and requests wait meanwhile. That took half a second for 100,000 objections. The older build can't start on the data once a ruling has been saved. Grants that were saved before their notices named a contact are told like new ones.
 
 **Errors.** src/refusal.stet explains most of the words, and a refused request changes nothing. The connection is closed after a refused first line, and after `unknown`, `long` (the line is), `busy` (try later) and `down`. Only a feed's is kept open until it stops sending, so another client that has sent more may see a reset. After `down` or no reply, the request may have been saved. It's safe to send it again, though a repeated `RECOVER` is told as a second attempt. A repeated `GRANT` gets `ERR ended` whichever way the attempt ended, so look in `ATTEMPTS` before going ahead.
@@ -143,7 +145,7 @@ The proofs cover what the broker decides about a request once it's parsed. It's 
 - An undated removal of a device that's on its account is taken, and saved with a notice for that device, whoever the remover is.
 - An event that's taken gets its account's next number, goes in the history, and changes just what it says: who joined, who vouched for whom and when, who was removed and when, and who is confirmed or suspect. No other account changes.
 - A name means one device, which keeps its key and its place on the list. No event clears a suspicion or moves a removal.
-- An account's time is the clock's, or its latest event's if that's later. An undated event gets that time, and a dated one lies between the latest event and that time. The 7 days and the 30 days are counted in it.
+- An undated event gets the clock's time, and a dated one lies between the event before it and the clock. When a device is sent a notice, objects or disputes, its 7 days and 30 days are counted from its account's vouches and its removal to the clock, whatever times other events have.
 
 **Standing** (src/trust.stet)
 - Each device's standing is exactly the one in the table above. So a suspect is never established and may never object, and a removed device is never established.
@@ -151,7 +153,7 @@ The proofs cover what the broker decides about a request once it's parsed. It's 
 
 **Outcomes and holds** (src/attempts.stet, src/state.stet)
 - Only a `GRANT` or a `DENY` gives an attempt its outcome, and only if it has none. A ruling that's taken is saved as it was given.
-- A grant's time is at least 72 hours after its attempt's. The feed can backdate an attempt, so devices may have had less time than that to object.
+- A grant's time is at least 72 hours after its attempt's, and so is the clock's when it's taken. The feed can backdate an attempt, so devices may have had less time than that to object.
 - A grant that's otherwise allowed is refused exactly when one of the objections that were found against its attempt still stands. Finding them is only tested.
 - No change ends a saved objection but a `LIFT` of it, or a `SUSPECT` of its own device.
 
@@ -181,7 +183,7 @@ They begin at a parsed request and end at the lines to send. So "the contact" is
 They don't rule out a panic or a failure of the store, and they trust the store's tables. Some rely on an account's devices having different names, which is proved of a new store and of every change, but isn't checked in saved files. They say nothing of timing, and a notice's number does show how many events its account has had.
 
 The rest is only tested:
-- Parsing, hashing keys, the feed's token, that codes differ, which word a refusal gives, and the wording of the feed's replies and of `by remover`.
+- Parsing, reading the clock, hashing keys, the feed's token, that codes differ, which word a refusal gives, and the wording of the feed's replies and of `by remover`.
 - That an attempt's details are cleaned as above, and that nothing in them keeps it or a later event from being told. That they're safe to print is also checked for every attempt, as the broker runs.
 - That nothing after a removal's `BY` keeps it or a later event from being told.
 - That pages neither skip nor repeat a notice, that a listening device is woken, and that its connection is sent those lines and nothing else that's secret.

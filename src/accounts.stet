@@ -32,7 +32,7 @@ fn Device.is_dismissed(self) -> Bool { @is_suspect and @removed_at is not none }
 pub type Account {
   pub readonly devices: List<Device> = [],
   pub readonly event_count: Int = 0,
-  pub readonly latest_event_at: Moment? = none,
+  pub readonly latest_event_at: Moment? = none,  // Earlier events may have later times.
 }
   claim every device in @devices {
     every vouch in device.vouches_given { vouch.device < @devices.size }
@@ -54,10 +54,6 @@ pub fn Account.position_with_key(self, name: Name, key: KeyHash) -> Size? {
   @devices.find_where(device => device.name == name and device.key.matches(key))
 }
 
-pub fn Account.current_time(self, clock: Moment) -> Moment {
-  max(clock, @latest_event_at else clock)
-}
-
 // A made-up event may be dated in the past, but not before the event that it follows.
 pub spec fn Account.allows_date(self, at: Moment, clock: Moment) -> Bool {
   at <= clock and (if @latest_event_at is some(latest) { latest <= at })
@@ -72,8 +68,8 @@ pub fn Account.time_of_next_event(self, stated_time: Moment?, clock: Moment) -> 
   claim if succeeds and stated_time is none { result >= clock }
   claim if succeeds { result <= clock }
 
-  at = stated_time else return @current_time(clock)
-  if at > @current_time(clock) { fail Refusal.future }
+  at = stated_time else return clock
+  if at > clock { fail Refusal.future }
   if @latest_event_at is some(latest) and at < latest { fail Refusal.order }
   at
 }

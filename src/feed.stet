@@ -3,6 +3,7 @@ import server/listener
 import server/rules
 import server/store
 import ./accounts { Account }
+import ./clock
 import ./protocol { max_line_size, Request }
 import ./refusal { Refusal }
 import ./state { database }
@@ -43,20 +44,22 @@ fn drop_line(edit connection: listener.Connection) {
 fn respond(request: Request) -> Text {
   match request {
     :record(account, event, at) => {
-      recorded =
-        database.change(rules.no_caller(), (state, tx) => state.record(account, event, at, tx.now))
+      recorded = database.change(
+        rules.no_caller(),
+        (state, _) => state.record(account, event, at, clock.now()),
+      )
       told = recorded.audience.map(it => " {it.device}={it.disclosure.name}")
       "OK {recorded.number}{told.join("")}"
     }
-    :devices(account) => listing(describe_devices(database.state().account(account), Clock.now()))
+    :devices(account) => listing(describe_devices(database.state().account(account), clock.now()))
     :history(account, after) => {
       entries = store.read_state(database.state(), state => state.history_after(account, after))
       listing(entries.map(((number, entry)) => "{number} {entry.describe()}"))
     }
     :attempts(account, after) => {
-      clock = Clock.now()
+      now = clock.now()
       attempts =
-        store.read_state(database.state(), state => state.attempts_after(account, after, clock))
+        store.read_state(database.state(), state => state.attempts_after(account, after, now))
       listing(attempts.map(it => "{it.number} {it.at} {it.status.describe()}"))
     }
     :objections(after) => {
@@ -66,9 +69,9 @@ fn respond(request: Request) -> Text {
   }
 }
 
-fn describe_devices(account: Account, clock: Moment) -> List<Text> {
+fn describe_devices(account: Account, now: Moment) -> List<Text> {
   var lines = List<Text>()
-  for position, standing in trust.standings(account, account.current_time(clock)) {
+  for position, standing in trust.standings(account, now) {
     device = account.devices[position]
     var line = "{device.name} {standing.name}"
     if device.is_suspect { line.add(" suspect") }

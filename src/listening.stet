@@ -5,6 +5,7 @@ import server/listener
 import server/rules
 import server/slots
 import server/store
+import ./clock
 import ./events { Number }
 import ./protocol
 import ./refusal { Refusal }
@@ -54,9 +55,9 @@ fn respond(who: SignedIn, line: [u8]) -> Text {
 
 fn object(who: SignedIn, line: [u8]) -> Text {
   protest = protocol.parse_protest(line)
-  database.change(rules.no_caller(), (state, tx) => match protest {
-    :object(event, code) => state.object(who, event, code, tx.now)
-    :dispute(event) => state.dispute(who, event, tx.now)
+  database.change(rules.no_caller(), (state, _) => match protest {
+    :object(event, code) => state.object(who, event, code, clock.now())
+    :dispute(event) => state.dispute(who, event, clock.now())
   })
 
   "OK"
@@ -68,7 +69,7 @@ fn send_page(edit connection: listener.Connection, who: SignedIn, after: Number)
   last = notices.last() else return after
 
   // That read may have waited for the disk, so the standing is worked out after it.
-  lines = database.state().lines_for(who, notices, Clock.now())
+  lines = database.state().lines_for(who, notices, clock.now())
   connection.send("{lines.join("\n")}\n")
   last.number
 }

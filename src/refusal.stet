@@ -13,7 +13,7 @@ pub type Refusal =
   | same          // A device can't vouch for itself.
   | full          // The account has its quota of devices or vouches.
   | future        // The event's time hasn't come yet.
-  | order         // The event's time is before that of the account's latest event.
+  | order         // The event's time is before that of the event that it would follow.
   | no_attempt    // That event isn't an attempt on the account.
   | ended         // The attempt has been granted or denied already.
   | held          // A standing objection holds the attempt.

@@ -131,7 +131,8 @@ pub spec fn has_standing(devices: [Device], name: Name, now: Moment, standing: S
   }
 }
 
-// Returns each device's standing, in the order of `account.devices`.
+// Returns each device's standing, in the order of `account.devices`. A vouch or a removal that's
+// later than `now` counts as just made.
 pub fn standings(account: Account, now: Moment) -> List<Standing> {
   claim result.size == account.devices.size
 
@@ -185,5 +186,5 @@ pub fn standing_of(account: Account, device: Name, clock: Moment) -> Standing {
     }
   }
 
-  standings(account, account.current_time(clock))[account.position_of(device)]
+  standings(account, clock)[account.position_of(device)]
 }
