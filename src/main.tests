@@ -894,6 +894,29 @@ test "a grant's contact is cleaned and cut as the history shows it" {
   })
 }
 
+test "a grant gives all of its attempt's details, since a contact may have spaces in it" {
+  with_old_attempt(() => {
+    for details in ["+351 912 345 678 Safari in Porto", "ann@example.org evil@x.com", ""] {
+      _ = feed("{eighty_hours_ago} RECOVER ann {details}")
+    }
+
+    for number in 5..=7 {
+      expect feed("GRANT ann {number}") == "OK {number + 3} {told_of_grant}"
+    }
+
+    expect gist(receive("phone"))[3..] == [
+      "8 granted 5 to +351 912 345 678 Safari in Porto",
+      "9 granted 6 to ann@example.org evil@x.com",
+      "10 granted 7 to - -",
+    ]
+
+    short_lines: List<Text> = ["8 granted 5", "9 granted 6", "10 granted 7"]
+    expect gist(receive("thief"))[3..] == short_lines
+    expect feed("SUSPECT ann laptop") == "OK 11"
+    expect gist(listen_again("laptop", after: 7)) == short_lines
+  })
+}
+
 test "a removed device hears of a grant, with no contact and no code" {
   with_old_attempt(() => {
     _ = feed("REMOVE ann laptop BY thief")
