@@ -917,6 +917,22 @@ test "a grant gives all of its attempt's details, since a contact may have space
   })
 }
 
+test "whatever an attempt's line holds, its grant tells the owner all that the history does" (
+  runs: Runs,
+) {
+  with_new_laptop(() => {
+    expect feed_bytes(concat([odd_details.line(runs), "\n"])) == "OK 3 phone=full laptop=bare\n"
+    for device in ["phone", "laptop"] { _ = receive(device) }
+
+    move_clock(7 * 24h)
+    expect feed("GRANT ann 3") == "OK 4 phone=full laptop=bare"
+    details = odd_details.shown(runs)
+    expect receive("phone").cut_text(" granted 3 to ").1 == details
+    expect feed("HISTORY ann 2").lines()[1].cut_text(" recover ").1 == details
+    expect gist(receive("laptop")) == ["4 granted 3"]
+  })
+}
+
 test "a removed device hears of a grant, with no contact and no code" {
   with_old_attempt(() => {
     _ = feed("REMOVE ann laptop BY thief")

@@ -142,6 +142,11 @@ fn attempt_at(owner: Owner, number: Int) -> Attempt {
   Attempt { contact: "{owner.name}-{number}@example.com", origin: "desk {number} of {owner.name}" }
 }
 
+fn Model.details_of(self, number: Int) -> Text {
+  attempt = attempt_at(@owner, number)
+  "{attempt.contact} {attempt.origin}"
+}
+
 fn Model.step_at(self, number: Int) -> Step? { @facts.get(number - 2)?.step }
 
 fn Model.numbers(self) -> List<Int> { List.filled_by(@next_number(), i => i + 1) }
@@ -191,7 +196,7 @@ fn Model.as_of(self, number: Int) -> Model {
 }
 
 // NOTES.md's rule 3.
-fn Model.may_see_contact(self, device: Device, attempt: Int) -> Bool {
+fn Model.may_see_details(self, device: Device, attempt: Int) -> Bool {
   @as_of(attempt).is_established(device) and @is_established(device)
 }
 
@@ -202,10 +207,8 @@ fn Model.notice(self, device: Device, number: Int) -> Text? {
   has_code = (then.is_established(device) or then.may_object(device)) and @may_object(device)
   hears_of_attempts = then.is_present(device) or then.was_removed_recently(device)
   words = match fact.step {
-    :recover if then.is_established(device) and @is_established(device) => {
-      attempt = attempt_at(@owner, number)
-      "recovery full {attempt.contact} {attempt.origin}"
-    }
+    :recover if then.is_established(device) and @is_established(device) =>
+      "recovery full {@details_of(number)}"
     :recover if hears_of_attempts => if has_code { "recovery object CODE" } else { "recovery bare" }
     :remove(removed, _) if removed == device and not has_code => "removal bare"
     :remove(removed, none) if removed == device => "removal object CODE"
@@ -213,8 +216,7 @@ fn Model.notice(self, device: Device, number: Int) -> Text? {
     :grant(_)
       if fact.target is some(attempt)
         and then.is_established(device)
-        and @may_see_contact(device, attempt) =>
-          "granted {attempt} to {attempt_at(@owner, attempt).contact}"
+        and @may_see_details(device, attempt) => "granted {attempt} to {@details_of(attempt)}"
     :grant(_) if hears_of_attempts => "granted {try fact.target}"
     :deny(_) if hears_of_attempts => "denied {try fact.target}"
     else => return none
@@ -483,7 +485,7 @@ test "attempts are held and ended as the model says" (steps: Steps) {
 }
 
 // The tablet settles between the two attempts, and the watch joins after both.
-test "a grant's contact is told as the model says" (steps: Steps) {
+test "a grant's details are told as the model says" (steps: Steps) {
   attempts: List<Step> = [
     :add(:laptop, :phone),
     :wait(:a_week),
