@@ -1,12 +1,12 @@
 # Notes
 
 ## Open questions
-- **Should a device that's established at a grant, but wasn't at its attempt, be told the contact?** The ticket says that it is, but rule 3 forbids that, and the ticket doesn't name the rule. So here it gets the bare notice and is listed as `bare`, whether it was doubtful at the attempt or joined later. Rule 3 also makes the notice bare for a device that's no longer established when it's sent. The cost is that an owner's new device isn't told where the account went. To tell it, rule 3 has to change.
+None.
 
 ## Rules that must always hold
 1. If my device is removed, it hears about it, whoever removed it and whatever the remover is called, however long it's offline, and however many other devices are listening.
 2. My device hears about every recovery attempt while it's on the account, and for 30 days after it's removed.
-3. Contact details go only to a device that was established at the attempt, and still is when it's told.
+3. An attempt's details go only to a device that was established at the attempt, and still is when it's told.
 4. Marking a device as suspect demotes it and those that depend solely on its word, and no others.
 5. A bare notice never contains contact details or an objection code.
 6. A device can object only if it was recently removed and gives the code that it was sent, or by disputing an attempt whose details it may see.
@@ -17,8 +17,8 @@
 11. No recovery is granted within 72 hours of its attempt, or over a standing objection that got `OK`, even after a crash.
 12. Only the team can end an objection. Nothing that a thief does releases a hold.
 13. An attempt has at most one outcome, which never changes.
-14. A grant's notice never names any contact but that of the attempt that was granted.
-15. Every device that would hear of an attempt at the time of a grant hears of that grant, even if it may not see the contact.
+14. A grant's notice never gives any details but those of the attempt that was granted.
+15. Every device that would hear of an attempt at the time of a grant hears of that grant, even if it may not see the details.
 16. Once the clock is right again, what was saved under a right clock is judged at its true age.
 
 ## Other rules
@@ -40,5 +40,5 @@
 - A dispute holds only its own attempt, since a later one may be the owner's.
 - An objection only holds attempts up. It restores and demotes nothing, since its device may be the thief's.
 - `OBJECT` or `DISPUTE` of a notice of a grant or a denial gets `ERR no_chance`, even if the notice is full.
-- A device that was told of a grant or a denial can still read which it was once it's `gone`, but not the contact.
+- A device that was told of a grant or a denial can still read which it was once it's `gone`, but not the details.
 - Nothing is ever deleted, including the contact details of old attempts.

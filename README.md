@@ -56,7 +56,7 @@ A chain may be just the device itself. So a suspect is doubtful, and so is a dev
 
 A notice is limited by its device's standing both at the event and when it's sent. It's full only if the device was established at both times. It has a code only if the device may object now, and wasn't doubtful then. Otherwise it's bare, as all of a `gone` device's old notices are.
 
-A grant or a denial is told to every device that would hear of an attempt at that time, and nobody can object to it. A denial's notice is the same for all. A grant's is full, and names the attempt's contact but not its origin, for a device that was established at the attempt and at the grant, and still is when it's sent. It's bare for the rest, including a device that joined or became established after the attempt (NOTES.md, rule 3).
+A grant or a denial is told to every device that would hear of an attempt at that time, and nobody can object to it. A denial's notice is the same for all. A grant's is full, with the attempt's details just as `HISTORY` shows them, for a device that was established at the attempt and at the grant, and still is when it's sent. It's bare for the rest, including a device that joined or became established after the attempt (NOTES.md, rule 3).
 
 ## What holds an attempt up
 A device objects with the code in its notice, or *disputes* an attempt whose notice would be full if it were sent now. Either is saved as an objection, once for each device and notice.
@@ -102,6 +102,8 @@ The feed chooses each device's key, which should be random, and has to be 16 to 
 3. A contact over 320 bytes keeps as many whole characters as fit in 317, followed by `...`. An origin over 1,000 does likewise, with 997. If any of the line was dropped, the origin counts as over its limit.
 4. A contact or an origin that's still missing becomes `-`.
 
+The broker can't tell where a contact ends, and takes it to be the first word. So **the feed should keep spaces out of a contact, and send `-` for an empty one.**
+
 **A remover's name** may be a thief's to choose too, so nothing after `BY` gets a `REMOVE` refused, or its connection closed. If what follows isn't exactly one valid name, or the line is over 2,048 bytes, the removal is taken as if it had no `BY`. The rest of a long line is dropped and never runs, but a line whose `BY` doesn't end within 2,048 bytes gets `ERR long`. The feed has to keep line feeds out of a remover's name as well.
 
 **When an account is full.** `ADD` gets `ERR full` once an account has 1,000 devices, and `VOUCH` does once it has 4,000 vouches. The team makes room with `SUSPECT` and `REMOVE`, in either order: a device that's both suspect and removed doesn't count, and nor does any vouch by it or for it. It's still listed, keeps its name and key, and gets its notices. Counting those too, `ADD` is refused for good at 3,000 devices, and `VOUCH` at 12,000 vouches. No quota refuses a new device's first vouch, a removal, a suspicion, an attempt or a ruling.
@@ -122,7 +124,7 @@ An attempt's state is the first of these that fits: `granted` or `denied`; `held
     NOTICE number time recovery bare
     NOTICE number time removal object code [by remover]
     NOTICE number time removal bare
-    NOTICE number time granted N to contact
+    NOTICE number time granted N to contact origin…
     NOTICE number time granted N
     NOTICE number time denied N
 
@@ -132,7 +134,7 @@ An attempt's state is the first of these that fits: `granted` or `denied`; `held
 
 **A wrong clock.** Standings and waits are judged by the clock as it reads now, and a vouch, removal or attempt with a later time than the clock's counts as just made. An undated event gets the clock's time, even if earlier events have later ones. **An event that's saved under a wrong clock keeps that time, so the team should deny attempts made then.** Its notices stay too: under a fast clock, a new device may have counted as established and a removed one as gone, and an attempt made under a slow clock is `ready` too soon.
 
-**Older data.** The first start on data from before attempts had outcomes indexes the history and the objections, and requests wait meanwhile. That took half a second for 100,000 objections. The older build can't start on the data once a ruling has been saved. Grants that were saved before their notices named a contact are told like new ones.
+**Older data.** The first start on data from before attempts had outcomes indexes the history and the objections, and requests wait meanwhile. That took half a second for 100,000 objections. The older build can't start on the data once a ruling has been saved. Grants that older builds saved are told like new ones.
 
 **Errors.** src/refusal.stet explains most of the words, and a refused request changes nothing. The connection is closed after a refused first line, and after `unknown`, `long` (the line is), `busy` (try later) and `down`. Only a feed's is kept open until it stops sending, so another client that has sent more may see a reset. After `down` or no reply, the request may have been saved. It's safe to send it again, though a repeated `RECOVER` is told as a second attempt. A repeated `GRANT` gets `ERR ended` whichever way the attempt ended, so look in `ATTEMPTS` before going ahead.
 
@@ -168,17 +170,16 @@ The first and the last of those are also checked as the broker runs, and nothing
 - A device can sign in exactly when it gives the key that was saved for it, even after it's removed.
 - A page of notices holds only that device's, in order. Each has its own event's number and time.
 - A notice is full, has a code or is bare just as "Who is told what" says, by its own device's standing then and now. Any details in it are its own event's. A denial's says just which attempt was denied.
-- A grant's notice says which attempt was granted, and can name only that attempt's contact. It does so exactly when its device was established at the attempt and at the grant, and still is.
+- A grant's notice says which attempt was granted, and can give only that attempt's details. It gives both the contact and the origin exactly when its device was established at the attempt and at the grant, and still is.
 - A device that's listed in a grant's reply is `full` exactly when it was established at both the attempt and the grant, and is otherwise `bare`.
 - An objection is accepted exactly when its device may object to that notice, and gives that notice's code. A dispute is accepted exactly when it's of an attempt whose notice would be full now, so never of a grant. Neither can save anything but that one objection.
 - A notice, and the reply to an `OBJECT` or a `DISPUTE` of it, gives away nothing about:
   - the contact or the origin, unless the device was established at the attempt and still is
-  - the origin, if the notice is a grant's
   - the code or the remover, unless the device may object to that notice
   - another device's notices, or another account
 
 ### Where the proofs stop
-They begin at a parsed request and end at the lines to send. So "the contact" is the first word after the account's name, as it's cleaned and cut. If the feed's contact has a space in it, a grant's notice names only its first word. If the feed's contact is empty, the notice names the origin's first word.
+They begin at a parsed request and end at the lines to send. So "the contact" is the first word after the account's name and "the origin" is the rest, as they're cleaned and cut.
 
 They don't rule out a panic or a failure of the store, and they trust the store's tables. Some rely on an account's devices having different names, which is proved of a new store and of every change, but isn't checked in saved files. They say nothing of timing, and a notice's number does show how many events its account has had.
 

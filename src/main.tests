@@ -750,7 +750,7 @@ const told_to_all = "phone=bare laptop=bare thief=bare"
 
 const told_of_grant = "phone=full laptop=full thief=bare"
 
-const full_grant = "granted 4 to thief@example.com"
+const full_grant = "granted 4 to thief@example.com Firefox in Lisbon"
 
 test "an attempt is denied once, and every device is told the same" {
   with_old_attempt(() => {
@@ -875,7 +875,8 @@ test "each grant names its own attempt's contact" {
   with_old_attempt(() => {
     _ = feed("{eighty_hours_ago} RECOVER ann ann@example.org Porto")
     for number in [4, 5] { _ = feed("GRANT ann {number}") }
-    expect gist(receive("laptop"))[1..] == ["6 {full_grant}", "7 granted 5 to ann@example.org"]
+    expect gist(receive("laptop"))[1..]
+      == ["6 {full_grant}", "7 granted 5 to ann@example.org Porto"]
   })
 }
 
@@ -887,9 +888,9 @@ test "a grant's contact is cleaned and cut as the history shows it" {
 
     for number in 5..=7 { _ = feed("GRANT ann {number}") }
     expect gist(receive("phone"))[3..] == [
-      "8 granted 5 to -",
-      "9 granted 6 to {"a".repeat(317)}...",
-      "10 granted 7 to a?b@example.com",
+      "8 granted 5 to - -",
+      "9 granted 6 to {"a".repeat(317)}... Porto",
+      "10 granted 7 to a?b@example.com Porto",
     ]
   })
 }
@@ -1412,7 +1413,7 @@ test "grants that race with each other each name their own attempt's contact" {
     (of_4, of_5) = if replies.0.starts_with("OK 6") { (6, 7) } else { (7, 6) }
     expect replies == ("OK {of_4} {told_of_grant}", "OK {of_5} {told_of_grant}")
     expect gist(receive("phone"))[1..]
-      == ["{of_4} {full_grant}", "{of_5} granted 5 to ann@example.org"].sorted()
+      == ["{of_4} {full_grant}", "{of_5} granted 5 to ann@example.org Porto"].sorted()
   })
 }
 

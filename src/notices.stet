@@ -3,10 +3,10 @@ import ./accounts { Account, Device }
 import ./events { Attempt, Entry, Number }
 import ./refusal { Refusal }
 import ./trust { Standing }
-import ./values { Code, Contact, Name }
+import ./values { Code, Name }
 
 pub type Disclosure =
-  | full    // It has the attempt's contact, and its origin too unless it's of a grant.
+  | full    // It has the attempt's contact and origin.
   | object  // It has an objection code, and no contact details.
   | bare    // It only says what kind of thing happened, and when.
 
@@ -18,7 +18,7 @@ pub table disclosure(at_event: Standing, at_reading: Standing) -> Disclosure {
   _                           | _            => :bare
 }
 
-// A grant's notice repeats its attempt's contact, so it's limited by the standing at the attempt
+// A grant's notice repeats its attempt's details, so it's limited by the standing at the attempt
 // too. That's none for a device that didn't hear of the attempt.
 pub table grant_disclosure(
   at_attempt: Standing?,
@@ -84,7 +84,7 @@ fn everyone(account: Account, at: Moment) -> List<Recipient> {
 }
 
 // What one device's notice of a grant needs from the attempt that was granted.
-pub data Granted { contact: Contact, standing_at_attempt: Standing? }
+pub data Granted { details: Attempt, standing_at_attempt: Standing? }
 
 // What a notice is about.
 pub type Incident =
@@ -160,12 +160,13 @@ pub fn Notice.line(self, standing: Standing) -> Text {
   // **Denials.** Every device gets the same line, which says only which attempt was denied.
   claim if @incident is :denial(attempt) { result == "NOTICE {@number} {@at} denied {attempt}" }
 
-  // **Grants.** The contact is added just for a device that's established at all three times.
+  // **Grants.** The details are added just for a device that's established at all three times.
   claim if @incident is :grant(attempt, granted) {
     if granted.standing_at_attempt is some(:established)
         and @standing_at_event is :established
         and standing is :established {
-      result == "NOTICE {@number} {@at} granted {attempt} to {granted.contact}"
+      Attempt { contact, origin } = granted.details
+      result == "NOTICE {@number} {@at} granted {attempt} to {contact} {origin}"
     } else {
       result == "NOTICE {@number} {@at} granted {attempt}"
     }
@@ -207,7 +208,7 @@ pub fn Notice.line(self, standing: Standing) -> Text {
     (:grant(attempt, granted), _) => match grant_disclosure(
       granted.standing_at_attempt, @standing_at_event, standing,
     ) {
-      :full => "{heading} granted {attempt} to {granted.contact}"
+      :full => "{heading} granted {attempt} to {granted.details.contact} {granted.details.origin}"
       :object | :bare => "{heading} granted {attempt}"
     }
     (:denial(attempt), _) => "{heading} denied {attempt}"

@@ -503,12 +503,12 @@ spec fn State.is_own_notice(self, who: SignedIn, notice: Notice) -> Bool {
     )
 }
 
-// For a grant, this is the contact of that very attempt, and this device's own standing at it.
+// For a grant, these are the details of that very attempt, and this device's own standing at it.
 spec fn State.saved_facts_of_grant(self, who: SignedIn, event: Event) -> Granted? {
   :grant(number) = event else return none
   :recover(attempt) = (try @history.row((who.account, number))).event else return none
   Granted {
-    contact: attempt.contact,
+    details: attempt,
     standing_at_attempt: @notices.row((who.account, who.device, number))?.standing_at_event,
   }
 }
@@ -563,7 +563,7 @@ fn State.granted(self, who: SignedIn, number: Number) -> Granted {
   some(:recover(attempt)) =
     @history.get((who.account, number))?.event else panic("only an attempt can be granted")
   Granted {
-    contact: attempt.contact,
+    details: attempt,
     standing_at_attempt: @standing_at_event(who.account, who.device, number),
   }
 }

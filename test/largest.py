@@ -61,13 +61,13 @@ def fill_account(feed):
     assert len(feed.listing(f"HISTORY {ACCOUNT}")) == 100
 
 
-# Each device on the chain is told the longest contact, and each dismissed one still hears.
+# Each device on the chain is told the longest details, and each dismissed one still hears.
 def grant_attempt(feed):
     attempt = feed.ask(f"{THREE_DAYS_AGO} RECOVER {ACCOUNT} {CONTACT} {ORIGIN}").split()[1]
     reply = feed.ask(f"GRANT {ACCOUNT} {attempt}")
     assert (reply.count("=full"), reply.count("=bare")) == (DEVICES, DISMISSED)
     for i in range(0, DEVICES + DISMISSED, 37):
-        expected = f"granted {attempt} to {CONTACT}" if i < DEVICES else f"granted {attempt}"
+        expected = f"granted {attempt}" + (f" to {CONTACT} {ORIGIN}" if i < DEVICES else "")
         assert listen(i, attempt).read().split(" ", 3)[3] == expected
 
 

@@ -3,7 +3,7 @@
 #
 # bare_grant.tar.gz is that build's data folder, without the files that only reserve room. Ann's
 # phone and laptop are established, and a thief's device isn't. Event 4 is an attempt for
-# x@example.com, and event 5 is its grant.
+# x@example.com from Lisbon, and event 5 is its grant.
 import os
 import tarfile
 
@@ -22,7 +22,7 @@ with tarfile.open(os.path.join(os.path.dirname(__file__), "bare_grant.tar.gz")) 
 broker = start()
 try:
     for device in ["phone", "laptop"]:
-        assert notice_for(device) == f"{BARE} to x@example.com"
+        assert notice_for(device) == f"{BARE} to x@example.com Lisbon"
     assert notice_for("thief") == BARE
 finally:
     broker.kill()

@@ -63,8 +63,7 @@ spec fn look_alike(a: State, b: State, who: SignedIn, number: Number, clock: Mom
     }
 }
 
-// The origin may always differ. So may the contact, unless the device was established at the
-// attempt too.
+// The attempt's details may differ, unless the device was established at the attempt too.
 spec fn agree_on_granted(
   a: State,
   b: State,
@@ -78,7 +77,7 @@ spec fn agree_on_granted(
     and (if may_see_details and then is some(:established) {
       a.history.row((who.account, number))?.event is some(:recover(attempt))
         and b.history.row((who.account, number))?.event is some(:recover(other))
-        and attempt.contact == other.contact
+        and attempt == other
     })
 }
 
