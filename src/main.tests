@@ -362,6 +362,17 @@ test "an attempt is told with a question mark for whatever isn't safe to print" 
   })
 }
 
+test "an invisible character is told as a question mark in a contact, but not in an origin" {
+  with_new_laptop(() => {
+    for i, hidden in "\u{200b}\u{ad}\u{2060}\u{feff}\u{fe0f}\u{3164}\u{e0041}".char_list() {
+      expect_told("RECOVER ann ann{hidden}@example.org Porto", 3 + i, "ann?@example.org Porto")
+    }
+
+    expect_told("RECOVER ann {"a".repeat(319)}\u{200b} Porto", 10, "{"a".repeat(319)}? Porto")
+    expect_told("RECOVER ann joão@example.org a\u{200d}b", 11, "joão@example.org a\u{200d}b")
+  })
+}
+
 test "an attempt is told with a dash for a missing detail" {
   with_new_laptop(() => {
     expect_told("RECOVER ann x@example.com", 3, "x@example.com -")
