@@ -10,6 +10,8 @@ pub table Piece       | hex: Str   | shown: Str {
   accent              | "c3a9"     | "é"
   no_break_space      | "c2a0"     | "\u{a0}"
   joiner              | "e2808d"   | "\u{200d}"
+  soft_hyphen         | "c2ad"     | "\u{ad}"
+  tag                 | "f3a08181" | "\u{e0041}"
   replacement         | "efbfbd"   | "\u{fffd}"
   emoji               | "f09f9880" | "\u{1f600}"
   space               | "20"       | " "
@@ -33,6 +35,13 @@ pub table Piece       | hex: Str   | shown: Str {
   stray               | "ff80"     | "??"
   overlong_line_feed  | "c08a"     | "??"
   surrogate           | "eda080"   | "???"
+}
+
+// The ranges of Default_Ignorable_Code_Point, from Unicode's DerivedCoreProperties.txt.
+pub fn is_invisible(character: Char) -> Bool {
+  Int(character) is 0xad | 0x34f | 0x61c | 0x115f..=0x1160 | 0x17b4..=0x17b5 | 0x180b..=0x180f
+    | 0x200b..=0x200f | 0x202a..=0x202e | 0x2060..=0x206f | 0x3164 | 0xfe00..=0xfe0f | 0xfeff
+    | 0xffa0 | 0xfff0..=0xfff8 | 0x1bca0..=0x1bca3 | 0x1d173..=0x1d17a | 0xe0000..=0xe0fff
 }
 
 // These bring a detail or a line close to each of its limits.
@@ -91,7 +100,7 @@ pub fn shown(runs: [Run]) -> Text {
   }
 
   words = text.split(' ').filter(word => word != "")
-  contact = words.first() else ""
+  contact = (words.first() else "").chars.map(c => if is_invisible(c) { "?" } else { "{c}" }).join("")
   origin = if words.size > 1 { words[1..].join(" ") } else { "" }
   "{fitted(contact, contact.size > 320, 317)} {fitted(origin, origin.size > 1_000 or room < 0, 997)}"
 }

@@ -64,6 +64,22 @@ test "each kind of piece is cleaned and cut at each limit" {
   }
 }
 
+test "of all the printable characters, a contact loses just the invisible ones, and an origin none" {
+  characters = List
+    .filled_by(0x110000, code => Char.of(u32(code)))
+    .filter_map(it => it)
+    .filter(it => it != ' ' and not it.is_unsafe_to_print())
+  for chunk in characters.chunks(80) {
+    var word = "", contact = ""
+    for character in chunk {
+      word.push_char(character)
+      contact.push_char(if odd_details.is_invisible(character) { '?' } else { character })
+    }
+
+    expect details_in("RECOVER ann {word} {word}") == "{contact} {word}"
+  }
+}
+
 test "an attempt's date and account are judged alike, whatever follows them" (runs: Runs) {
   rest = concat([" ", odd_details.line(runs)])
   expect parse_request(concat(["AT 1970-01-01T00:00:00Z RECOVER bo", rest]))
