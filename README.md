@@ -98,11 +98,11 @@ The feed chooses each device's key, which should be random, and has to be 16 to 
 
 **An attempt's details** are a thief's to choose, so nothing after the account's name gets a `RECOVER` refused, or its connection closed. **The feed still has to keep line feeds out of them,** since a line feed ends the request, and what follows it runs as another, which could be a `LIFT` or a `GRANT`. Notices and `HISTORY` show the details as they're cleaned, in this order:
 1. Only the line's first 2,048 bytes are read. The rest is dropped, however long, and never runs.
-2. Words are split at spaces, tabs, form feeds and carriage returns. In them, each control character, line or paragraph separator or direction mark, and each byte that isn't part of valid UTF-8, becomes one `?`.
+2. Words are split at spaces, tabs, form feeds and carriage returns. In them, each control character, line or paragraph separator or direction mark, and each byte that isn't part of valid UTF-8, becomes one `?`. In the contact, so does each character that Unicode calls default-ignorable, such as U+200B.
 3. A contact over 320 bytes keeps as many whole characters as fit in 317, followed by `...`. An origin over 1,000 does likewise, with 997. If any of the line was dropped, the origin counts as over its limit.
 4. A contact or an origin that's still missing becomes `-`.
 
-The broker can't tell where a contact ends, and takes it to be the first word. So **the feed should keep spaces out of a contact, and send `-` for an empty one.**
+The broker can't tell where a contact ends, and takes it to be the first word. So **the feed should keep spaces out of a contact, and send `-` for an empty one.** Look-alike letters aren't caught, so a contact with a Cyrillic `а` can still pass for the owner's.
 
 **A remover's name** may be a thief's to choose too, so nothing after `BY` gets a `REMOVE` refused, or its connection closed. If what follows isn't exactly one valid name, or the line is over 2,048 bytes, the removal is taken as if it had no `BY`. The rest of a long line is dropped and never runs, but a line whose `BY` doesn't end within 2,048 bytes gets `ERR long`. The feed has to keep line feeds out of a remover's name as well.
 
@@ -134,7 +134,7 @@ An attempt's state is the first of these that fits: `granted` or `denied`; `held
 
 **A wrong clock.** Standings and waits are judged by the clock as it reads now, and a vouch, removal or attempt with a later time than the clock's counts as just made. An undated event gets the clock's time, even if earlier events have later ones. **An event that's saved under a wrong clock keeps that time, so the team should deny attempts made then.** Its notices stay too: under a fast clock, a new device may have counted as established and a removed one as gone, and an attempt made under a slow clock is `ready` too soon.
 
-**Older data.** The first start on data from before attempts had outcomes indexes the history and the objections, and requests wait meanwhile. That took half a second for 100,000 objections. The older build can't start on the data once a ruling has been saved. Grants that older builds saved are told like new ones.
+**Older data.** The first start on data from before attempts had outcomes indexes the history and the objections, and requests wait meanwhile. That took half a second for 100,000 objections. The older build can't start on the data once a ruling has been saved. Grants that older builds saved are told like new ones, and their attempts keep any invisible characters.
 
 **Errors.** src/refusal.stet explains most of the words, and a refused request changes nothing. The connection is closed after a refused first line, and after `unknown`, `long` (the line is), `busy` (try later) and `down`. Only a feed's is kept open until it stops sending, so another client that has sent more may see a reset. After `down` or no reply, the request may have been saved. It's safe to send it again, though a repeated `RECOVER` is told as a second attempt. A repeated `GRANT` gets `ERR ended` whichever way the attempt ended, so look in `ATTEMPTS` before going ahead.
 

@@ -1,4 +1,5 @@
 // Cleans a recovery attempt's details. A thief chooses them, so none may be refused.
+import unicode
 import ./events { Attempt }
 
 const max_contact_size = 320
@@ -10,7 +11,7 @@ pub fn clean(words: [[u8]], is_cut: Bool) -> Attempt fails nothing {
   text = words.map(word => printable(word)).join(" ")
   (contact, origin) = text.cut(' ')
   Attempt {
-    contact: fit(contact, max_contact_size, is_cut: false),
+    contact: fit(visible(contact), max_contact_size, is_cut: false),
     origin: fit(origin else "", max_origin_size, is_cut),
   }
 }
@@ -21,6 +22,17 @@ fn printable(word: [u8]) -> Text {
     (character, size) = word.decode_char(at) else ('?', 1)
     text.push_char(if character.is_unsafe_to_print() { '?' } else { character })
     at += size
+  }
+
+  text
+}
+
+// With an invisible character, a thief's contact could pass for the owner's. This isn't part of
+// `Contact`'s rule, since saved attempts may have them.
+fn visible(contact: Str) -> Text {
+  var text = ""
+  for character in contact.chars {
+    text.push_char(if unicode.is_default_ignorable(character) { '?' } else { character })
   }
 
   text

@@ -100,7 +100,8 @@ pub fn shown(runs: [Run]) -> Text {
   }
 
   words = text.split(' ').filter(word => word != "")
-  contact = (words.first() else "").chars.map(c => if is_invisible(c) { "?" } else { "{c}" }).join("")
+  contact =
+    (words.first() else "").chars.map(c => if is_invisible(c) { "?" } else { "{c}" }).join("")
   origin = if words.size > 1 { words[1..].join(" ") } else { "" }
   "{fitted(contact, contact.size > 320, 317)} {fitted(origin, origin.size > 1_000 or room < 0, 997)}"
 }
