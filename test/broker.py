@@ -12,7 +12,7 @@ TOKEN = "a-token-for-the-script"
 class Client:
     def __init__(self, greeting):
         self.socket = socket.create_connection(("127.0.0.1", PORT), timeout=60)
-        self.lines = self.socket.makefile("r")
+        self.lines = self.socket.makefile("r", encoding="utf-8")
         reply = self.ask(greeting)
         assert reply == "OK", reply
 
