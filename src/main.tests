@@ -1,4 +1,5 @@
 // These tests run the real main on a simulated network, disk and clock.
+import system { FakeDisk }
 import tasks
 import time
 import server/scenarios {
@@ -1195,6 +1196,33 @@ test "events and objections follow the clock back by even half a minute" {
     expect feed("AT {time_of_event(3)} {attempt}") == "ERR future"
     expect feed(attempt) == "OK 4 phone=full laptop=bare"
     expect 25s < time_of_event(3) - time_of_event(4) <= 30s
+  })
+}
+
+// ## Restored data
+
+// Stops the broker, does something to its files, and starts it again.
+fn while_stopped(work: nonblocking fn(edit FakeDisk)) {
+  send_sigterm()
+  scenarios.main_host().edit_disk(work)
+  start([])
+  close("feed")
+  sign_in_feed()
+}
+
+test "a device that's ahead of a restored history starts again, and hears of its removal" {
+  with_old_attempt(() => {
+    var backup = Map<Text, List<u8>>()
+    while_stopped(disk => backup = disk.files)
+    expect feed(attempt).starts_with("OK 5 ")
+    expect gist(listen_again("phone", after: 4)) == ["5 {full_details}"]
+    while_stopped(disk => disk.files = backup)
+
+    expect listen_again("laptop", after: 4) == ""
+    expect gist(listen_again("phone", after: 5)) == ["4 {full_details}"]
+    expect feed("REMOVE ann phone BY thief") == "OK 5 phone=object"
+    expect gist(receive("phone")) == ["5 removal object CODE by thief"]
+    expect listen_again("phone", after: 5) == ""
   })
 }
 
