@@ -1226,6 +1226,33 @@ test "a device that's ahead of a restored history starts again, and hears of its
   })
 }
 
+type Few = Int where 0 <= it <= 12
+
+test "whatever number a device gives, it hears of all that happens once it has signed in" (
+  earlier: Few,
+  later: Few,
+  near: Few,
+  far: Size?,
+) {
+  after = far else near
+  with_server(() => {
+    expect feed("OPEN ann phone {key_of("phone")}") == "OK 1"
+    for _ in 0..earlier { _ = feed(attempt) }
+
+    latest = 1 + earlier
+    waiting = List.filled_by(earlier, i => i + 2).filter(number => number > after or after > latest)
+    expect gist(listen("phone", after)) == waiting.map(number => "{number} {full_details}")
+
+    for number in latest + 1..=latest + later {
+      _ = feed(attempt)
+      expect gist(receive("phone")) == ["{number} {full_details}"]
+    }
+
+    _ = feed("REMOVE ann phone")
+    expect gist(receive("phone")) == ["{latest + later + 1} removal object CODE"]
+  })
+}
+
 // ## Secrets
 
 // Returns all that three doubtful devices are sent: a stranger, a suspect, and a removed device
