@@ -117,7 +117,7 @@ The broker can't tell where a contact ends, and takes it to be the first word. S
 
 An attempt's state is the first of these that fits: `granted` or `denied`; `held`, followed by `K:device` for the ten lowest objections that hold it, at most; `waiting`, if an undated grant would be early; and `ready`.
 
-**A device** begins with `LISTEN account device key [after]`. After the `OK` it's sent its notices in order, beginning with the first whose number is over `after`, and then each new one. It may send `OBJECT number code` or `DISPUTE number`, whose reply comes among the notices. If it closes its sending side, it's sent all the notices that are waiting, and then the connection ends.
+**A device** begins with `LISTEN account device key [after]`. After the `OK` it's sent its notices in order, beginning with the first whose number is over `after`, and then each new one. If `after` is over the account's latest event number when the device signs in, it counts as 0. It may send `OBJECT number code` or `DISPUTE number`, whose reply comes among the notices. If it closes its sending side, it's sent all the notices that are waiting, and then the connection ends.
 
     NOTICE number time recovery full contact origin…
     NOTICE number time recovery object code
@@ -133,6 +133,8 @@ An attempt's state is the first of these that fits: `granted` or `denied`; `held
 **Memory.** Every account is kept in memory, and connections may take half of it. Once three quarters are in use, new accounts get `ERR down`, and a large account's events may fail too. So keep the accounts under a quarter of the machine's memory, or of STET_MEMORY if that's set.
 
 **A wrong clock.** Standings and waits are judged by the clock as it reads now, and a vouch, removal or attempt with a later time than the clock's counts as just made. An undated event gets the clock's time, even if earlier events have later ones. **An event that's saved under a wrong clock keeps that time, so the team should deny attempts made then.** Its notices stay too: under a fast clock, a new device may have counted as established and a removed one as gone, and an attempt made under a slow clock is `ready` too soon.
+
+**After a restore.** Once an older copy of the data is put back, event numbers are used again. A device whose `after` is ahead of the history starts from 0, but that can't catch a history that has already caught up, so **devices should start from 0 after a restore.**
 
 **Older data.** The first start on data from before attempts had outcomes indexes the history and the objections, and requests wait meanwhile. That took half a second for 100,000 objections. The older build can't start on the data once a ruling has been saved. Grants that older builds saved are told like new ones, and their attempts keep any invisible characters.
 
@@ -187,7 +189,7 @@ The rest is only tested:
 - Parsing, reading the clock, hashing keys, the feed's token, that codes differ, which word a refusal gives, and the wording of the feed's replies and of `by remover`.
 - That an attempt's details are cleaned as above, and that nothing in them keeps it or a later event from being told. That they're safe to print is also checked for every attempt, as the broker runs.
 - That nothing after a removal's `BY` keeps it or a later event from being told.
-- That pages neither skip nor repeat a notice, that a listening device is woken, and that its connection is sent those lines and nothing else that's secret.
+- That an `after` that's ahead of the history counts as 0, that pages neither skip nor repeat a notice, that a listening device is woken, and that its connection is sent those lines and nothing else that's secret.
 - That an accepted objection is saved, and only once.
 - That a grant is checked against just the objections to its attempt and to its account's removals, with none left out, including those that an older build saved.
 - That an event's reply lists every device that's told, and the amounts in any reply but a grant's.

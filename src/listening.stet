@@ -15,7 +15,8 @@ pub fn serve(edit connection: listener.Connection, who: SignedIn, after: Number)
   connection.idle_timeout = forever  // TCP keepalive drops a device that has died.
   connection.send("OK\n")
 
-  var last_sent = after
+  // If the device is ahead of the history, older data was put back, and its numbers will be reused.
+  var last_sent = if after > who.latest_event { 0 } else { after }
   loop {
     last_sent = send_page(edit connection, who, last_sent)
     connection.flush()  // Or a burst of requests would make its output pile up in memory.

@@ -399,7 +399,12 @@ pub fn State.objections_after(self, after: Int) -> List<(Int, Objection)> {
 // ## What a device may do
 
 // A device that has shown its key. Keys are never changed, so this holds for good.
-pub check SignedIn { pub account: Name, pub device: Name, pub position: Size }
+pub check SignedIn {
+  pub account: Name,
+  pub device: Name,
+  pub position: Size,
+  pub latest_event: Number,  // Its account's, when it signed in.
+}
 
 pub fn State.sign_in(self, account: Name, device: Name, key: KeyHash) -> SignedIn? {
   // **Signing in.** It takes that device's own key, and works even after the device is removed.
@@ -411,10 +416,12 @@ pub fn State.sign_in(self, account: Name, device: Name, key: KeyHash) -> SignedI
       and who.device == device
       and @accounts.row(account) is some(row)
       and row.devices.get(who.position)?.name == device
+      and who.latest_event == row.event_count
   }
 
-  position = try (try @accounts.get(account)).position_with_key(device, key)
-  SignedIn { account, device, position }
+  saved = try @accounts.get(account)
+  position = try saved.position_with_key(device, key)
+  SignedIn { account, device, position, latest_event: saved.event_count }
 }
 
 // Whether that's this device's standing, when the clock reads that time.
