@@ -21,6 +21,8 @@ None.
 15. Every device that would hear of an attempt at the time of a grant hears of that grant, even if it may not see the details.
 16. Once the clock is right again, what was saved under a right clock is judged at its true age.
 
+Ages in these rules are counted from saved times, so they can be wrong for an event that was saved under a wrong clock. README.md says what the team should do then.
+
 ## Other rules
 - An attempt or a removal that's taken with over 2,048 bytes is saved, told and answered at once, even if its line never ends.
 - A `RECOVER` whose account's name doesn't end within the first 2,048 bytes gets `ERR long`, since part of a name could be another account's.
