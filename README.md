@@ -198,4 +198,4 @@ The rest is only tested:
 - That a device gets a connection when the broker is full, and that a thief's devices can't push out their account's oldest, use up the memory or hold up the feed. In a fast flood of silent connections, a client may get `ERR busy`, and nearly always does if its first line comes 20 ms late, so keep the broker on a network that you trust.
 - That what was confirmed survives a crash.
 
-The tests compare two accounts' notices, objections, attempts and rulings with a plain model, and cleaned details with another, compare what doubtful devices are sent under different secrets, and simulate races, crashes and disk faults. The scripts in test/ run the built program on the largest account, on 20,979 objections, on older builds' data, with more devices than it has connections or memory for, and under floods of clients and of requests.
+The tests compare two accounts' notices, objections, attempts and rulings with a plain model, and cleaned details with another, compare what doubtful devices are sent under different secrets, and simulate races, crashes and disk faults. The scripts in test/ run the built program on a full account, on 20,979 objections, on older builds' data, with more devices than it has connections or memory for, and under floods of clients and of requests. slow/largest.sh, which the gate doesn't run, runs it on the largest account that the quotas allow.

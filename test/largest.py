@@ -1,12 +1,14 @@
 #!/usr/bin/env python3
-# Runs the built broker on the largest account that its quotas allow, over real sockets, and kills
-# it partway.
+# Runs the built broker on a full account, over real sockets, and kills it partway. The argument is
+# how many dismissed devices it has besides, in thousands. slow/largest.sh gives the most that the
+# quotas allow.
+import sys
 import time
 
 from broker import TOKEN, Client, start
 
 DEVICES, VOUCHES, LISTENERS, ATTEMPTS = 1000, 4000, 300, 110
-DISMISSED = 2000
+DISMISSED = 1000 * (int(sys.argv[1]) if sys.argv[1:] else 0)
 ACCOUNT, CONTACT, ORIGIN = "a" * 64, "c" * 320, "o" * 1000
 
 # Vouches from then have settled, and devices that were removed then still hear of attempts.
@@ -43,7 +45,7 @@ def dismissals(numbers):
     return [f"{verb} {ACCOUNT} {name(i)}" for i in numbers for verb in ["SUSPECT", "REMOVE"]]
 
 
-# The account is filled three times, and the team makes room after the first two.
+# The account is filled once for each thousand dismissed devices, and then for good.
 def fill_account(feed):
     events = [f"OPEN {ACCOUNT} {name(0)} {key(0)}"]
     for first in range(DEVICES, DEVICES + DISMISSED, DEVICES):
