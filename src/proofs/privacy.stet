@@ -33,7 +33,7 @@ fn view_of(state: State, who: SignedIn, number: Number, guess: Code, clock: Mome
   }
 }
 
-// Whether two States agree on what this device may know of that event, by NOTES.md's rules 3 and 5.
+// Whether two States agree on what this device may know of that event, by NOTES.md's rule 3.
 // They may differ in everything else, including other events, devices' notices and accounts.
 spec fn look_alike(a: State, b: State, who: SignedIn, number: Number, clock: Moment) -> Bool {
   key = (who.account, who.device, number)
