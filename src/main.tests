@@ -7,46 +7,28 @@ import server/scenarios {
   write_bytes_until,
 }
 import ./odd_details { Runs }
+import ./scenes/helpers {
+  addition, attempt, attempts, code_in, eighty_hours_ago, expect_last_reply, feed, feed_all,
+  feed_bytes, full_details, full_grant, gist, key_of, listen, listen_again, objections, receive,
+  restart_after_power_loss, send, sign_in_feed, told_of_grant, told_to_all, untimed_listing,
+  with_intruder, with_new_laptop, with_old_attempt, with_server,
+}
 
 with scenarios
 
-const token = "a-token-for-the-tests"
+pub const token = "a-token-for-the-tests"
 
 const settings: List<Str> = ["FEED_TOKENS=team:{token}", "--listen", "127.0.0.1:8090"]
 
-fn with_server(scenario: fn()) {
-  scenarios.run(main, settings: settings, () => {
-    sign_in_feed()
-    scenario()
-  })
+pub fn run_scene(scenario: fn()) { scenarios.run(main, settings: settings, scenario) }
+
+fn small_broker() -> u8 {
+  run_broker(listener.Options { ..talk.options, max_connections: 16 }) catch _ { return 1 }
+  0
 }
 
-// Sends a line on the named connection, which stays open, and returns what arrives.
-fn send(connection: Str, line: Str) -> Text {
-  write_bytes(connection, "{line}\n", 10s).bytes().utf8_lossy().trim_end()
-}
-
-fn receive(connection: Str) -> Text {
-  write_bytes(connection, "", 1s).bytes().utf8_lossy().trim_end()
-}
-
-fn sign_in_feed() { expect send("feed", "FEED {token}") == "OK" }
-
-fn feed(line: Str) -> Text { send("feed", line) }
-
-fn key_of(device: Str) -> Text { "the-secret-key-of-{device}" }
-
-fn restart_after_power_loss() {
-  power_loss()
-  start([])
-  close("feed")
-  sign_in_feed()
-}
-
-fn expect_last_reply(connection: Str, lines: Str, expected: Str) {
-  reply = write_bytes(connection, "{lines}\n", 10s)
-  expect reply.bytes().utf8_lossy() == "{expected}\n"
-  expect reply.is_closed()
+pub fn run_scene_with_16_connections(scenario: fn()) {
+  scenarios.run(small_broker, settings: settings, scenario)
 }
 
 test "an account is opened once, and survives a power failure" {
@@ -162,18 +144,6 @@ test "setting the clock back demotes a device that had settled, and reopens a ch
 
 // ## Notices
 
-const attempt = "RECOVER ann thief@example.com Firefox in Lisbon"
-
-// Ann has an established phone and laptop, and a thief has just added a device. That's 3 events.
-fn with_intruder(scenario: fn()) {
-  with_server(() => {
-    expect feed("AT 2027-01-01T00:00:00Z OPEN ann phone {key_of("phone")}") == "OK 1"
-    expect feed("AT 2027-01-02T00:00:00Z ADD ann laptop {key_of("laptop")} BY phone") == "OK 2"
-    expect feed("ADD ann thief {key_of("thief")} BY laptop") == "OK 3"
-    scenario()
-  })
-}
-
 test "the feed learns who is told of a recovery attempt, and how much" {
   with_intruder(() => {
     expect feed("REMOVE ann phone BY thief") == "OK 4 phone=object"
@@ -185,25 +155,6 @@ test "the feed learns who is told of a recovery attempt, and how much" {
 }
 
 // ## Listening
-
-// Connects one of Ann's devices, and returns the notices that were waiting for it.
-fn listen(device: Str, after: Int = 0) -> Text {
-  reply = send(device, "LISTEN ann {device} {key_of(device)} {after}")
-  expect reply.starts_with("OK")
-  reply.trim_prefix("OK").trim()
-}
-
-// Leaves out each notice's first word and its time, and writes CODE for an objection code.
-fn gist(notices: Str) -> List<Text> {
-  notices.lines().map(line => {
-    words = line.words().list()
-    expect words[0] == "NOTICE" and time.parse(words[2]) is not none
-    rest = words[3..].map(word => if word.size == 32 { "CODE" } else { word })
-    "{words[1]} {rest.join(" ")}"
-  })
-}
-
-const full_details = "recovery full thief@example.com Firefox in Lisbon"
 
 test "each listening device is told as much as its standing allows" {
   with_intruder(() => {
@@ -329,19 +280,6 @@ test "a device's new connection ends its old one, and nobody else's" {
 }
 
 // ## Odd details
-
-// Ann's phone is established, and her laptop is new. Both are listening. That's 2 events.
-fn with_new_laptop(scenario: fn()) {
-  with_server(() => {
-    expect feed("OPEN ann phone {key_of("phone")}") == "OK 1"
-    expect feed("ADD ann laptop {key_of("laptop")} BY phone") == "OK 2"
-    for device in ["phone", "laptop"] { expect listen(device) == "" }
-    scenario()
-  })
-}
-
-// Sends just these bytes, with no line feed after them.
-fn feed_bytes(bytes: [u8]) -> Text { write_bytes("feed", bytes, 1s).bytes().utf8_lossy() }
 
 fn expect_told(line: [u8], number: Int, details: Str) {
   expect feed_bytes(concat([line, "\n"])) == "OK {number} phone=full laptop=bare\n"
@@ -470,14 +408,9 @@ test "a name that runs past byte 2,048 isn't taken for a shorter one" {
 
 const puppets: List<Text> = List.filled_by(20, i => "puppet-{i}")
 
-fn small_broker() -> u8 {
-  run_broker(listener.Options { ..talk.options, max_connections: 16 }) catch _ { return 1 }
-  0
-}
-
 // The listener takes 16 connections, and a thief has added 20 devices. That's 21 events.
 fn with_crowd(scenario: fn()) {
-  scenarios.run(small_broker, settings: settings, () => {
+  run_scene_with_16_connections(() => {
     sign_in_feed()
     expect feed("OPEN ann phone {key_of("phone")}") == "OK 1"
     additions = puppets.map(puppet => "ADD ann {puppet} {key_of(puppet)}")
@@ -547,16 +480,6 @@ test "a removed device that connects to a full listener along with a thief's dev
 
 // ## A full account
 
-fn addition(account: Str, device: Str) -> Text { "ADD {account} {device} {key_of(device)}" }
-
-// Sends the events together, and reads on through the pauses between their replies.
-fn feed_all(events: [Text], last_number: Int) {
-  ending = "\nOK {last_number}\n"
-  replies =
-    write_bytes_until("feed", "{events.join("\n")}\n", 5m, it => it.bytes().ends_with(ending))
-  expect replies.bytes().ends_with(ending)
-}
-
 test "the team makes room for a device by marking and removing another, in either order" {
   with_server(() => {
     expect feed("OPEN bo phone {key_of("phone")}") == "OK 1"
@@ -583,18 +506,6 @@ test "the team makes room for a device by marking and removing another, in eithe
 }
 
 // ## Objections
-
-fn code_in(notice: Str) -> Text { notice.words().get(5) else panic("the notice has no code") }
-
-fn objections(request: Str = "OBJECTIONS") -> List<Text> { untimed_listing(request) }
-
-// Returns a listing's lines, without their times.
-fn untimed_listing(request: Str) -> List<Text> {
-  feed(request).lines()[1..].map(line => {
-    words = line.words().list()
-    "{words[0]} {words[2..].join(" ")}"
-  })
-}
 
 test "a removed device objects to its removal and to a recovery attempt, once each" {
   with_intruder(() => {
@@ -641,19 +552,6 @@ test "a code is no good after 30 days, or once its device is demoted" {
 }
 
 // ## Disputes
-
-// Ann's phone and laptop are established, and a thief's device isn't. Event 4 is an attempt that
-// was made four days ago, and all three devices have heard of it and are still listening.
-fn with_old_attempt(scenario: fn()) {
-  with_server(() => {
-    expect feed("AT 2026-12-31T00:00:00Z OPEN ann phone {key_of("phone")}") == "OK 1"
-    expect feed("AT 2027-01-10T00:00:00Z ADD ann laptop {key_of("laptop")} BY phone") == "OK 2"
-    expect feed("AT 2027-02-24T00:00:00Z ADD ann thief {key_of("thief")}") == "OK 3"
-    expect feed("AT 2027-02-25T00:00:00Z {attempt}") == "OK 4 phone=full laptop=full thief=bare"
-    for device in ["phone", "laptop", "thief"] { _ = listen(device) }
-    scenario()
-  })
-}
 
 test "only a device that would be sent an attempt's details can dispute it" {
   with_old_attempt(() => {
@@ -758,12 +656,6 @@ test "nothing after a removal's BY hides it or the next event" (runs: Runs, spli
 
 // ## Outcomes
 
-const told_to_all = "phone=bare laptop=bare thief=bare"
-
-const told_of_grant = "phone=full laptop=full thief=bare"
-
-const full_grant = "granted 4 to thief@example.com Firefox in Lisbon"
-
 test "an attempt is denied once, and every device is told the same" {
   with_old_attempt(() => {
     devices = feed("DEVICES ann")
@@ -855,11 +747,6 @@ test "an outcome is told to those who would hear of an attempt then, and none ca
 
 // ## Where a grant went
 
-fn listen_again(device: Str, after: Int) -> Text {
-  close(device)
-  listen(device, after)
-}
-
 test "a grant's notice is the same after a crash, and can't be objected to in either form" {
   with_old_attempt(() => {
     expect feed("GRANT ann 4") == "OK 5 {told_of_grant}"
@@ -880,8 +767,6 @@ test "a grant's notice is the same after a crash, and can't be objected to in ei
     expect attempts() == ["4 granted"]
   })
 }
-
-const eighty_hours_ago = "AT 2027-02-25T16:00:00Z"
 
 test "each grant names its own attempt's contact" {
   with_old_attempt(() => {
@@ -996,8 +881,6 @@ test "a device that has been demoted or removed since a grant doesn't get the co
 }
 
 // ## Holds
-
-fn attempts(request: Str = "ATTEMPTS ann") -> List<Text> { untimed_listing(request) }
 
 // A listening device is removed by the thief, and objects to that.
 fn remove_over_objection(device: Str, number: Int) {
