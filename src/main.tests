@@ -9,9 +9,9 @@ import server/scenarios {
 import ./odd_details { Runs }
 import ./scenes/helpers {
   addition, attempt, attempts, code_in, eighty_hours_ago, expect_last_reply, feed, feed_all,
-  feed_bytes, full_details, full_grant, gist, key_of, listen, listen_again, objections, receive,
-  restart_after_power_loss, send, sign_in_feed, told_of_grant, told_to_all, untimed_listing,
-  with_intruder, with_new_laptop, with_old_attempt, with_server,
+  feed_bytes, full_details, full_grant, gist, key_of, listen, listen_again, objections, opening,
+  receive, sign_in_feed_again, restart_after_power_loss, send, sign_in_feed, full_for_owner,
+  bare_for_all, untimed_listing, with_intruder, with_new_laptop, with_old_attempt, with_server,
 }
 
 with scenarios
@@ -33,7 +33,7 @@ pub fn run_scene_with_16_connections(scenario: fn()) {
 
 test "an account is opened once, and survives a power failure" {
   with_server(() => {
-    expect feed("OPEN ann phone {key_of("phone")}") == "OK 1"
+    expect feed(opening("ann")) == "OK 1"
     restart_after_power_loss()
     expect feed("OPEN ann tablet {key_of("tablet")}") == "ERR exists"
   })
@@ -41,7 +41,7 @@ test "an account is opened once, and survives a power failure" {
 
 test "only the feed can send events" {
   with_server(() => {
-    open = "OPEN ann phone {key_of("phone")}"
+    open = opening("ann")
     expect_last_reply("guesser", "FEED a-wrong-token-of-some-length\n{open}", "ERR denied")
     expect_last_reply("stranger", open, "ERR unknown")
     expect feed(open) == "OK 1"
@@ -50,9 +50,9 @@ test "only the feed can send events" {
 
 test "a malformed word is refused, and a line that isn't a command ends the connection" {
   with_server(() => {
-    expect feed("OPEN Ann phone {key_of("phone")}") == "ERR bad"
+    expect feed(opening("Ann")) == "ERR bad"
     expect feed("OPEN ann phone short-key") == "ERR bad"
-    expect_last_reply("feed", "HELLO\nOPEN ann phone {key_of("phone")}", "ERR unknown")
+    expect_last_reply("feed", "HELLO\n{opening("ann")}", "ERR unknown")
     expect_last_reply("talker", "x".repeat(3_000), "ERR long")
   })
 }
@@ -60,7 +60,7 @@ test "a malformed word is refused, and a line that isn't a command ends the conn
 test "an event that can't be saved ends the connection" {
   with_server(() => {
     set_disk_fault(:full)
-    expect_last_reply("feed", "OPEN ann phone {key_of("phone")}", "ERR down")
+    expect_last_reply("feed", opening("ann"), "ERR down")
   })
 }
 
@@ -68,9 +68,9 @@ test "an event that can't be saved ends the connection" {
 
 test "the history says which device vouched for which, and when" {
   with_server(() => {
-    expect feed("AT 2027-01-01T00:00:00Z OPEN ann phone {key_of("phone")}") == "OK 1"
-    expect feed("AT 2027-01-02T00:00:00Z ADD ann laptop {key_of("laptop")} BY phone") == "OK 2"
-    expect feed("AT 2027-01-03T01:00:00+01:00 ADD ann tablet {key_of("tablet")}") == "OK 3"
+    expect feed("AT 2027-01-01T00:00:00Z {opening("ann")}") == "OK 1"
+    expect feed("AT 2027-01-02T00:00:00Z {addition("ann", "laptop", by: "phone")}") == "OK 2"
+    expect feed("AT 2027-01-03T01:00:00+01:00 {addition("ann", "tablet")}") == "OK 3"
     expect feed("AT 2027-01-04T00:00:00Z VOUCH ann tablet BY laptop") == "OK 4"
     expect feed("AT 2027-01-04T00:00:00Z REMOVE ann phone BY tablet") == "OK 5 phone=object"
     expect feed("HISTORY ann") == """
@@ -88,16 +88,16 @@ test "the history says which device vouched for which, and when" {
 
 test "a refused event changes nothing" {
   with_server(() => {
-    expect feed("ADD ann laptop {key_of("laptop")}") == "ERR no_account"
-    expect feed("OPEN ann phone {key_of("phone")}") == "OK 1"
-    expect feed("ADD ann laptop {key_of("laptop")} BY ghost") == "ERR no_device"
-    expect feed("ADD ann laptop {key_of("laptop")} BY phone") == "OK 2"
+    expect feed(addition("ann", "laptop")) == "ERR no_account"
+    expect feed(opening("ann")) == "OK 1"
+    expect feed(addition("ann", "laptop", by: "ghost")) == "ERR no_device"
+    expect feed(addition("ann", "laptop", by: "phone")) == "OK 2"
   })
 }
 
 test "an event's date has to be in order, but an undated one follows a clock that's set back" {
   with_server(() => {
-    expect feed("OPEN ann phone {key_of("phone")}") == "OK 1"
+    expect feed(opening("ann")) == "OK 1"
     expect feed("AT 2027-01-01T00:00:00Z REMOVE ann phone") == "ERR order"
     expect feed("AT 9999-01-01T00:00:00Z REMOVE ann phone") == "ERR future"
     expect feed("AT yesterday REMOVE ann phone") == "ERR bad"
@@ -112,8 +112,8 @@ test "an event's date has to be in order, but an undated one follows a clock tha
 
 test "the team sees each device's standing change with its verdicts, and with time" {
   with_server(() => {
-    expect feed("OPEN ann phone {key_of("phone")}") == "OK 1"
-    expect feed("ADD ann laptop {key_of("laptop")} BY phone") == "OK 2"
+    expect feed(opening("ann")) == "OK 1"
+    expect feed(addition("ann", "laptop", by: "phone")) == "OK 2"
     expect feed("DEVICES ann") == "OK 2\nphone established\nlaptop doubtful"
 
     move_clock(7 * 24h)
@@ -128,8 +128,8 @@ test "the team sees each device's standing change with its verdicts, and with ti
 
 test "setting the clock back demotes a device that had settled, and reopens a chance to object" {
   with_server(() => {
-    expect feed("OPEN ann phone {key_of("phone")}") == "OK 1"
-    expect feed("ADD ann laptop {key_of("laptop")} BY phone") == "OK 2"
+    expect feed(opening("ann")) == "OK 1"
+    expect feed(addition("ann", "laptop", by: "phone")) == "OK 2"
     expect feed("REMOVE ann phone") == "OK 3 phone=object"
     code = code_in(listen("phone"))
     move_clock(30 * 24h)
@@ -211,8 +211,7 @@ test "a device that reconnects goes on from the last notice that it saw" {
   with_intruder(() => {
     for _ in 0..3 { _ = feed(attempt) }
     expect gist(listen("phone", after: 5)) == ["6 {full_details}"]
-    close("phone")
-    expect listen("phone", after: 6) == ""
+    expect listen_again("phone", after: 6) == ""
   })
 }
 
@@ -231,10 +230,9 @@ test "a device that has been demoted or removed since doesn't get the details" {
     _ = feed("REMOVE ann laptop BY phone")
     expect gist(listen("laptop")) == ["4 recovery object CODE", "5 removal object CODE by phone"]
 
-    close("laptop")
     _ = feed("SUSPECT ann phone")
     expect gist(listen("phone")) == ["4 recovery bare"]
-    expect gist(listen("laptop")) == ["4 recovery bare", "5 removal bare"]
+    expect gist(listen_again("laptop")) == ["4 recovery bare", "5 removal bare"]
   })
 }
 
@@ -412,8 +410,8 @@ const puppets: List<Text> = List.filled_by(20, i => "puppet-{i}")
 fn with_crowd(scenario: fn()) {
   run_scene_with_16_connections(() => {
     sign_in_feed()
-    expect feed("OPEN ann phone {key_of("phone")}") == "OK 1"
-    additions = puppets.map(puppet => "ADD ann {puppet} {key_of(puppet)}")
+    expect feed(opening("ann")) == "OK 1"
+    additions = puppets.map(puppet => addition("ann", puppet))
     expect feed(additions.join("\n")).ends_with("OK 21")
     scenario()
   })
@@ -425,7 +423,7 @@ fn connect_puppets() {
 
 test "a thief's devices can't keep a removed one or the feed from connecting" {
   with_crowd(() => {
-    expect feed("ADD ann newest {key_of("newest")}") == "OK 22"
+    expect feed(addition("ann", "newest")) == "OK 22"
     device = each("phone", "newest")
     expect feed("REMOVE ann {device} BY puppet-0") == "OK 23 {device}=object"
     connect_puppets()
@@ -433,7 +431,7 @@ test "a thief's devices can't keep a removed one or the feed from connecting" {
     notice = listen(device)
     expect gist(notice) == ["23 removal object CODE by puppet-0"]
     expect send(device, "OBJECT 23 {code_in(notice)}") == "OK"
-    expect send("new feed", "FEED {token}") == "OK"
+    sign_in_feed("new feed")
   })
 }
 
@@ -455,7 +453,7 @@ test "a thief's devices push out each other, and not an older device or another 
 test "a thief's devices don't push out an older one when other accounts have filled the listener" {
   with_crowd(() => {
     for i in 0..14 {
-      expect feed("OPEN other-{i} phone {key_of("phone")}") == "OK 1"
+      expect feed(opening("other-{i}")) == "OK 1"
       expect send("other {i}", "LISTEN other-{i} phone {key_of("phone")}") == "OK"
     }
 
@@ -482,7 +480,7 @@ test "a removed device that connects to a full listener along with a thief's dev
 
 test "the team makes room for a device by marking and removing another, in either order" {
   with_server(() => {
-    expect feed("OPEN bo phone {key_of("phone")}") == "OK 1"
+    expect feed(opening("bo")) == "OK 1"
     feed_all(List.filled_by(999, i => addition("bo", "t{i}")), last_number: 1_000)
     expect feed(addition("bo", "phone2")) == "ERR full"
     for (event, reply) in [("SUSPECT bo t0", "OK 1001"), ("REMOVE bo t1", "OK 1002 t1=object")] {
@@ -572,8 +570,7 @@ test "a dispute is saved as its device's one objection to that notice" {
     expect objections() == ["1 ann laptop 4"]
 
     _ = feed("REMOVE ann laptop BY thief")
-    close("laptop")
-    code = code_in(listen("laptop"))
+    code = code_in(listen_again("laptop"))
     for number in [4, 5] { expect send("laptop", "DISPUTE {number}") == "ERR no_chance" }
     expect send("laptop", "OBJECT 4 {code}") == "OK"
     expect objections() == ["1 ann laptop 4"]
@@ -620,7 +617,7 @@ test "any other malformed name is still refused, and a valid remover is still na
 test "what follows a removal's first 2,048 bytes is dropped with its remover, and never runs" {
   with_old_attempt(() => {
     expect feed("{"REMOVE ann phone BY thief".pad_end(2_048)}REMOVE ann laptop\nDENY ann 4")
-      == "OK 5 phone=object\nOK 6 {told_to_all}"
+      == "OK 5 phone=object\nOK 6 {bare_for_all}"
     expect untimed_listing("HISTORY ann 4") == ["5 remove phone", "6 deny 4"]
     expect feed("DEVICES ann").contains("laptop established")
   })
@@ -631,8 +628,7 @@ test "a long line is a removal only if its BY ends within 2,048 bytes" {
     heading = "REMOVE ann phone BY".pad_start(2_048)
     for line in ["{heading}E", " {heading} thief", "REMOVE ann phone".pad_end(2_049)] {
       expect_last_reply("feed", line, "ERR long")
-      close("feed")
-      sign_in_feed()
+      sign_in_feed_again()
     }
 
     expect_removal_by_nobody("{heading} thief")
@@ -659,7 +655,7 @@ test "nothing after a removal's BY hides it or the next event" (runs: Runs, spli
 test "an attempt is denied once, and every device is told the same" {
   with_old_attempt(() => {
     devices = feed("DEVICES ann")
-    expect feed("AT 2027-02-25T00:00:00Z DENY ann 4") == "OK 5 {told_to_all}"
+    expect feed("AT 2027-02-25T00:00:00Z DENY ann 4") == "OK 5 {bare_for_all}"
     for device in ["phone", "laptop", "thief"] {
       expect receive(device) == "NOTICE 5 2027-02-25T00:00:00.000Z denied 4"
     }
@@ -674,7 +670,7 @@ test "an attempt is denied once, and every device is told the same" {
 test "an attempt is granted once, and a late dispute is saved but changes nothing" {
   with_old_attempt(() => {
     devices = feed("DEVICES ann")
-    expect feed("GRANT ann 4") == "OK 5 {told_of_grant}"
+    expect feed("GRANT ann 4") == "OK 5 {full_for_owner}"
     for device in ["phone", "laptop"] { expect gist(receive(device)) == ["5 {full_grant}"] }
     expect gist(receive("thief")) == ["5 granted 4"]
     expect untimed_listing("HISTORY ann 4") == ["5 grant 4"]
@@ -695,13 +691,13 @@ test "an attempt is granted once, and a late dispute is saved but changes nothin
 test "an attempt can't be granted for 72 hours, but can be denied" {
   with_old_attempt(() => {
     expect feed("AT 2027-02-27T23:59:59.999Z GRANT ann 4") == "ERR early"
-    expect feed("AT 2027-02-28T00:00:00Z GRANT ann 4") == "OK 5 {told_of_grant}"
+    expect feed("AT 2027-02-28T00:00:00Z GRANT ann 4") == "OK 5 {full_for_owner}"
     expect feed(attempt).starts_with("OK 6 ")
     expect attempts() == ["4 granted", "6 waiting"]
     expect feed("GRANT ann 6") == "ERR early"
     expect feed("AT 2027-03-09T00:00:00Z GRANT ann 6") == "ERR future"
 
-    expect feed("DENY ann 6") == "OK 7 {told_to_all}"
+    expect feed("DENY ann 6") == "OK 7 {bare_for_all}"
     for device in ["phone", "laptop", "thief"] {
       expect gist(receive(device)).last() == "7 denied 6"
     }
@@ -740,8 +736,7 @@ test "an outcome is told to those who would hear of an attempt then, and none ca
     expect send("laptop", "OBJECT 8 {code_in(notices)}") == "ERR no_chance"
 
     move_clock(30 * 24h)
-    close("laptop")
-    expect gist(listen("laptop", after: 5)) == ["6 removal bare", "8 denied 4"]
+    expect gist(listen_again("laptop", after: 5)) == ["6 removal bare", "8 denied 4"]
   })
 }
 
@@ -749,7 +744,7 @@ test "an outcome is told to those who would hear of an attempt then, and none ca
 
 test "a grant's notice is the same after a crash, and can't be objected to in either form" {
   with_old_attempt(() => {
-    expect feed("GRANT ann 4") == "OK 5 {told_of_grant}"
+    expect feed("GRANT ann 4") == "OK 5 {full_for_owner}"
     line = receive("phone")
     expect gist(line) == ["5 {full_grant}"]
 
@@ -799,7 +794,7 @@ test "a grant gives all of its attempt's details, since a contact may have space
     }
 
     for number in 5..=7 {
-      expect feed("GRANT ann {number}") == "OK {number + 3} {told_of_grant}"
+      expect feed("GRANT ann {number}") == "OK {number + 3} {full_for_owner}"
     }
 
     expect gist(receive("phone"))[3..] == [
@@ -858,7 +853,7 @@ test "a device that was doubtful at a grant never gets the contact from it" {
 test "a device that settled or joined after an attempt hears of its grant, but not the contact" {
   with_old_attempt(() => {
     expect feed("VOUCH ann thief BY phone") == "OK 5"
-    expect feed("{addition("ann", "tablet")} BY phone") == "OK 6"
+    expect feed(addition("ann", "tablet", by: "phone")) == "OK 6"
     move_clock(7 * 24h)
     expect feed("DEVICES ann").ends_with("thief established\ntablet established")
 
@@ -897,7 +892,7 @@ test "an account's attempts are listed a page at a time" {
     expect feed("ATTEMPTS nobody") == "ERR no_account"
     expect feed("ATTEMPTS ann -1") == "ERR bad"
 
-    expect feed("DENY ann 4") == "OK 5 {told_to_all}"
+    expect feed("DENY ann 4") == "OK 5 {bare_for_all}"
     feed_all(List.filled(101, Text(attempt)) + [addition("ann", "tablet")], last_number: 107)
     expect attempts() == ["4 denied"] + List.filled_by(99, i => "{i + 6} waiting")
     expect attempts("ATTEMPTS ann 104") == ["105 waiting", "106 waiting"]
@@ -915,8 +910,7 @@ test "no date, removal or crash gets a grant past a dispute, until the team lift
     restart_after_power_loss()
     expect feed("GRANT ann 4") == "ERR held"
 
-    close("laptop")
-    code = code_in(listen("laptop"))
+    code = code_in(listen_again("laptop"))
     expect send("laptop", "DISPUTE 4") == "ERR no_chance"
     expect feed("LIFT ann 1") == "OK 6"
     expect feed("LIFT ann 1") == "ERR exists"
@@ -955,7 +949,7 @@ test "an objection to a removal holds earlier and later attempts, on its own acc
 
     expect feed("LIFT ann 1") == "OK 7"
     expect attempts() == ["4 ready", "6 held 2:laptop"]
-    expect feed("DENY ann 6") == "OK 8 {told_to_all}"
+    expect feed("DENY ann 6") == "OK 8 {bare_for_all}"
   })
 }
 
@@ -995,7 +989,7 @@ test "a lifted objection stays listed, nobody is told, and repeating it doesn't 
 
 test "the ten lowest of an attempt's standing objections are listed" {
   with_server(() => {
-    expect feed("OPEN ann phone {key_of("phone")}") == "OK 1"
+    expect feed(opening("ann")) == "OK 1"
     devices = List.filled_by(13, i => "t{i}")
     for device in devices { _ = feed(addition("ann", device)) }
     for device in devices { _ = feed("REMOVE ann {device}") }
@@ -1025,8 +1019,8 @@ fn time_of_event(number: Int) -> Moment {
 
 test "an attempt under a fast clock doesn't leave its account in the future" {
   with_server(() => {
-    expect feed("AT 2026-12-31T00:00:00Z OPEN ann phone {key_of("phone")}") == "OK 1"
-    expect feed("{addition("ann", "thief")} BY phone") == "OK 2"
+    expect feed("AT 2026-12-31T00:00:00Z {opening("ann")}") == "OK 1"
+    expect feed(addition("ann", "thief", by: "phone")) == "OK 2"
     expect feed("REMOVE ann phone BY thief") == "OK 3 phone=object"
     expect feed(attempt) == "OK 4 phone=object thief=bare"
     move_clock(365 * 24h)
@@ -1089,8 +1083,7 @@ fn while_stopped(work: nonblocking fn(edit FakeDisk)) {
   send_sigterm()
   scenarios.main_host().edit_disk(work)
   start([])
-  close("feed")
-  sign_in_feed()
+  sign_in_feed_again()
 }
 
 test "a device that's ahead of a restored history starts again, and hears of its removal" {
@@ -1119,7 +1112,7 @@ test "whatever number a device gives, it hears of all that happens once it has s
 ) {
   after = far else near
   with_server(() => {
-    expect feed("OPEN ann phone {key_of("phone")}") == "OK 1"
+    expect feed(opening("ann")) == "OK 1"
     for _ in 0..earlier { _ = feed(attempt) }
 
     latest = 1 + earlier
@@ -1144,9 +1137,9 @@ fn sent_to_doubtful_devices(details: Str, remover: Str, knows_code: Bool) -> Lis
   var sent = List<Text>()
   with_server(() => {
     at = "AT 2027-02-20T00:00:00Z"
-    _ = feed("AT 2027-01-01T00:00:00Z OPEN ann phone {key_of("phone")}")
+    _ = feed("AT 2027-01-01T00:00:00Z {opening("ann")}")
     for (device, by) in [("suspect", "BY phone"), ("demoted", "BY suspect"), ("stranger", "")] {
-      _ = feed("AT 2027-01-01T00:00:00Z ADD ann {device} {key_of(device)} {by}")
+      _ = feed("AT 2027-01-01T00:00:00Z {addition("ann", device)} {by}")
     }
 
     expect feed("{at} REMOVE ann demoted BY {remover}") == "OK 5 demoted=object"
@@ -1186,7 +1179,7 @@ test "all that a doubtful device is sent is the same, whatever the details and t
 
 test "when two devices remove each other at once, both are removed and hear of it" {
   with_intruder(() => {
-    expect send("other feed", "FEED {token}") == "OK"
+    sign_in_feed("other feed")
     for device in ["phone", "thief"] { expect listen(device) == "" }
     replies = simulate(
       only: [],
@@ -1205,7 +1198,7 @@ test "when two devices remove each other at once, both are removed and hear of i
 
 test "a device that connects during attempts from several feeds hears of each once, in order" {
   with_intruder(() => {
-    for i in 0..3 { expect send("feed {i}", "FEED {token}") == "OK" }
+    for i in 0..3 { sign_in_feed("feed {i}") }
     (_, first) = simulate(
       only: [],
       () => tasks.all(
@@ -1220,7 +1213,7 @@ test "a device that connects during attempts from several feeds hears of each on
 
 test "an attempt that races with a suspicion gives no details once the suspicion is saved" {
   with_intruder(() => {
-    expect send("other feed", "FEED {token}") == "OK"
+    sign_in_feed("other feed")
     expect listen("laptop") == ""
     (reply, _) = simulate(
       only: [],
@@ -1240,7 +1233,7 @@ test "an attempt that races with a suspicion gives no details once the suspicion
 // An event whose connection was lost may still be on its way to a slow disk. Changes are saved in
 // order, so its outcome is known once a later one has been confirmed.
 fn sign_in_after_pending_saves() {
-  expect send("later feed", "FEED {token}") == "OK"
+  sign_in_feed("later feed")
   expect send("later feed", "OPEN bo phone {key_of("bo")}") == "OK 1"
 }
 
@@ -1289,12 +1282,10 @@ test "whatever fails, a confirmed objection is kept, and a retry doesn't repeat 
     code = code_in(listen("phone"))
     reply = simulate(() => send("phone", "OBJECT 4 {code}"))
 
-    close("feed")
-    sign_in_feed()
+    sign_in_feed_again()
     if reply == "OK" { expect objections() == ["1 ann phone 4"] }
 
-    close("phone")
-    expect code_in(listen("phone")) == code
+    expect code_in(listen_again("phone")) == code
     expect send("phone", "OBJECT 4 {code}") == "OK"
     expect objections() == ["1 ann phone 4"]
   })
@@ -1316,14 +1307,14 @@ test "a repeated dispute gets its OK only once the first is on disk" {
 test "when a grant races with a denial and another grant, the attempt gets one outcome" {
   with_old_attempt(() => {
     verbs = ["GRANT", "DENY", "GRANT"]
-    for i in 0..3 { expect send("feed {i}", "FEED {token}") == "OK" }
+    for i in 0..3 { sign_in_feed("feed {i}") }
     replies =
       simulate(only: [], () => tasks.map_index(3, i => send("feed {i}", "{verbs[i]} ann 4")))
 
     (outcome, told, notice) = if replies[1] == "ERR ended" {
-      ("granted", told_of_grant, full_grant)
+      ("granted", full_for_owner, full_grant)
     } else {
-      ("denied", told_to_all, "denied 4")
+      ("denied", bare_for_all, "denied 4")
     }
 
     expect replies.sorted() == ["ERR ended", "ERR ended", "OK 5 {told}"]
@@ -1344,7 +1335,7 @@ test "when a grant races with a dispute, the attempt is held exactly when the gr
     if reply == "ERR held" {
       expect attempts() == ["4 held 1:laptop"] and lines.size == 1
     } else {
-      expect reply == "OK 5 {told_of_grant}"
+      expect reply == "OK 5 {full_for_owner}"
       expect attempts() == ["4 granted"] and gist(lines[0]) == ["5 {full_grant}"]
     }
   })
@@ -1353,14 +1344,14 @@ test "when a grant races with a dispute, the attempt is held exactly when the gr
 test "grants that race with each other each name their own attempt's contact" {
   with_old_attempt(() => {
     _ = feed("{eighty_hours_ago} RECOVER ann ann@example.org Porto")
-    expect send("other feed", "FEED {token}") == "OK"
+    sign_in_feed("other feed")
     replies = simulate(
       only: [],
       () => tasks.all(() => feed("GRANT ann 4"), () => send("other feed", "GRANT ann 5")),
     )
 
     (of_4, of_5) = if replies.0.starts_with("OK 6") { (6, 7) } else { (7, 6) }
-    expect replies == ("OK {of_4} {told_of_grant}", "OK {of_5} {told_of_grant}")
+    expect replies == ("OK {of_4} {full_for_owner}", "OK {of_5} {full_for_owner}")
     expect gist(receive("phone"))[1..]
       == ["{of_4} {full_grant}", "{of_5} granted 5 to ann@example.org Porto"].sorted()
   })
@@ -1382,7 +1373,7 @@ test "whatever fails, a confirmed dispute holds its attempt" {
     is_saved = send("later feed", "OBJECTIONS") != "OK 0"
     expect is_saved or reply != "OK"
     expect send("later feed", "GRANT ann 4")
-      == if is_saved { "ERR held" } else { "OK 5 {told_of_grant}" }
+      == if is_saved { "ERR held" } else { "OK 5 {full_for_owner}" }
   })
 }
 
@@ -1394,11 +1385,11 @@ test "whatever fails, an attempt is granted exactly when that's told, and a conf
     is_granted = send("later feed", "ATTEMPTS ann").ends_with("granted")
     expect is_granted or not reply.starts_with("OK")
     expect send("later feed", "DENY ann 4")
-      == if is_granted { "ERR ended" } else { "OK 5 {told_to_all}" }
+      == if is_granted { "ERR ended" } else { "OK 5 {bare_for_all}" }
     for device in ["phone", "laptop", "thief"] {
-      close(device)
       grant = if device == "thief" { "granted 4" } else { full_grant }
-      expect gist(listen(device, after: 4)) == [if is_granted { "5 {grant}" } else { "5 denied 4" }]
+      expect gist(listen_again(device, after: 4))
+        == [if is_granted { "5 {grant}" } else { "5 denied 4" }]
     }
   })
 }

@@ -23,13 +23,17 @@ pub fn expect_last_reply(connection: Str, lines: Str, expected: Str) {
 
 // ## The feed
 
-pub fn sign_in_feed() { expect send("feed", "FEED {token}") == "OK" }
+pub fn sign_in_feed(connection: Str = "feed") { expect send(connection, "FEED {token}") == "OK" }
+
+pub fn sign_in_feed_again() {
+  close("feed")
+  sign_in_feed()
+}
 
 pub fn restart_after_power_loss() {
   power_loss()
   start([])
-  close("feed")
-  sign_in_feed()
+  sign_in_feed_again()
 }
 
 pub fn feed(line: Str) -> Text { send("feed", line) }
@@ -61,7 +65,12 @@ pub fn attempts(request: Str = "ATTEMPTS ann") -> List<Text> { untimed_listing(r
 
 pub fn key_of(device: Str) -> Text { "the-secret-key-of-{device}" }
 
-pub fn addition(account: Str, device: Str) -> Text { "ADD {account} {device} {key_of(device)}" }
+pub fn opening(account: Str) -> Text { "OPEN {account} phone {key_of("phone")}" }
+
+pub fn addition(account: Str, device: Str, by: Str? = none) -> Text {
+  line = "ADD {account} {device} {key_of(device)}"
+  if by is some(voucher) { "{line} BY {voucher}" } else { line }
+}
 
 pub const attempt = "RECOVER ann thief@example.com Firefox in Lisbon"
 
@@ -69,9 +78,9 @@ pub const full_details = "recovery full thief@example.com Firefox in Lisbon"
 
 pub const full_grant = "granted 4 to thief@example.com Firefox in Lisbon"
 
-pub const told_to_all = "phone=bare laptop=bare thief=bare"
-
-pub const told_of_grant = "phone=full laptop=full thief=bare"
+// How a reply lists Ann's phone and laptop, and the thief's device.
+pub const bare_for_all = "phone=bare laptop=bare thief=bare"
+pub const full_for_owner = "phone=full laptop=full thief=bare"
 
 pub const eighty_hours_ago = "AT 2027-02-25T16:00:00Z"
 
@@ -84,7 +93,7 @@ pub fn listen(device: Str, after: Int = 0) -> Text {
   reply.trim_prefix("OK").trim()
 }
 
-pub fn listen_again(device: Str, after: Int) -> Text {
+pub fn listen_again(device: Str, after: Int = 0) -> Text {
   close(device)
   listen(device, after)
 }
@@ -114,8 +123,8 @@ pub fn with_server(scenario: fn()) {
 // Ann's phone is established, and her laptop is new. Both are listening. That's 2 events.
 pub fn with_new_laptop(scenario: fn()) {
   with_server(() => {
-    expect feed("OPEN ann phone {key_of("phone")}") == "OK 1"
-    expect feed("ADD ann laptop {key_of("laptop")} BY phone") == "OK 2"
+    expect feed(opening("ann")) == "OK 1"
+    expect feed(addition("ann", "laptop", by: "phone")) == "OK 2"
     for device in ["phone", "laptop"] { expect listen(device) == "" }
     scenario()
   })
@@ -124,9 +133,9 @@ pub fn with_new_laptop(scenario: fn()) {
 // Ann has an established phone and laptop, and a thief has just added a device. That's 3 events.
 pub fn with_intruder(scenario: fn()) {
   with_server(() => {
-    expect feed("AT 2027-01-01T00:00:00Z OPEN ann phone {key_of("phone")}") == "OK 1"
-    expect feed("AT 2027-01-02T00:00:00Z ADD ann laptop {key_of("laptop")} BY phone") == "OK 2"
-    expect feed("ADD ann thief {key_of("thief")} BY laptop") == "OK 3"
+    expect feed("AT 2027-01-01T00:00:00Z {opening("ann")}") == "OK 1"
+    expect feed("AT 2027-01-02T00:00:00Z {addition("ann", "laptop", by: "phone")}") == "OK 2"
+    expect feed(addition("ann", "thief", by: "laptop")) == "OK 3"
     scenario()
   })
 }
@@ -135,9 +144,9 @@ pub fn with_intruder(scenario: fn()) {
 // was made four days ago, and all three devices have heard of it and are still listening.
 pub fn with_old_attempt(scenario: fn()) {
   with_server(() => {
-    expect feed("AT 2026-12-31T00:00:00Z OPEN ann phone {key_of("phone")}") == "OK 1"
-    expect feed("AT 2027-01-10T00:00:00Z ADD ann laptop {key_of("laptop")} BY phone") == "OK 2"
-    expect feed("AT 2027-02-24T00:00:00Z ADD ann thief {key_of("thief")}") == "OK 3"
+    expect feed("AT 2026-12-31T00:00:00Z {opening("ann")}") == "OK 1"
+    expect feed("AT 2027-01-10T00:00:00Z {addition("ann", "laptop", by: "phone")}") == "OK 2"
+    expect feed("AT 2027-02-24T00:00:00Z {addition("ann", "thief")}") == "OK 3"
     expect feed("AT 2027-02-25T00:00:00Z {attempt}") == "OK 4 phone=full laptop=full thief=bare"
     for device in ["phone", "laptop", "thief"] { _ = listen(device) }
     scenario()
