@@ -763,50 +763,32 @@ test "a grant's notice is the same after a crash, and can't be objected to in ei
   })
 }
 
-test "each grant names its own attempt's contact" {
-  with_old_attempt(() => {
-    _ = feed("{eighty_hours_ago} RECOVER ann ann@example.org Porto")
-    for number in [4, 5] { _ = feed("GRANT ann {number}") }
-    expect gist(receive("laptop"))[1..]
-      == ["6 {full_grant}", "7 granted 5 to ann@example.org Porto"]
-  })
-}
+test "each grant gives all of its own attempt's details, as they were cleaned and cut" {
+  cases: List<(Text, Text)> = [
+    ("ann@example.org Porto", "ann@example.org Porto"),
+    ("", "- -"),
+    ("{"a".repeat(400)} Porto", "{"a".repeat(317)}... Porto"),
+    ("a\u{1b}b@example.com Porto", "a?b@example.com Porto"),
 
-test "a grant's contact is cleaned and cut as the history shows it" {
+    // A contact may have spaces in it, so its first word alone would mislead.
+    ("+351 912 345 678 Safari in Porto", "+351 912 345 678 Safari in Porto"),
+    ("ann@example.org evil@x.com", "ann@example.org evil@x.com"),
+  ]
+
   with_old_attempt(() => {
-    for details in ["", "{"a".repeat(400)} Porto", "a\u{1b}b@example.com Porto"] {
-      _ = feed("{eighty_hours_ago} RECOVER ann {details}")
+    for (sent, _) in cases { _ = feed("{eighty_hours_ago} RECOVER ann {sent}") }
+    for number in 4..=10 {
+      expect feed("GRANT ann {number}") == "OK {number + 7} {full_for_owner}"
     }
 
-    for number in 5..=7 { _ = feed("GRANT ann {number}") }
-    expect gist(receive("phone"))[3..] == [
-      "8 granted 5 to - -",
-      "9 granted 6 to {"a".repeat(317)}... Porto",
-      "10 granted 7 to a?b@example.com Porto",
-    ]
-  })
-}
+    var full_lines: List<Text> = ["11 {full_grant}"]
+    for i, (_, shown) in cases { full_lines.push("{i + 12} granted {i + 5} to {shown}") }
+    for device in ["phone", "laptop"] { expect gist(receive(device))[cases.size..] == full_lines }
 
-test "a grant gives all of its attempt's details, since a contact may have spaces in it" {
-  with_old_attempt(() => {
-    for details in ["+351 912 345 678 Safari in Porto", "ann@example.org evil@x.com", ""] {
-      _ = feed("{eighty_hours_ago} RECOVER ann {details}")
-    }
-
-    for number in 5..=7 {
-      expect feed("GRANT ann {number}") == "OK {number + 3} {full_for_owner}"
-    }
-
-    expect gist(receive("phone"))[3..] == [
-      "8 granted 5 to +351 912 345 678 Safari in Porto",
-      "9 granted 6 to ann@example.org evil@x.com",
-      "10 granted 7 to - -",
-    ]
-
-    short_lines: List<Text> = ["8 granted 5", "9 granted 6", "10 granted 7"]
-    expect gist(receive("thief"))[3..] == short_lines
-    expect feed("SUSPECT ann laptop") == "OK 11"
-    expect gist(listen_again("laptop", after: 7)) == short_lines
+    bare_lines = List.filled_by(7, i => "{i + 11} granted {i + 4}")
+    expect gist(receive("thief"))[cases.size..] == bare_lines
+    expect feed("SUSPECT ann laptop") == "OK 18"
+    expect gist(listen_again("laptop", after: 10)) == bare_lines
   })
 }
 
@@ -826,7 +808,7 @@ test "whatever an attempt's line holds, its grant tells the owner all that the h
   })
 }
 
-test "a removed device hears of a grant, with no contact and no code" {
+test "a removed device hears of a grant, with no details and no code" {
   with_old_attempt(() => {
     _ = feed("REMOVE ann laptop BY thief")
     code = code_in(receive("laptop"))
@@ -837,7 +819,7 @@ test "a removed device hears of a grant, with no contact and no code" {
   })
 }
 
-test "a device that was doubtful at a grant never gets the contact from it" {
+test "a device that was doubtful at a grant never gets the details from it" {
   with_old_attempt(() => {
     expect feed("SUSPECT ann phone") == "OK 5"
     expect feed("GRANT ann 4") == "OK 6 phone=bare laptop=bare thief=bare"
@@ -850,7 +832,7 @@ test "a device that was doubtful at a grant never gets the contact from it" {
   })
 }
 
-test "a device that settled or joined after an attempt hears of its grant, but not the contact" {
+test "a device that settled or joined after an attempt hears of its grant, but not the details" {
   with_old_attempt(() => {
     expect feed("VOUCH ann thief BY phone") == "OK 5"
     expect feed(addition("ann", "tablet", by: "phone")) == "OK 6"
@@ -864,7 +846,7 @@ test "a device that settled or joined after an attempt hears of its grant, but n
   })
 }
 
-test "a device that has been demoted or removed since a grant doesn't get the contact" {
+test "a device that has been demoted or removed since a grant doesn't get the details" {
   with_old_attempt(() => {
     _ = feed("GRANT ann 4")
     _ = feed(each("SUSPECT ann phone", "SUSPECT ann laptop", "REMOVE ann laptop"))
@@ -1341,7 +1323,7 @@ test "when a grant races with a dispute, the attempt is held exactly when the gr
   })
 }
 
-test "grants that race with each other each name their own attempt's contact" {
+test "grants that race with each other each give their own attempt's details" {
   with_old_attempt(() => {
     _ = feed("{eighty_hours_ago} RECOVER ann ann@example.org Porto")
     sign_in_feed("other feed")
