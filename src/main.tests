@@ -6,7 +6,7 @@ import server/scenarios {
   checkpoint, close, move_clock, power_loss, send_sigterm, set_disk_fault, start, wait, write_bytes,
   write_bytes_until,
 }
-import ./odd_details { Runs }
+import ./drawn_lines { Runs }
 import ./scenes/helpers {
   addition, attempt, attempts, code_in, eighty_hours_ago, expect_last_reply, feed, feed_all,
   feed_bytes, full_details, full_grant, gist, key_of, listen, listen_again, objections, opening,
@@ -363,11 +363,11 @@ test "nothing on an attempt's line hides it or the next event, or reaches a doub
   split_at: u16,
 ) {
   with_new_laptop(() => {
-    sent = concat([odd_details.line(runs), "\r\nREMOVE ann laptop\n"])
+    sent = concat([drawn_lines.line(runs), "\r\nREMOVE ann laptop\n"])
     first_part = sent.first_items(Int(split_at) % sent.size)
     expect feed_bytes(first_part) + feed_bytes(sent[first_part.size..])
       == "OK 3 phone=full laptop=bare\nOK 4 laptop=object\n"
-    expect receive("phone").cut_text(" recovery full ").1 == odd_details.shown(runs)
+    expect receive("phone").cut_text(" recovery full ").1 == drawn_lines.shown(runs)
     expect gist(receive("laptop")) == ["3 recovery bare", "4 removal object CODE"]
   })
 }
@@ -638,14 +638,14 @@ test "a long line is a removal only if its BY ends within 2,048 bytes" {
 test "nothing after a removal's BY hides it or the next event" (runs: Runs, split_at: u16) {
   with_new_laptop(() => {
     heading = "REMOVE ann phone BY "
-    sent = concat([odd_details.line(runs, heading), "\r\nREMOVE ann laptop\n"])
+    sent = concat([drawn_lines.line(runs, heading), "\r\nREMOVE ann laptop\n"])
     first_part = sent.first_items(Int(split_at) % sent.size)
     expect feed_bytes(first_part) + feed_bytes(sent[first_part.size..])
       == "OK 3 phone=object\nOK 4 laptop=object\n"
 
     notice = receive("phone")
     expect gist(notice)[0].starts_with("3 removal object CODE")
-    expect notice.cut_text(" by ").1 == odd_details.remover(runs, heading)
+    expect notice.cut_text(" by ").1 == drawn_lines.remover(runs, heading)
     expect gist(receive("laptop")) == ["4 removal object CODE"]
   })
 }
@@ -796,12 +796,12 @@ test "whatever an attempt's line holds, its grant tells the owner all that the h
   runs: Runs,
 ) {
   with_new_laptop(() => {
-    expect feed_bytes(concat([odd_details.line(runs), "\n"])) == "OK 3 phone=full laptop=bare\n"
+    expect feed_bytes(concat([drawn_lines.line(runs), "\n"])) == "OK 3 phone=full laptop=bare\n"
     for device in ["phone", "laptop"] { _ = receive(device) }
 
     move_clock(7 * 24h)
     expect feed("GRANT ann 3") == "OK 4 phone=full laptop=bare"
-    details = odd_details.shown(runs)
+    details = drawn_lines.shown(runs)
     expect receive("phone").cut_text(" granted 3 to ").1 == details
     expect feed("HISTORY ann 2").lines()[1].cut_text(" recover ").1 == details
     expect gist(receive("laptop")) == ["4 granted 3"]

@@ -1,4 +1,4 @@
-import ./odd_details { Run, Runs }
+import ./drawn_lines { Run, Runs }
 
 type Word = known(Keyword) | any_text(Text)
 
@@ -46,18 +46,18 @@ fn details_in(line: [u8]) -> Text? {
 }
 
 test "whatever follows the account's name, an attempt is taken and cleaned" (runs: Runs) {
-  expect details_in(odd_details.line(runs)) == odd_details.shown(runs)
+  expect details_in(drawn_lines.line(runs)) == drawn_lines.shown(runs)
 }
 
 test "each kind of piece is cleaned and cut at each limit" {
-  for piece in odd_details.Piece.all {
-    for length in odd_details.Length.all {
+  for piece in drawn_lines.Piece.all {
+    for length in drawn_lines.Length.all {
       for extra in 0..=7 {
         last = Run { piece, length: :short, extra: 0, ends_word: false }
         word: List<Run> = [Run { piece: :letter, length, extra, ends_word: false }, last]
         contact = Run { ..last, piece: :letter, ends_word: true }
         for runs in [word, [contact] + word] {
-          expect details_in(odd_details.line(runs)) == odd_details.shown(runs)
+          expect details_in(drawn_lines.line(runs)) == drawn_lines.shown(runs)
         }
       }
     }
@@ -73,7 +73,7 @@ test "of all the printable characters, a contact loses just the invisible ones, 
     var word = "", contact = ""
     for character in chunk {
       word.push_char(character)
-      contact.push_char(if odd_details.is_invisible(character) { '?' } else { character })
+      contact.push_char(if drawn_lines.is_invisible(character) { '?' } else { character })
     }
 
     expect details_in("RECOVER ann {word} {word}") == "{contact} {word}"
@@ -81,7 +81,7 @@ test "of all the printable characters, a contact loses just the invisible ones, 
 }
 
 test "an attempt's date and account are judged alike, whatever follows them" (runs: Runs) {
-  rest = concat([" ", odd_details.line(runs)])
+  rest = concat([" ", drawn_lines.line(runs)])
   expect parse_request(concat(["AT 1970-01-01T00:00:00Z RECOVER bo", rest]))
       is :record("bo", :recover(_), some(at))
     and at == Moment.epoch()
@@ -96,8 +96,8 @@ test "an attempt's date and account are judged alike, whatever follows them" (ru
 fn expect_removal(runs: [Run]) {
   for at in [none, some(Moment.epoch())] {
     start = "{if at is some(date) { "AT {date} " } else { "" }}REMOVE ann phone BY "
-    expect parse_request(odd_details.line(runs, start))
-      == :record("ann", :remove("phone", odd_details.remover(runs, start)), at)
+    expect parse_request(drawn_lines.line(runs, start))
+      == :record("ann", :remove("phone", drawn_lines.remover(runs, start)), at)
   }
 }
 
@@ -108,8 +108,8 @@ test "whatever follows BY, a removal is taken, and has a remover only if that's 
 }
 
 test "each kind of piece is tried around a remover's name, at each limit" {
-  for piece in odd_details.Piece.all {
-    for length in odd_details.Length.all {
+  for piece in drawn_lines.Piece.all {
+    for length in drawn_lines.Length.all {
       for extra in 0..=7 {
         odd = Run { piece, length, extra, ends_word: false }
         letter = Run { piece: :letter, length: :short, extra: 0, ends_word: false }
@@ -130,7 +130,7 @@ fn refusal_of(line: [u8]) -> Refusal? {
 test "what comes before BY is refused just as it would be with no BY" (runs: Runs) {
   words: List<List<u8>> = [concat(["ok"]), concat(["Bad"]), [0xe3]]
   dates: List<List<u8>> = [[], concat(["AT yesterday "]), concat(["AT ", [0xe3], " "])]
-  rest = odd_details.line(runs, " BY ")
+  rest = drawn_lines.line(runs, " BY ")
   for date in dates {
     for account in words {
       for device in words {
