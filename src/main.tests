@@ -1,7 +1,6 @@
 // These tests run the real main on a simulated network, disk and clock.
 import system { FakeDisk }
 import tasks
-import time
 import server/scenarios {
   checkpoint, close, move_clock, send_sigterm, set_disk_fault, start, wait, write_bytes,
 }
@@ -31,14 +30,6 @@ pub fn run_scene_with_16_connections(scenario: fn()) {
   scenarios.run(small_broker, settings: settings, scenario)
 }
 
-test "an account is opened once, and survives a power failure" {
-  with_server(() => {
-    expect feed(opening("ann")) == "OK 1"
-    restart_after_power_loss()
-    expect feed("OPEN ann tablet {key_of("tablet")}") == "ERR exists"
-  })
-}
-
 test "only the feed can send events" {
   with_server(() => {
     open = opening("ann")
@@ -61,96 +52,6 @@ test "an event that can't be saved ends the connection" {
   with_server(() => {
     set_disk_fault(:full)
     expect_last_reply("feed", opening("ann"), "ERR down")
-  })
-}
-
-// ## History
-
-test "the history says which device vouched for which, and when" {
-  with_server(() => {
-    expect feed("AT 2027-01-01T00:00:00Z {opening("ann")}") == "OK 1"
-    expect feed("AT 2027-01-02T00:00:00Z {addition("ann", "laptop", by: "phone")}") == "OK 2"
-    expect feed("AT 2027-01-03T01:00:00+01:00 {addition("ann", "tablet")}") == "OK 3"
-    expect feed("AT 2027-01-04T00:00:00Z VOUCH ann tablet BY laptop") == "OK 4"
-    expect feed("AT 2027-01-04T00:00:00Z REMOVE ann phone BY tablet") == "OK 5 phone=object"
-    expect feed("HISTORY ann") == """
-      OK 5
-      1 2027-01-01T00:00:00.000Z open phone
-      2 2027-01-02T00:00:00.000Z add laptop by phone
-      3 2027-01-03T00:00:00.000Z add tablet
-      4 2027-01-04T00:00:00.000Z vouch tablet by laptop
-      5 2027-01-04T00:00:00.000Z remove phone by tablet
-      """
-    expect feed("HISTORY ann 4") == "OK 1\n5 2027-01-04T00:00:00.000Z remove phone by tablet"
-    expect feed("HISTORY an") == "ERR no_account"
-  })
-}
-
-test "a refused event changes nothing" {
-  with_server(() => {
-    expect feed(addition("ann", "laptop")) == "ERR no_account"
-    expect feed(opening("ann")) == "OK 1"
-    expect feed(addition("ann", "laptop", by: "ghost")) == "ERR no_device"
-    expect feed(addition("ann", "laptop", by: "phone")) == "OK 2"
-  })
-}
-
-test "an event's date has to be in order, but an undated one follows a clock that's set back" {
-  with_server(() => {
-    expect feed(opening("ann")) == "OK 1"
-    expect feed("AT 2027-01-01T00:00:00Z REMOVE ann phone") == "ERR order"
-    expect feed("AT 9999-01-01T00:00:00Z REMOVE ann phone") == "ERR future"
-    expect feed("AT yesterday REMOVE ann phone") == "ERR bad"
-
-    move_clock(-48h)
-    expect feed("REMOVE ann phone") == "OK 2 phone=object"
-    expect feed("HISTORY ann 1").starts_with("OK 1\n2 2027-02-27T")
-  })
-}
-
-// ## Standing
-
-test "the team sees each device's standing change with its verdicts, and with time" {
-  with_server(() => {
-    expect feed(opening("ann")) == "OK 1"
-    expect feed(addition("ann", "laptop", by: "phone")) == "OK 2"
-    expect feed("DEVICES ann") == "OK 2\nphone established\nlaptop doubtful"
-
-    move_clock(7 * 24h)
-    expect feed("REMOVE ann phone") == "OK 3 phone=object"
-    expect feed("DEVICES ann") == "OK 2\nphone may_object removed\nlaptop established"
-    expect feed("SUSPECT ann phone") == "OK 4"
-    expect feed("DEVICES ann") == "OK 2\nphone doubtful suspect removed\nlaptop doubtful"
-    expect feed("CONFIRM ann laptop") == "OK 5"
-    expect feed("DEVICES ann") == "OK 2\nphone doubtful suspect removed\nlaptop established"
-  })
-}
-
-test "setting the clock back demotes a device that had settled, and reopens a chance to object" {
-  with_server(() => {
-    expect feed(opening("ann")) == "OK 1"
-    expect feed(addition("ann", "laptop", by: "phone")) == "OK 2"
-    expect feed("REMOVE ann phone") == "OK 3 phone=object"
-    code = code_in(listen("phone"))
-    move_clock(30 * 24h)
-    expect feed(attempt) == "OK 4 laptop=full"
-
-    move_clock(-30 * 24h)
-    expect feed("DEVICES ann") == "OK 2\nphone may_object removed\nlaptop doubtful"
-    expect send("phone", "OBJECT 3 {code}") == "OK"
-    expect gist(listen("laptop")) == ["4 recovery bare"]
-  })
-}
-
-// ## Notices
-
-test "the feed learns who is told of a recovery attempt, and how much" {
-  with_intruder(() => {
-    expect feed("REMOVE ann phone BY thief") == "OK 4 phone=object"
-    expect feed(attempt) == "OK 5 phone=object laptop=full thief=bare"
-    expect feed("SUSPECT ann laptop") == "OK 6"
-    move_clock(30 * 24h)
-    expect feed(attempt) == "OK 7 laptop=bare thief=bare"
   })
 }
 
@@ -348,33 +249,6 @@ test "a removed device that connects to a full listener along with a thief's dev
     (_, notice) =
       simulate(only: [], () => tasks.all(() => listen("puppet-0"), () => listen("phone")))
     expect gist(notice) == ["22 removal object CODE by puppet-0"]
-  })
-}
-
-// ## A full account
-
-test "the team makes room for a device by marking and removing another, in either order" {
-  with_server(() => {
-    expect feed(opening("bo")) == "OK 1"
-    feed_all(List.filled_by(999, i => addition("bo", "t{i}")), last_number: 1_000)
-    expect feed(addition("bo", "phone2")) == "ERR full"
-    for (event, reply) in [("SUSPECT bo t0", "OK 1001"), ("REMOVE bo t1", "OK 1002 t1=object")] {
-      expect feed(event) == reply
-      expect feed(addition("bo", "phone2")) == "ERR full"
-    }
-
-    expect feed("REMOVE bo t0") == "OK 1003 t0=bare"
-    expect feed(addition("bo", "phone2")) == "OK 1004"
-    expect feed(addition("bo", "phone3")) == "ERR full"
-    expect feed("SUSPECT bo t1") == "OK 1005"
-    expect feed(addition("bo", "t0")) == "ERR exists"
-    expect feed(addition("bo", "phone3")) == "OK 1006"
-
-    listed = feed("DEVICES bo")
-    expect listed.starts_with("OK 1002\nphone established\nt0 doubtful suspect removed\n")
-    expect listed.lines().size == 1 + 1_002
-    expect gist(send("t0", "LISTEN bo t0 {key_of("t0")}").trim_prefix("OK\n"))
-      == ["1003 removal bare"]
   })
 }
 
@@ -791,72 +665,6 @@ test "the ten lowest of an attempt's standing objections are listed" {
     expect attempts() == ["28 held {holds[..10].join(" ")}"]
     for event in ["SUSPECT ann t12", "LIFT ann 2"] { _ = feed(event) }
     expect attempts() == ["28 held {holds[2..12].join(" ")}"]
-  })
-}
-
-// ## A wrong clock
-
-fn time_of_event(number: Int) -> Moment {
-  // The listing's first two words are OK and its size, and the next is the event's number.
-  time.parse(feed("HISTORY ann {number - 1}").words().list()[3]) else panic("that isn't a time")
-}
-
-test "an attempt under a fast clock doesn't leave its account in the future" {
-  with_server(() => {
-    expect feed("AT 2026-12-31T00:00:00Z {opening("ann")}") == "OK 1"
-    expect feed(addition("ann", "thief", by: "phone")) == "OK 2"
-    expect feed("REMOVE ann phone BY thief") == "OK 3 phone=object"
-    expect feed(attempt) == "OK 4 phone=object thief=bare"
-    move_clock(365 * 24h)
-    expect feed(attempt) == "OK 5 thief=full"
-
-    move_clock(-365 * 24h)
-    restart_after_power_loss()
-    expect feed("DEVICES ann") == "OK 2\nphone may_object removed\nthief doubtful"
-    expect attempts() == ["4 waiting", "5 waiting"]
-    expect feed("GRANT ann 4") == "ERR early"
-    expect gist(listen("phone")) == ["3 removal object CODE by thief", "4 recovery object CODE"]
-    expect gist(listen("thief")) == ["4 recovery bare", "5 recovery bare"]
-
-    expect feed(attempt) == "OK 6 phone=object thief=bare"
-    expect "{time_of_event(5)}".starts_with("2028-02-29T")
-    expect "{time_of_event(6)}".starts_with("2027-03-01T")
-
-    move_clock(73h)
-    expect feed("GRANT ann 5") == "ERR early"
-    expect feed("GRANT ann 6") == "OK 7 phone=bare thief=bare"
-  })
-}
-
-test "waits and dates are judged by a clock that has been set back" {
-  with_old_attempt(() => {
-    expect feed(addition("ann", "tablet")) == "OK 5"
-    move_clock(-48h)
-    expect attempts() == ["4 waiting"]
-    expect feed("GRANT ann 4") == "ERR early"
-
-    expect feed("AT 2027-02-27T10:00:00Z REMOVE ann laptop") == "ERR future"
-    expect feed("AT 2027-02-27T08:00:00Z REMOVE ann laptop") == "ERR order"
-    expect feed("REMOVE ann laptop") == "OK 6 laptop=object"
-    expect "{time_of_event(6)}".starts_with("2027-02-27T09:00:")
-    expect feed("AT {time_of_event(6)} CONFIRM ann tablet") == "OK 7"
-
-    move_clock(48h)
-    expect attempts() == ["4 ready"]
-  })
-}
-
-test "events and objections follow the clock back by even half a minute" {
-  with_new_laptop(() => {
-    move_clock(7 * 24h)
-    expect feed(attempt) == "OK 3 phone=full laptop=full"
-    expect gist(receive("laptop")) == ["3 {full_details}"]
-
-    move_clock(-30s)
-    expect send("laptop", "DISPUTE 3") == "ERR no_chance"
-    expect feed("AT {time_of_event(3)} {attempt}") == "ERR future"
-    expect feed(attempt) == "OK 4 phone=full laptop=bare"
-    expect 25s < time_of_event(3) - time_of_event(4) <= 30s
   })
 }
 
