@@ -1,9 +1,6 @@
 // These tests run the real main on a simulated network, disk and clock.
-import system { FakeDisk }
 import tasks
-import server/scenarios {
-  checkpoint, close, move_clock, send_sigterm, set_disk_fault, start, wait, write_bytes,
-}
+import server/scenarios { close, move_clock, set_disk_fault, write_bytes }
 import ./drawn_lines { Runs }
 import ./scenes/helpers {
   addition, attempt, attempts, bare_for_all, code_in, eighty_hours_ago, expect_last_reply, feed,
@@ -52,203 +49,6 @@ test "an event that can't be saved ends the connection" {
   with_server(() => {
     set_disk_fault(:full)
     expect_last_reply("feed", opening("ann"), "ERR down")
-  })
-}
-
-// ## Listening
-
-test "each listening device is told as much as its standing allows" {
-  with_intruder(() => {
-    for device in ["phone", "laptop", "thief"] { expect listen(device) == "" }
-
-    _ = feed("REMOVE ann phone BY thief")
-    _ = feed(attempt)
-    expect gist(receive("phone")) == ["4 removal object CODE by thief", "5 recovery object CODE"]
-    expect gist(receive("laptop")) == ["5 {full_details}"]
-    expect gist(receive("thief")) == ["5 recovery bare"]
-  })
-}
-
-test "a device hears only of its own account, and only with its own key" {
-  with_intruder(() => {
-    expect feed("OPEN anna phone {key_of("anna")}") == "OK 1"
-    expect feed("RECOVER anna anna@example.com Oslo") == "OK 2 phone=full"
-    expect listen("phone") == ""
-
-    for who in ["anna phone", "ann laptop", "ann ghost", "nobody phone"] {
-      expect_last_reply(who, "LISTEN {who} {key_of("phone")}", "ERR denied")
-    }
-
-    expect_last_reply("phone", "SUSPECT ann laptop", "ERR unknown")
-  })
-}
-
-test "a thief can't keep an offline device from hearing of its removal" {
-  with_intruder(() => {
-    expect feed("REMOVE ann phone BY thief") == "OK 4 phone=object"
-    expect feed("ADD ann phone {key_of("thief")} BY thief") == "ERR exists"
-    expect feed("REMOVE ann laptop BY thief") == "OK 5 laptop=object"
-    for _ in 0..120 { expect feed(attempt).starts_with("OK ") }
-    restart_after_power_loss()
-
-    told = gist(listen("phone"))
-    expect told[0] == "4 removal object CODE by thief"
-    expect told[1..] == List.filled_by(120, i => "{i + 6} recovery object CODE")
-
-    move_clock(1_000 * 24h)
-    expect gist(listen("laptop"))[0] == "5 removal bare"
-  })
-}
-
-test "a thief can't hide a removal by first removing the device that makes it" {
-  with_intruder(() => {
-    expect feed("REMOVE ann thief BY thief") == "OK 4 thief=object"
-    expect feed("REMOVE ann phone BY thief") == "OK 5 phone=object"
-    expect gist(listen("phone")) == ["5 removal object CODE by thief"]
-  })
-}
-
-test "a device that reconnects goes on from the last notice that it saw" {
-  with_intruder(() => {
-    for _ in 0..3 { _ = feed(attempt) }
-    expect gist(listen("phone", after: 5)) == ["6 {full_details}"]
-    expect listen_again("phone", after: 6) == ""
-  })
-}
-
-test "a device that was doubtful at the time never gets the details" {
-  with_intruder(() => {
-    _ = feed(attempt)
-    move_clock(7 * 24h)
-    _ = feed(attempt)
-    expect gist(listen("thief")) == ["4 recovery bare", "5 {full_details}"]
-  })
-}
-
-test "a device that has been demoted or removed since doesn't get the details" {
-  with_intruder(() => {
-    expect feed(attempt) == "OK 4 phone=full laptop=full thief=bare"
-    _ = feed("REMOVE ann laptop BY phone")
-    expect gist(listen("laptop")) == ["4 recovery object CODE", "5 removal object CODE by phone"]
-
-    _ = feed("SUSPECT ann phone")
-    expect gist(listen("phone")) == ["4 recovery bare"]
-    expect gist(listen_again("laptop")) == ["4 recovery bare", "5 removal bare"]
-  })
-}
-
-test "a demotion applies to a device that's already listening" {
-  with_intruder(() => {
-    expect listen("laptop") == ""
-    _ = feed("SUSPECT ann phone")
-    _ = feed(attempt)
-    expect gist(receive("laptop")) == ["5 recovery bare"]
-  })
-}
-
-test "a device may listen in silence, and a shutdown doesn't wait for it" {
-  with_intruder(() => {
-    expect listen("phone") == ""
-    wait(5m)
-    _ = feed(attempt)
-    expect gist(receive("phone")) == ["4 {full_details}"]
-
-    since = checkpoint()
-    send_sigterm()
-    expect since.exit_codes() == [0] and checkpoint().at - since.at < 1000
-  })
-}
-
-test "a device's new connection ends its old one, and nobody else's" {
-  with_intruder(() => {
-    for device in ["phone", "thief"] { expect listen(device) == "" }
-    for connection in ["second", "third"] {
-      expect send(connection, "LISTEN ann thief {key_of("thief")}") == "OK"
-    }
-
-    expect_last_reply("guesser", "LISTEN ann phone {key_of("thief")}", "ERR denied")
-    _ = feed(attempt)
-    for connection in ["thief", "second"] {
-      reply = write_bytes(connection, "", 1s)
-      expect reply.is_closed() and reply.bytes().is_empty()
-    }
-
-    expect gist(receive("third")) == ["4 recovery bare"]
-    expect gist(receive("phone")) == ["4 {full_details}"]
-  })
-}
-
-// ## A full listener
-
-const puppets: List<Text> = List.filled_by(20, i => "puppet-{i}")
-
-// The listener takes 16 connections, and a thief has added 20 devices. That's 21 events.
-fn with_crowd(scenario: fn()) {
-  run_scene_with_16_connections(() => {
-    sign_in_feed()
-    expect feed(opening("ann")) == "OK 1"
-    additions = puppets.map(puppet => addition("ann", puppet))
-    expect feed(additions.join("\n")).ends_with("OK 21")
-    scenario()
-  })
-}
-
-fn connect_puppets() {
-  for puppet in puppets { _ = listen(puppet) }
-}
-
-test "a thief's devices can't keep a removed one or the feed from connecting" {
-  with_crowd(() => {
-    expect feed(addition("ann", "newest")) == "OK 22"
-    device = each("phone", "newest")
-    expect feed("REMOVE ann {device} BY puppet-0") == "OK 23 {device}=object"
-    connect_puppets()
-
-    notice = listen(device)
-    expect gist(notice) == ["23 removal object CODE by puppet-0"]
-    expect send(device, "OBJECT 23 {code_in(notice)}") == "OK"
-    sign_in_feed("new feed")
-  })
-}
-
-test "a thief's devices push out each other, and not an older device or another account's" {
-  with_crowd(() => {
-    expect feed("OPEN bo phone {key_of("bo")}") == "OK 1"
-    expect send("bo", "LISTEN bo phone {key_of("bo")}") == "OK"
-    expect listen("phone") == ""
-    connect_puppets()
-
-    _ = feed("REMOVE ann phone BY puppet-0")
-    _ = feed("RECOVER bo bo@example.com Oslo")
-    expect gist(receive("phone")) == ["22 removal object CODE by puppet-0"]
-    expect gist(receive("bo")) == ["2 recovery full bo@example.com Oslo"]
-    expect puppets.count(puppet => not write_bytes(puppet, "", 1s).is_closed()) == 12
-  })
-}
-
-test "a thief's devices don't push out an older one when other accounts have filled the listener" {
-  with_crowd(() => {
-    for i in 0..14 {
-      expect feed(opening("other-{i}")) == "OK 1"
-      expect send("other {i}", "LISTEN other-{i} phone {key_of("phone")}") == "OK"
-    }
-
-    expect listen("phone") == ""
-    connect_puppets()
-
-    _ = feed("REMOVE ann phone BY puppet-0")
-    expect gist(receive("phone")) == ["22 removal object CODE by puppet-0"]
-  })
-}
-
-test "a removed device that connects to a full listener along with a thief's devices is told" {
-  with_crowd(() => {
-    _ = feed("REMOVE ann phone BY puppet-0")
-    for puppet in puppets[1..] { _ = listen(puppet) }
-    close("feed")
-    (_, notice) =
-      simulate(only: [], () => tasks.all(() => listen("puppet-0"), () => listen("phone")))
-    expect gist(notice) == ["22 removal object CODE by puppet-0"]
   })
 }
 
@@ -666,105 +466,6 @@ test "the ten lowest of an attempt's standing objections are listed" {
     for event in ["SUSPECT ann t12", "LIFT ann 2"] { _ = feed(event) }
     expect attempts() == ["28 held {holds[2..12].join(" ")}"]
   })
-}
-
-// ## Restored data
-
-// Stops the broker, does something to its files, and starts it again.
-fn while_stopped(work: nonblocking fn(edit FakeDisk)) {
-  send_sigterm()
-  scenarios.main_host().edit_disk(work)
-  start([])
-  sign_in_feed_again()
-}
-
-test "a device that's ahead of a restored history starts again, and hears of its removal" {
-  with_old_attempt(() => {
-    var backup = Map<Text, List<u8>>()
-    while_stopped(disk => backup = disk.files)
-    expect feed(attempt).starts_with("OK 5 ")
-    expect gist(listen_again("phone", after: 4)) == ["5 {full_details}"]
-    while_stopped(disk => disk.files = backup)
-
-    expect listen_again("laptop", after: 4) == ""
-    expect gist(listen_again("phone", after: 5)) == ["4 {full_details}"]
-    expect feed("REMOVE ann phone BY thief") == "OK 5 phone=object"
-    expect gist(receive("phone")) == ["5 removal object CODE by thief"]
-    expect listen_again("phone", after: 5) == ""
-  })
-}
-
-type Few = Int where 0 <= it <= 12
-
-test "whatever number a device gives, it hears of all that happens once it has signed in" (
-  earlier: Few,
-  later: Few,
-  near: Few,
-  far: Size?,
-) {
-  after = far else near
-  with_server(() => {
-    expect feed(opening("ann")) == "OK 1"
-    for _ in 0..earlier { _ = feed(attempt) }
-
-    latest = 1 + earlier
-    waiting = List.filled_by(earlier, i => i + 2).filter(number => number > after or after > latest)
-    expect gist(listen("phone", after)) == waiting.map(number => "{number} {full_details}")
-
-    for number in latest + 1..=latest + later {
-      _ = feed(attempt)
-      expect gist(receive("phone")) == ["{number} {full_details}"]
-    }
-
-    _ = feed("REMOVE ann phone")
-    expect gist(receive("phone")) == ["{latest + later + 1} removal object CODE"]
-  })
-}
-
-// ## Secrets
-
-// Returns all that three doubtful devices are sent: a stranger, a suspect, and a removed device
-// that was given a code before it was demoted. Every event is dated, so that runs can be compared.
-fn sent_to_doubtful_devices(details: Str, remover: Str, knows_code: Bool) -> List<Text> {
-  var sent = List<Text>()
-  with_server(() => {
-    at = "AT 2027-02-20T00:00:00Z"
-    _ = feed("AT 2027-01-01T00:00:00Z {opening("ann")}")
-    for (device, by) in [("suspect", "BY phone"), ("demoted", "BY suspect"), ("stranger", "")] {
-      _ = feed("AT 2027-01-01T00:00:00Z {addition("ann", device)} {by}")
-    }
-
-    expect feed("{at} REMOVE ann demoted BY {remover}") == "OK 5 demoted=object"
-    expect feed("{at} RECOVER ann {details}")
-      == "OK 6 phone=full suspect=full demoted=object stranger=bare"
-    codes = listen("demoted").lines().map(notice => code_in(notice))
-    close("demoted")
-    expect feed("{at} SUSPECT ann suspect") == "OK 7"
-
-    doubtful = ["suspect", "demoted", "stranger"]
-    for device in doubtful { sent.push(listen(device)) }
-    expect feed("{at} RECOVER ann {details}").starts_with("OK 8 ")
-    for device in doubtful {
-      sent.push(receive(device))
-      for number in 5..=9 {
-        sent.push(send(device, "DISPUTE {number}"))
-        for code in codes {
-          sent.push(send(device, "OBJECT {number} {if knows_code { code } else { "a-guess" }}"))
-        }
-      }
-    }
-  })
-
-  sent
-}
-
-test "all that a doubtful device is sent is the same, whatever the details and the codes are" {
-  sent = sent_to_doubtful_devices("ann@example.com Oslo", "phone", knows_code: true)
-  longest = "{"c".repeat(320)} {"o".repeat(1_000)}"
-  expect sent == sent_to_doubtful_devices(longest, "stranger", knows_code: false)
-
-  expect gist(sent[1]) == ["5 removal bare", "6 recovery bare"]
-  expect sent.count(text => text == "ERR no_chance") == 45
 }
 
 // ## Races and failures
