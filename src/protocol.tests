@@ -40,6 +40,18 @@ expect parse_protest("DISPUTE") fails :unknown
 expect parse_protest("DISPUTE 4 a-code") fails :unknown
 expect parse_protest("DISPUTE four") fails :bad
 
+test "of a line's several faults, the same one always gives the refusal" {
+  padding = " ".repeat(2_048)
+  expect parse_request(concat(["AT yesterday DENY ", [0xe3], " 4", padding])) fails :long
+  expect parse_request(concat(["AT yesterday DENY Bo ", [0xe3]])) fails :unknown
+  expect parse_request("AT yesterday HELLO") fails :bad
+  expect parse_request("AT yesterday DEVICES ann") fails :bad
+
+  // These are cut inside the account's name.
+  expect parse_request("RECOVER {"B".repeat(2_048)}") fails :long
+  expect parse_request(concat(["RECOVER ", [0xe3], "b".repeat(2_048)])) fails :unknown
+}
+
 fn details_in(line: [u8]) -> Text? {
   :record("ann", :recover(attempt), _) = parse_request(line) else return none
   "{attempt.contact} {attempt.origin}"

@@ -2,7 +2,7 @@
 import server/scenarios { move_clock }
 import ./helpers {
   addition, attempt, feed, feed_all, gist, key_of, opening, restart_after_power_loss, send,
-  with_intruder, with_server,
+  untimed_listing, with_intruder, with_old_attempt, with_server,
 }
 
 with scenarios
@@ -34,6 +34,28 @@ test "the history says which device vouched for which, and when" {
       """
     expect feed("HISTORY ann 4") == "OK 1\n5 2027-01-04T00:00:00.000Z remove phone by tablet"
     expect feed("HISTORY an") == "ERR no_account"
+  })
+}
+
+test "the history is listed a page at a time" {
+  with_old_attempt(() => {
+    for _ in 0..201 { _ = feed(attempt) }
+    for (after, first, size) in [("", 1, 100), ("100", 101, 100), ("200", 201, 5)] {
+      numbers = untimed_listing("HISTORY ann {after}").map(line => Text(line.cut(' ').0))
+      expect numbers == List.filled_by(size, i => "{first + i}")
+    }
+
+    for after in [205, 999] { expect feed("HISTORY ann {after}") == "OK 0" }
+  })
+}
+
+test "a dated event keeps its microseconds" {
+  with_old_attempt(() => {
+    expect feed("AT 2027-01-01T01:00:00.123456+01:00 {opening("bo")}") == "OK 1"
+    restart_after_power_loss()
+    expect feed("HISTORY bo") == "OK 1\n1 2027-01-01T00:00:00.123456Z open phone"
+    expect feed("AT 2027-01-01T00:00:00.123Z RECOVER bo a b") == "ERR order"
+    expect feed("AT 2027-01-01T00:00:00.123456Z RECOVER bo a b") == "OK 2 phone=full"
   })
 }
 
@@ -71,6 +93,22 @@ test "the feed learns who is told of a recovery attempt, and how much" {
     expect feed("SUSPECT ann laptop") == "OK 6"
     move_clock(30 * 24h)
     expect feed(attempt) == "OK 7 laptop=bare thief=bare"
+  })
+}
+
+test "what a suspect does is recorded, but its word counts for nothing" {
+  with_old_attempt(() => {
+    expect feed("SUSPECT ann thief") == "OK 5"
+    expect feed(addition("ann", "puppet", by: "thief")) == "OK 6"
+    expect feed("VOUCH ann laptop BY thief") == "OK 7"
+    expect feed("REMOVE ann puppet BY thief") == "OK 8 puppet=bare"
+    expect feed("REMOVE ann laptop BY thief") == "OK 9 laptop=object"
+    expect untimed_listing("HISTORY ann 5") == [
+      "6 add puppet by thief",
+      "7 vouch laptop by thief",
+      "8 remove puppet by thief",
+      "9 remove laptop by thief",
+    ]
   })
 }
 

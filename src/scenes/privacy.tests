@@ -2,7 +2,7 @@
 import server/scenarios { close, move_clock }
 import ./helpers {
   addition, attempt, code_in, expect_last_reply, feed, full_details, gist, key_of, listen,
-  listen_again, opening, receive, send, with_intruder, with_server,
+  listen_again, opening, receive, send, with_intruder, with_old_attempt, with_server,
 }
 
 with scenarios
@@ -51,6 +51,18 @@ test "a device that has been demoted or removed since doesn't get the details" {
     _ = feed("SUSPECT ann phone")
     expect gist(listen("phone")) == ["4 recovery bare"]
     expect gist(listen_again("laptop")) == ["4 recovery bare", "5 removal bare"]
+  })
+}
+
+test "a device that was doubtful at its removal gets no code for it, even once it's confirmed" {
+  with_old_attempt(() => {
+    expect feed("SUSPECT ann phone") == "OK 5"
+    expect feed("REMOVE ann laptop BY thief") == "OK 6 laptop=bare"
+    expect feed("CONFIRM ann laptop") == "OK 7"
+    expect feed("DEVICES ann")
+      == "OK 3\nphone doubtful suspect\nlaptop may_object removed\nthief doubtful"
+    expect gist(listen_again("laptop")) == ["4 recovery object CODE", "6 removal bare"]
+    expect feed(attempt) == "OK 8 phone=bare laptop=object thief=bare"
   })
 }
 
