@@ -3,14 +3,14 @@
 # `nc -N` does. A simulated connection can't do that.
 import socket
 
-from broker import TOKEN, Client, start
+from broker import Broker, connect_feed, key, listen
 
-KEY, LAST = "the-secret-key-of-phone", 252
+LAST = 252
 
 
 # Returns the numbers of the notices that come before the broker closes, and the other lines.
 def hear_to_the_end(after, last_words):
-    phone = Client(f"LISTEN ann phone {KEY} {after}")
+    phone = listen("ann", "phone", after)
     phone.socket.sendall(last_words)
     phone.socket.shutdown(socket.SHUT_WR)
     lines = phone.lines.read().splitlines()
@@ -18,10 +18,9 @@ def hear_to_the_end(after, last_words):
     return numbers, [line for line in lines if not line.startswith("NOTICE")]
 
 
-broker = start()
-try:
-    feed = Client(f"FEED {TOKEN}")
-    assert feed.ask(f"OPEN ann phone {KEY}") == "OK 1"
+with Broker():
+    feed = connect_feed()
+    assert feed.ask(f"OPEN ann phone {key('phone')}") == "OK 1"
     for _ in range(2, LAST):
         assert feed.ask("RECOVER ann thief@example.com Lisbon").startswith("OK")
     assert feed.ask("REMOVE ann phone BY thief") == f"OK {LAST} phone=object"
@@ -31,5 +30,3 @@ try:
             replies = ["ERR no_chance"] * last_words.count(b"\n")
             expected = (list(range(after + 1, LAST + 1)), replies)
             assert hear_to_the_end(after, last_words) == expected, (after, last_words)
-finally:
-    broker.kill()

@@ -5,8 +5,43 @@ import resource
 import socket
 import subprocess
 
+PROGRAM = os.environ["PROGRAM"]
 PORT = int(os.environ["PORT"])
 TOKEN = "a-token-for-the-script"
+
+
+# Runs the broker for the length of a `with` block, and then kills it.
+class Broker:
+    def __init__(self, *flags, open_files=None, **settings):
+        self.flags, self.open_files, self.settings = flags, open_files, settings
+
+    def __enter__(self):
+        self.start()
+        return self
+
+    def __exit__(self, *_):
+        self.kill()
+
+    def start(self):
+        def limit_open_files():
+            if self.open_files:
+                resource.setrlimit(resource.RLIMIT_NOFILE, (self.open_files, self.open_files))
+
+        self.process = subprocess.Popen(
+            [PROGRAM, "--listen", f"127.0.0.1:{PORT}", *self.flags],
+            env={**os.environ, "FEED_TOKENS": f"team:{TOKEN}", **self.settings},
+            stdout=subprocess.PIPE,
+            preexec_fn=limit_open_files,
+        )
+        assert self.process.stdout.readline().startswith(b"listening on")
+
+    def kill(self):
+        self.process.kill()
+        self.process.wait()
+
+    def kill_and_restart(self):
+        self.kill()
+        self.start()
 
 
 class Client:
@@ -27,6 +62,22 @@ class Client:
         return [self.read() for _ in range(int(self.ask(line).split()[1]))]
 
 
+def connect_feed():
+    return Client(f"FEED {TOKEN}")
+
+
+def key(device):
+    return f"the-secret-key-of-{device}"
+
+
+def listen_line(account, device, after="", device_key=None):
+    return f"LISTEN {account} {device} {device_key or key(device)} {after}".rstrip()
+
+
+def listen(account, device, after="", device_key=None):
+    return Client(listen_line(account, device, after, device_key))
+
+
 # The system holds little for this socket, so the broker's sends soon wait if it isn't read.
 def connect_narrowly():
     narrow = socket.socket()
@@ -41,18 +92,3 @@ def connect_narrowly():
 def allow_many_sockets():
     _, hard_limit = resource.getrlimit(resource.RLIMIT_NOFILE)
     resource.setrlimit(resource.RLIMIT_NOFILE, (min(hard_limit, 4096), hard_limit))
-
-
-def start(open_files=None, **settings):
-    def limit_open_files():
-        if open_files:
-            resource.setrlimit(resource.RLIMIT_NOFILE, (open_files, open_files))
-
-    broker = subprocess.Popen(
-        [os.environ["PROGRAM"], "--listen", f"127.0.0.1:{PORT}"],
-        env={**os.environ, "FEED_TOKENS": f"team:{TOKEN}", **settings},
-        stdout=subprocess.PIPE,
-        preexec_fn=limit_open_files,
-    )
-    assert broker.stdout.readline().startswith(b"listening on")
-    return broker

@@ -4,16 +4,12 @@
 import socket
 import time
 
-from broker import PORT, TOKEN, Client, allow_many_sockets, start
+from broker import PORT, Broker, allow_many_sockets, connect_feed, key, listen, listen_line
 
 PUPPETS, ATTEMPTS = 999, 500
 
 # These take well under a second. If each waits for all the puppets, they take over half a minute.
 EVENTS, SECONDS = 100, 10
-
-
-def key(device):
-    return f"the-secret-key-of-{device}"
 
 
 def expect_prompt_feed(feed):
@@ -22,10 +18,6 @@ def expect_prompt_feed(feed):
         assert feed.ask("RECOVER bo bo@example.com Oslo").startswith("OK")
         assert time.monotonic() < deadline, "the feed was held up"
         time.sleep(0.01)
-
-
-def listen(device, after):
-    return Client(f"LISTEN ann {device} {key(device)} {after}")
 
 
 # Every device is removed after the attempts, so it has a backlog and a code. This returns the
@@ -43,7 +35,7 @@ def fill_account(feed):
 
 
 def repeating(request, last):
-    puppets = [listen(puppet, last - 1) for puppet in range(PUPPETS)]
+    puppets = [listen("ann", puppet, last - 1) for puppet in range(PUPPETS)]
     codes = [puppet.read().split()[5] for puppet in puppets]
     for puppet, code in zip(puppets, codes):
         puppet.socket.sendall(f"{request}\n".format(last=last, code=code).encode() * 1000)
@@ -54,15 +46,14 @@ def repeating(request, last):
 def replaying():
     puppets = [socket.create_connection(("127.0.0.1", PORT)) for _ in range(PUPPETS)]
     for number, puppet in enumerate(puppets):
-        puppet.sendall(f"LISTEN ann {number} {key(number)}\n".encode())
+        puppet.sendall(listen_line("ann", number).encode() + b"\n")
 
     return puppets
 
 
 allow_many_sockets()
-broker = start()
-try:
-    feed = Client(f"FEED {TOKEN}")
+with Broker():
+    feed = connect_feed()
     assert feed.ask(f"OPEN bo phone {key('phone')}") == "OK 1"
     last = fill_account(feed)
 
@@ -72,7 +63,5 @@ try:
         puppets = repeating(request, last) if request else replaying()
         expect_prompt_feed(feed)
 
-        phone = listen("phone", last - 1)
+        phone = listen("ann", "phone", last - 1)
         assert phone.ask(f"OBJECT {last} {phone.read().split()[5]}") == "OK"
-finally:
-    broker.kill()

@@ -3,24 +3,16 @@
 # device that they removed still hears of it and objects.
 import contextlib
 
-from broker import TOKEN, Client, allow_many_sockets, start
+from broker import Broker, allow_many_sockets, connect_feed, key, listen
 
 OPEN_FILES, PUPPETS = 1024, 999
-
-
-def key(device):
-    return f"the-secret-key-of-{device}"
-
-
-def listen(device):
-    return Client(f"LISTEN ann {device} {key(device)}")
 
 
 # They never stop sending, even on a connection that has lost its seat.
 def connect_puppets():
     puppets = []
     for number in range(PUPPETS):
-        puppets.append(listen(number))
+        puppets.append(listen("ann", number))
         if number % 20 == 0:
             for puppet in puppets:
                 with contextlib.suppress(ConnectionError):
@@ -36,9 +28,8 @@ def expect_objection(phone, number, kind):
 
 
 allow_many_sockets()
-broker = start(OPEN_FILES)
-try:
-    feed = Client(f"FEED {TOKEN}")
+with Broker(open_files=OPEN_FILES):
+    feed = connect_feed()
     assert feed.ask(f"OPEN ann phone {key('phone')}") == "OK 1"
     for puppet in range(PUPPETS):
         assert feed.ask(f"ADD ann {puppet} {key(puppet)}") == f"OK {puppet + 2}"
@@ -47,14 +38,12 @@ try:
     assert feed.ask("REMOVE ann phone BY 0") == f"OK {removal} phone=object"
 
     puppets = connect_puppets()
-    phone = listen("phone")
+    phone = listen("ann", "phone")
     expect_objection(phone, removal, "removal")
 
     # They all come back, and the phone keeps its connection.
     puppets += connect_puppets()
-    new_feed = Client(f"FEED {TOKEN}")
+    new_feed = connect_feed()
     assert new_feed.ask("RECOVER ann thief@example.com Lisbon").startswith(f"OK {removal + 1} ")
     expect_objection(phone, removal + 1, "recovery")
     assert len(new_feed.listing("OBJECTIONS")) == 2
-finally:
-    broker.kill()

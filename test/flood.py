@@ -5,10 +5,10 @@ import contextlib
 import threading
 import time
 
-from broker import TOKEN, Client, connect_narrowly, start
+from broker import Broker, connect_feed, connect_narrowly, key, listen, listen_line
 
 OPEN_FILES, FLOODERS = 256, 200
-THIEF = b"LISTEN ann thief the-secret-key-of-thief"
+THIEF = listen_line("ann", "thief").encode()
 
 FIRST_WORDS = [
     b"",  # The first line never ends.
@@ -58,15 +58,14 @@ def expect_room():
     feeds = []
     for _ in range(5):
         time.sleep(0.1)
-        feeds.append(Client(f"FEED {TOKEN}"))
-        assert Client("LISTEN ann phone the-secret-key-of-phone").read().startswith("NOTICE 3 ")
+        feeds.append(connect_feed())
+        assert listen("ann", "phone").read().startswith("NOTICE 3 ")
 
 
-broker = start(OPEN_FILES)
-try:
-    feed = Client(f"FEED {TOKEN}")
-    assert feed.ask("OPEN ann phone the-secret-key-of-phone") == "OK 1"
-    assert feed.ask("ADD ann thief the-secret-key-of-thief") == "OK 2"
+with Broker(open_files=OPEN_FILES):
+    feed = connect_feed()
+    assert feed.ask(f"OPEN ann phone {key('phone')}") == "OK 1"
+    assert feed.ask(f"ADD ann thief {key('thief')}") == "OK 2"
     assert feed.ask("REMOVE ann phone BY thief") == "OK 3 phone=object"
     assert feed.ask("CONFIRM ann thief") == "OK 4"
     for _ in range(45):
@@ -76,5 +75,3 @@ try:
         print(first_words[:50])
         with flood(first_words):
             expect_room()
-finally:
-    broker.kill()

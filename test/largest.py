@@ -5,7 +5,7 @@
 import sys
 import time
 
-from broker import TOKEN, Client, start
+from broker import Broker, connect_feed, listen
 
 DEVICES, VOUCHES, LISTENERS, ATTEMPTS = 1000, 4000, 300, 110
 DISMISSED = 1000 * (int(sys.argv[1]) if sys.argv[1:] else 0)
@@ -22,19 +22,19 @@ def name(number):
     return str(number).rjust(64, "d")
 
 
-def key(number):
+def longest_key(number):
     return str(number).rjust(128, "k")
 
 
-def listen(number, after=0):
-    return Client(f"LISTEN {ACCOUNT} {name(number)} {key(number)} {after}")
+def listen_as(number, after):
+    return listen(ACCOUNT, name(number), after, longest_key(number))
 
 
 # These devices make one long chain, in which each vouched for the next, and use up the vouches.
 def chain(numbers):
     links = list(zip(numbers[1:], numbers))
     backward = [pair for gap in range(1, 5) for pair in zip(numbers, numbers[gap:])]
-    events = [f"ADD {ACCOUNT} {name(i)} {key(i)} BY {name(voucher)}" for i, voucher in links]
+    events = [f"ADD {ACCOUNT} {name(i)} {longest_key(i)} BY {name(by)}" for i, by in links]
     for device, voucher in backward[: VOUCHES - len(links)]:
         events.append(f"VOUCH {ACCOUNT} {name(device)} BY {name(voucher)}")
 
@@ -47,10 +47,10 @@ def dismissals(numbers):
 
 # The account is filled once for each thousand dismissed devices, and then for good.
 def fill_account(feed):
-    events = [f"OPEN {ACCOUNT} {name(0)} {key(0)}"]
+    events = [f"OPEN {ACCOUNT} {name(0)} {longest_key(0)}"]
     for first in range(DEVICES, DEVICES + DISMISSED, DEVICES):
         others = range(first + 1, first + DEVICES)
-        events += [f"ADD {ACCOUNT} {name(first)} {key(first)}", *dismissals([first])]
+        events += [f"ADD {ACCOUNT} {name(first)} {longest_key(first)}", *dismissals([first])]
         events += chain([0, *others]) + dismissals(others)
 
     events += chain(range(DEVICES))
@@ -58,7 +58,7 @@ def fill_account(feed):
         told = f" {event.split()[2]}=bare" if event.startswith("REMOVE") else ""
         assert feed.ask(f"{TEN_DAYS_AGO} {event}") == f"OK {number}{told}"
 
-    assert feed.ask(f"ADD {ACCOUNT} one-more {key(0)}") == "ERR full"
+    assert feed.ask(f"ADD {ACCOUNT} one-more {longest_key(0)}") == "ERR full"
     assert feed.ask(f"VOUCH {ACCOUNT} {name(0)} BY {name(900)}") == "ERR full"
     assert len(feed.listing(f"HISTORY {ACCOUNT}")) == 100
 
@@ -70,7 +70,7 @@ def grant_attempt(feed):
     assert (reply.count("=full"), reply.count("=bare")) == (DEVICES, DISMISSED)
     for i in range(0, DEVICES + DISMISSED, 37):
         expected = f"granted {attempt}" + (f" to {CONTACT} {ORIGIN}" if i < DEVICES else "")
-        assert listen(i, attempt).read().split(" ", 3)[3] == expected
+        assert listen_as(i, attempt).read().split(" ", 3)[3] == expected
 
 
 # A suspect in the middle of the chain demotes the half that follows it.
@@ -81,7 +81,8 @@ def tell_everyone(feed):
         ["established"] + ["doubtful"] * DISMISSED + ["established"] * 499 + ["doubtful"] * 500
     )
 
-    listeners = {i: listen(i, suspicion) for i in range(500 - LISTENERS // 2, 500 + LISTENERS // 2)}
+    around_suspect = range(500 - LISTENERS // 2, 500 + LISTENERS // 2)
+    listeners = {i: listen_as(i, suspicion) for i in around_suspect}
     for _ in range(ATTEMPTS):
         told = feed.ask(f"RECOVER {ACCOUNT} {CONTACT} {ORIGIN}").split()[2:]
         assert len(told) == DEVICES + DISMISSED
@@ -114,9 +115,8 @@ def timed(step, *arguments):
     print(f"{step.__name__}: {time.monotonic() - began:.1f} s")
 
 
-broker = start()
-try:
-    feed = Client(f"FEED {TOKEN}")
+with Broker() as broker:
+    feed = connect_feed()
     timed(fill_account, feed)
     timed(grant_attempt, feed)
     timed(tell_everyone, feed)
@@ -125,19 +125,15 @@ try:
     assert feed.ask(f"REMOVE {ACCOUNT} {name(1)} BY one-more").endswith(f" {name(1)}=object")
     removal = int(feed.ask(f"REMOVE {ACCOUNT} {name(0)} BY {name(999)}").split()[1])
 
-    broker.kill()
-    broker.wait()
-    broker = start()
+    broker.kill_and_restart()
 
-    owner = listen(0, after=removal - 1)
+    owner = listen_as(0, after=removal - 1)
     _, number, _, kind, amount, code, _, remover = owner.read().split()
     assert (int(number), kind, amount, remover) == (removal, "removal", "object", name(999))
     assert owner.ask(f"OBJECT {removal} {code}") == "OK"
-    [objection] = Client(f"FEED {TOKEN}").listing("OBJECTIONS")
+    [objection] = connect_feed().listing("OBJECTIONS")
     assert objection.split()[2:] == [ACCOUNT, name(0), str(removal)]
-    timed(end_attempt, Client(f"FEED {TOKEN}"))
+    timed(end_attempt, connect_feed())
 
-    broker.terminate()
-    assert broker.wait(10) == 0
-finally:
-    broker.kill()
+    broker.process.terminate()
+    assert broker.process.wait(10) == 0

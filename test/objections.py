@@ -3,10 +3,10 @@
 # objections, and checks that ATTEMPTS and GRANT still answer within a second.
 import time
 
-from broker import TOKEN, Client, start
+from broker import Broker, connect_feed, key, listen
 
 DEVICES, ATTEMPTS = 999, 20
-KEY = "the-secret-key-of-all"
+KEY = key("all")
 FIRST_ATTEMPT = 2 * DEVICES + 2
 
 
@@ -19,7 +19,7 @@ def object_to_everything(feed):
         assert feed.ask(event).startswith("OK")
 
     for i in range(DEVICES):
-        device = Client(f"LISTEN bo t{i} {KEY}")
+        device = listen("bo", f"t{i}", device_key=KEY)
         for notice in [device.read().split() for _ in range(1 + ATTEMPTS)]:
             assert device.ask(f"OBJECT {notice[1]} {notice[5]}") == "OK"
 
@@ -49,22 +49,17 @@ def held_by(devices):
     return [f"held {' '.join(holds(attempt))}" for attempt in range(ATTEMPTS)]
 
 
-broker = start()
-try:
-    feed = Client(f"FEED {TOKEN}")
+with Broker() as broker:
+    feed = connect_feed()
     object_to_everything(feed)
     expect_attempts(feed, held_by(range(5)), "held")
 
     for i in range(DEVICES - 1):
         assert feed.ask(f"SUSPECT bo t{i}").startswith("OK")
 
-    broker.kill()
-    broker.wait()
-    broker = start()
+    broker.kill_and_restart()
 
-    feed = Client(f"FEED {TOKEN}")
+    feed = connect_feed()
     expect_attempts(feed, held_by([DEVICES - 1]), "held")
     assert feed.ask(f"SUSPECT bo t{DEVICES - 1}").startswith("OK")
     expect_attempts(feed, ["waiting"] * ATTEMPTS, "early")
-finally:
-    broker.kill()

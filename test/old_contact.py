@@ -7,25 +7,22 @@
 import os
 import tarfile
 
-from broker import Client, start
+from broker import Broker, listen
 
 TIME = "2027-01-08T00:00:00.000Z"
 
 
 def notices_for(device):
-    listener = Client(f"LISTEN ann {device} the-secret-key-of-{device} 4")
+    listener = listen("ann", device, after=4)
     return [listener.read(), listener.read()]
 
 
 with tarfile.open(os.path.join(os.path.dirname(__file__), "invisible_contact.tar.gz")) as archive:
     archive.extractall("data")
 
-broker = start()
-try:
+with Broker():
     assert notices_for("phone") == [
         f"NOTICE 5 {TIME} recovery full ann\u200b@example.org Porto",
         f"NOTICE 6 {TIME} granted 4 to x@example.com Lisbon",
     ]
     assert notices_for("thief") == [f"NOTICE 5 {TIME} recovery bare", f"NOTICE 6 {TIME} granted 4"]
-finally:
-    broker.kill()

@@ -7,16 +7,15 @@
 import os
 import tarfile
 
-from broker import TOKEN, Client, start
+from broker import Broker, connect_feed
 
 ATTEMPT = "4 2027-01-04T00:00:00.000Z"
 
 with tarfile.open(os.path.join(os.path.dirname(__file__), "before_outcomes.tar.gz")) as archive:
     archive.extractall("data")
 
-broker = start()
-try:
-    feed = Client(f"FEED {TOKEN}")
+with Broker():
+    feed = connect_feed()
     assert feed.listing("ATTEMPTS ann") == [f"{ATTEMPT} held 1:laptop 2:phone"]
     assert feed.ask("GRANT ann 4") == "ERR held"
 
@@ -25,5 +24,3 @@ try:
     assert feed.ask("SUSPECT ann phone") == "OK 8"
     assert feed.ask("GRANT ann 4").startswith("OK 9 ")
     assert feed.listing("ATTEMPTS ann") == [f"{ATTEMPT} granted"]
-finally:
-    broker.kill()

@@ -7,22 +7,19 @@
 import os
 import tarfile
 
-from broker import Client, start
+from broker import Broker, listen
 
 BARE = "NOTICE 5 2027-01-08T00:00:00.000Z granted 4"
 
 
 def notice_for(device):
-    return Client(f"LISTEN ann {device} the-secret-key-of-{device} 4").read()
+    return listen("ann", device, after=4).read()
 
 
 with tarfile.open(os.path.join(os.path.dirname(__file__), "bare_grant.tar.gz")) as archive:
     archive.extractall("data")
 
-broker = start()
-try:
+with Broker():
     for device in ["phone", "laptop"]:
         assert notice_for(device) == f"{BARE} to x@example.com Lisbon"
     assert notice_for("thief") == BARE
-finally:
-    broker.kill()

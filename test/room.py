@@ -1,10 +1,10 @@
 #!/usr/bin/env python3
 # Has the team make room for a vouch, and then for all the devices that an account may ever have.
 # Those must still be told things, and their account must still be full after the broker is killed.
-from broker import TOKEN, Client, start
+from broker import Broker, connect_feed, key, listen
 
 DEVICES, DISMISSED = 3000, 2500
-KEY = "the-secret-key-of-all"
+KEY = key("all")
 
 
 def make_room_for_vouch(feed):
@@ -31,9 +31,8 @@ def fill_account(feed):
             assert feed.ask(f"REMOVE di t{i}").endswith(f" t{i}=bare")
 
 
-broker = start()
-try:
-    feed = Client(f"FEED {TOKEN}")
+with Broker() as broker:
+    feed = connect_feed()
     make_room_for_vouch(feed)
     fill_account(feed)
     assert feed.ask(f"ADD di phone2 {KEY}") == "ERR full"
@@ -43,14 +42,10 @@ try:
     assert feed.ask("RECOVER di x@example.com Lisbon") == f"OK {attempt} phone=full {others}"
     assert feed.ask("REMOVE di phone") == f"OK {attempt + 1} phone=object"
 
-    broker.kill()
-    broker.wait()
-    broker = start()
+    broker.kill_and_restart()
 
-    assert Client(f"FEED {TOKEN}").ask(f"ADD di phone2 {KEY}") == "ERR full"
-    phone = Client(f"LISTEN di phone {KEY}")
+    assert connect_feed().ask(f"ADD di phone2 {KEY}") == "ERR full"
+    phone = listen("di", "phone", device_key=KEY)
     for number, kind in [(attempt, "recovery"), (attempt + 1, "removal")]:
         words = phone.read().split()
         assert (words[1], words[3], words[4]) == (str(number), kind, "object"), words
-finally:
-    broker.kill()

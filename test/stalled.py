@@ -4,22 +4,20 @@
 import contextlib
 import time
 
-from broker import TOKEN, Client, allow_many_sockets, connect_narrowly, start
+from broker import (
+    Broker, allow_many_sockets, connect_feed, connect_narrowly, key, listen, listen_line,
+)
 
 PUPPETS, ATTEMPTS = 999, 200
 LONG_AGO = "AT 2020-01-01T00:00:00Z"
 ATTEMPT = f"RECOVER ann {'c' * 320} {'o' * 1000}"
 
 
-def key(device):
-    return f"the-secret-key-of-{device}"
-
-
 def stall(puppet, after, more):
     stalled = connect_narrowly()
     stalled.setblocking(False)
     with contextlib.suppress(ConnectionError):
-        stalled.send(f"LISTEN ann {puppet} {key(puppet)} {after}\n".encode() + more)
+        stalled.send(listen_line("ann", puppet, after).encode() + b"\n" + more)
     time.sleep(0.001)
     return stalled
 
@@ -34,7 +32,7 @@ def fill_account(feed):
 
 def expect_service(feed, has_backlog, more):
     last = int(feed.ask(ATTEMPT).split()[1])
-    phone = Client(f"LISTEN ann phone {key('phone')} {last}")
+    phone = listen("ann", "phone", last)
     puppets = []
     for puppet in range(PUPPETS):
         puppets.append(stall(puppet, 0 if has_backlog else last, more))
@@ -45,9 +43,8 @@ def expect_service(feed, has_backlog, more):
 
 allow_many_sockets()
 for memory in ["128M", "256M"]:
-    broker = start(STET_MEMORY=memory)
-    try:
-        feed = Client(f"FEED {TOKEN}")
+    with Broker(STET_MEMORY=memory):
+        feed = connect_feed()
         if feed.ask("HISTORY ann 99999") == "ERR no_account":
             fill_account(feed)
 
@@ -55,6 +52,3 @@ for memory in ["128M", "256M"]:
             for more in [b"", b"OBJECT 1 a-guess\n" * 5000]:
                 print(memory, has_backlog, len(more))
                 expect_service(feed, has_backlog, more)
-    finally:
-        broker.kill()
-        broker.wait()
