@@ -1,5 +1,5 @@
 #!/bin/sh
-# Runs test/largest.py on the largest account that the quotas allow, which takes about two minutes.
+# Runs test/largest.py on the largest account that the quotas allow, which can take two minutes.
 set -e
 top=$(cd "$(dirname "$0")/.." && pwd)
 cd "$top"

@@ -1,14 +1,14 @@
 #!/usr/bin/env python3
 # Runs the built broker on a full account, over real sockets, and kills it partway. The argument is
-# how many dismissed devices it has besides, in thousands. slow/largest.sh gives the most that the
-# quotas allow.
+# how many dismissed devices it has besides, in thousands. The gate has time for one thousand, and
+# slow/largest.sh gives two, which is the most that the quotas allow.
 import sys
 import time
 
 from broker import Broker, connect_feed, listen
 
 DEVICES, VOUCHES, LISTENERS, ATTEMPTS = 1000, 4000, 300, 110
-DISMISSED = 1000 * (int(sys.argv[1]) if sys.argv[1:] else 0)
+DISMISSED = 1000 * (int(sys.argv[1]) if sys.argv[1:] else 1)
 ACCOUNT, CONTACT, ORIGIN = "a" * 64, "c" * 320, "o" * 1000
 
 # Vouches from then have settled, and devices that were removed then still hear of attempts.
