@@ -55,21 +55,20 @@ pub fn Account.position_with_key(self, name: Name, key: KeyHash) -> Size? {
 }
 
 // A made-up event may be dated in the past, but not before the event that it follows.
-pub spec fn Account.allows_date(self, at: Moment, clock: Moment) -> Bool {
-  at <= clock and (if @latest_event_at is some(latest) { latest <= at })
+pub spec fn Account.allows_date(self, at: Moment, now: Moment) -> Bool {
+  at <= now and (if @latest_event_at is some(latest) { latest <= at })
 }
 
-pub fn Account.time_of_next_event(self, stated_time: Moment?, clock: Moment) -> Moment {
+pub fn Account.time_of_next_event(self, stated_time: Moment?, now: Moment) -> Moment {
   // **Time.** An event gets the date that it states, or else the clock's time.
-  claim succeeds == (if stated_time is some(at) { @allows_date(at, clock) })
-  claim if succeeds { result == (stated_time else clock) }
+  claim succeeds == (if stated_time is some(at) { @allows_date(at, now) })
+  claim if succeeds { result == (stated_time else now) }
 
-  // Only a date from the feed can shorten a wait. No date can push the account ahead of the clock.
-  claim if succeeds and stated_time is none { result >= clock }
-  claim if succeeds { result <= clock }
+  // No date can put an event ahead of the clock.
+  claim if succeeds { result <= now }
 
-  at = stated_time else return clock
-  if at > clock { fail Refusal.future }
+  at = stated_time else return now
+  if at > now { fail Refusal.future }
   if @latest_event_at is some(latest) and at < latest { fail Refusal.order }
   at
 }

@@ -66,10 +66,10 @@ test "suspicion is final" {
 
 test "an event may be dated at its account's latest event or at the clock, but not outside them" {
   account = after([])
-  (latest, clock) = (examples.day(0), examples.day(1))
-  for at in [latest, clock] { expect account.time_of_next_event(at, clock) == at }
-  expect account.time_of_next_event(latest - 1us, clock) fails :order
-  expect account.time_of_next_event(clock + 1us, clock) fails :future
+  (latest, now) = (examples.day(0), examples.day(1))
+  for at in [latest, now] { expect account.time_of_next_event(at, now) == at }
+  expect account.time_of_next_event(latest - 1us, now) fails :order
+  expect account.time_of_next_event(now + 1us, now) fails :future
 }
 
 // ## Making room

@@ -70,7 +70,7 @@ fn State.holds_among(self, ids: [Int], suspects: Set<Name>) -> List<Hold> {
 
 // ## Listing
 
-pub fn State.attempts_after(self, name: Name, after: Number, clock: Moment) -> List<ListedAttempt> {
+pub fn State.attempts_after(self, name: Name, after: Number, now: Moment) -> List<ListedAttempt> {
   suspects = @suspects_on(name)
 
   // These are sifted once, for the whole page.
@@ -82,7 +82,7 @@ pub fn State.attempts_after(self, name: Name, after: Number, clock: Moment) -> L
       some(outcome) => :ended(outcome)
       none => {
         against = (to_removals + @objections_to(name, number)).sorted()
-        open_status(@holds_among(against, suspects), waited: clock - at)
+        open_status(@holds_among(against, suspects), waited: now - at)
       }
     }
 

@@ -95,17 +95,17 @@ pub State is saved_state.Stored {
     kept_lifts = tx.keeps_rule("a lifted objection is never revived", lifts_are_fixed)
     proved require kept_lifts
 
-    removals_are_told = after.accounts.all_changes(before.accounts, (name, was, now) => {
-      old_account = was else return true
-      now is some(account) and after.has_told_removals(name, old_account, account)
+    removals_are_told = after.accounts.all_changes(before.accounts, (name, old_row, row) => {
+      old_account = old_row else return true
+      row is some(account) and after.has_told_removals(name, old_account, account)
     })
 
     kept_removals =
       tx.keeps_rule("a device keeps its key, and gets a notice of its removal", removals_are_told)
     proved require kept_removals
 
-    events_are_told = after.history.all_changes(before.history, ((name, number), _, now) => {
-      now is some(entry) and after.has_told_event(name, number, entry)
+    events_are_told = after.history.all_changes(before.history, ((name, number), _, row) => {
+      row is some(entry) and after.has_told_event(name, number, entry)
     })
 
     kept_events = tx.keeps_rule("an event is saved with all of its notices", events_are_told)
@@ -167,22 +167,24 @@ spec fn State.keeps_objections_standing(self, before: State) -> Bool {
   }
 }
 
-fn State.has_told_removals(self, name: Name, was: Account, now: Account) -> Bool {
+fn State.has_told_removals(self, name: Name, was: Account, account: Account) -> Bool {
   claim result
-    == (now.devices.size >= was.devices.size and every position, old_device in was.devices {
-      device = now.devices[position]
+    == (account.devices.size >= was.devices.size and every position, old_device in was.devices {
+      device = account.devices[position]
       device.name == old_device.name
         and device.key == old_device.key
         and (device.removed_at == old_device.removed_at
-          or @notices.row((name, device.name, now.event_count)) is not none)
+          or @notices.row((name, device.name, account.event_count)) is not none)
     })
 
   for position, old_device in was.devices {
-    device = now.devices.get(position) else return false
+    device = account.devices.get(position) else return false
     if device.name != old_device.name or device.key != old_device.key { return false }
 
     is_newly_removed = device.removed_at != old_device.removed_at
-    if is_newly_removed and not @notices.has((name, device.name, now.event_count)) { return false }
+    if is_newly_removed and not @notices.has((name, device.name, account.event_count)) {
+      return false
+    }
   }
 
   true
@@ -425,27 +427,27 @@ pub fn State.sign_in(self, account: Name, device: Name, key: KeyHash) -> SignedI
 }
 
 // Whether that's this device's standing, when the clock reads that time.
-spec fn State.has_standing(self, who: SignedIn, clock: Moment, standing: Standing) -> Bool {
+spec fn State.has_standing(self, who: SignedIn, now: Moment, standing: Standing) -> Bool {
   @accounts.row(who.account) is some(account)
-    and trust.has_standing(account.devices, who.device, clock, standing)
+    and trust.has_standing(account.devices, who.device, now, standing)
 }
 
-fn State.standing_of(self, who: SignedIn, clock: Moment) -> Standing {
+fn State.standing_of(self, who: SignedIn, now: Moment) -> Standing {
   claim succeeds
     == (@accounts.row(who.account) is some(account)
       and accounts.has_device(account.devices, who.device))
-  claim if succeeds { @has_standing(who, clock, result) }
+  claim if succeeds { @has_standing(who, now, result) }
 
-  trust.standing_of(@account(who.account), who.device, clock)
+  trust.standing_of(@account(who.account), who.device, now)
 }
 
 // Whether this device has a notice of that event with that code, and may object to it.
-spec fn State.offers(self, who: SignedIn, event: Number, code: Code, clock: Moment) -> Bool {
+spec fn State.offers(self, who: SignedIn, event: Number, code: Code, now: Moment) -> Bool {
   @notices.row((who.account, who.device, event)) is some(saved)
     and saved.code == code
     and saved.standing_at_event is :established | :may_object
     and @history.row((who.account, event))?.event is some(:recover(_) | :remove(..))
-    and @has_standing(who, clock, :may_object)
+    and @has_standing(who, now, :may_object)
 }
 
 // Saves a removed device's objection to its removal, or to an attempt.
@@ -466,10 +468,10 @@ pub fn State.object(edit self, who: SignedIn, event: Number, code: Code, now: Mo
 }
 
 // Whether this device has a notice of that event, which would be full if it were sent now.
-spec fn State.shows_details(self, who: SignedIn, event: Number, clock: Moment) -> Bool {
+spec fn State.shows_details(self, who: SignedIn, event: Number, now: Moment) -> Bool {
   @notices.row((who.account, who.device, event))?.standing_at_event is some(:established)
     and @history.row((who.account, event))?.event is some(:recover(_))
-    and @has_standing(who, clock, :established)
+    and @has_standing(who, now, :established)
 }
 
 // Saves an established device's objection to an attempt, which needs no code.
@@ -534,15 +536,15 @@ pub fn State.notices_after(self, who: SignedIn, after: Number) -> List<Notice> {
 }
 
 // What a device is sent for these notices. They may have been read from an earlier State.
-pub fn State.lines_for(self, who: SignedIn, page: [Notice], clock: Moment) -> List<Text> {
+pub fn State.lines_for(self, who: SignedIn, page: [Notice], now: Moment) -> List<Text> {
   claim if succeeds {
     result.size == page.size and any standing: Standing {
-      @has_standing(who, clock, standing)
+      @has_standing(who, now, standing)
         and every i, notice in page { result[i] == notice.line(standing) }
     }
   }
 
-  standing = @standing_of(who, clock)
+  standing = @standing_of(who, now)
   page.map(notice => notice.line(standing))
 }
 

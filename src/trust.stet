@@ -175,16 +175,16 @@ pub proof fn suspect_demotes_its_dependents(
   }
 }
 
-pub fn standing_of(account: Account, device: Name, clock: Moment) -> Standing {
+pub fn standing_of(account: Account, device: Name, now: Moment) -> Standing {
   claim succeeds == accounts.has_device(account.devices, device)
-  claim if succeeds { has_standing(account.devices, device, clock, result) }
+  claim if succeeds { has_standing(account.devices, device, now, result) }
 
   // Whatever times the account's other events have, a removed device gets its 30 days.
   claim if succeeds and result is :gone {
     any it in account.devices {
-      it.name == device and it.removed_at is some(at) and clock - at >= 30 * 24h
+      it.name == device and it.removed_at is some(at) and now - at >= 30 * 24h
     }
   }
 
-  standings(account, clock)[account.position_of(device)]
+  standings(account, now)[account.position_of(device)]
 }

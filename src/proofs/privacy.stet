@@ -12,22 +12,22 @@ fn reply_of<T>(f: fn() -> T fails Refusal) -> Reply<T> {
 // dispute.
 data View { lines: Reply<List<Text>>?, objection: Reply<Bool>, dispute: Reply<Bool> }
 
-fn view_of(state: State, who: SignedIn, number: Number, guess: Code, clock: Moment) -> View {
+fn view_of(state: State, who: SignedIn, number: Number, guess: Code, now: Moment) -> View {
   var draft = copy state, other_draft = copy state
   View {
     lines: if state.notice(who, number) is some(notice) {
-      reply_of(() => state.lines_for(who, [notice], clock))
+      reply_of(() => state.lines_for(who, [notice], now))
     } else {
       none
     },
     objection: reply_of(() => {
       // allow(lost-edit): Only the reply matters here.
-      draft.object(who, number, guess, clock)
+      draft.object(who, number, guess, now)
       true
     }),
     dispute: reply_of(() => {
       // allow(lost-edit): Only the reply matters here.
-      other_draft.dispute(who, number, clock)
+      other_draft.dispute(who, number, now)
       true
     }),
   }
@@ -35,16 +35,15 @@ fn view_of(state: State, who: SignedIn, number: Number, guess: Code, clock: Mome
 
 // Whether two States agree on what this device may know of that event, by NOTES.md's rule 3.
 // They may differ in everything else, including other events, devices' notices and accounts.
-spec fn look_alike(a: State, b: State, who: SignedIn, number: Number, clock: Moment) -> Bool {
+spec fn look_alike(a: State, b: State, who: SignedIn, number: Number, now: Moment) -> Bool {
   key = (who.account, who.device, number)
   a.accounts.row(who.account) == b.accounts.row(who.account)
     and match (a.notices.row(key), b.notices.row(key)) {
       (none, none) => true
       (some(saved), some(other_saved)) => {
         then = saved.standing_at_event
-        may_see_details = then is :established and a.has_standing(who, clock, :established)
-        may_see_code =
-          then is :established | :may_object and a.has_standing(who, clock, :may_object)
+        may_see_details = then is :established and a.has_standing(who, now, :established)
+        may_see_code = then is :established | :may_object and a.has_standing(who, now, :may_object)
         other_saved.standing_at_event == then
           and (if may_see_code { other_saved.code == saved.code })
           and a.history.row((who.account, number)) is some(entry)
@@ -89,11 +88,11 @@ pub fn secrets_change_nothing(
   who: SignedIn,
   number: Number,
   guess: Code,
-  clock: Moment,
+  now: Moment,
 ) -> ProofOnly<Bool> fails nothing {
   claim result
 
-  in_a = view_of(a, who, number, guess, clock)
-  in_b = view_of(b, who, number, guess, clock)
-  proof_only(if look_alike(a, b, who, number, clock) { in_a == in_b })
+  in_a = view_of(a, who, number, guess, now)
+  in_b = view_of(b, who, number, guess, now)
+  proof_only(if look_alike(a, b, who, number, now) { in_a == in_b })
 }
