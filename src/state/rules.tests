@@ -1,5 +1,5 @@
 // These tests break each rule in `State.rules` on purpose, which `State.record` never does.
-import ./examples { add, after, day, key_hash }
+import ../examples { add, after, day, key_hash }
 
 const attempt: Event = :recover(events.Attempt { contact: "thief@example.com", origin: "Lisbon" })
 
