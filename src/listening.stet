@@ -48,20 +48,17 @@ fn wait_for_turn(who: SignedIn) {
 }
 
 fn respond(who: SignedIn, line: [u8]) -> Text {
-  object(who, line) catch Refusal(reason) {
+  save_protest(who, line) catch Refusal(reason) {
     if reason.ends_connection() { fail reason }
-    "ERR {reason.name}"
+    return "ERR {reason.name}"
   }
-}
-
-fn object(who: SignedIn, line: [u8]) -> Text {
-  protest = protocol.parse_protest(line)
-  database.change(rules.no_caller(), (state, _) => match protest {
-    :object(event, code) => state.object(who, event, code, clock.now())
-    :dispute(event) => state.dispute(who, event, clock.now())
-  })
 
   "OK"
+}
+
+fn save_protest(who: SignedIn, line: [u8]) {
+  (event, protest) = protocol.parse_protest(line)
+  database.change(rules.no_caller(), (state, _) => state.protest(who, event, protest, clock.now()))
 }
 
 // Sends a page of the notices that follow `after`, and returns the number to go on from.

@@ -323,10 +323,10 @@ fn Comparison.object(edit self, model: Model, device: Device, numbers: [Int]) {
   for number in numbers {
     code = copy @codes.get((who.account, who.device, number)) else "a-guess"
     other_code = @codes.values().last_where(it => it != code) else "another-guess"
-    expect @change(state => state.object(who, number, Code(other_code), now)) is none
+    expect @change(state => state.protest(who, number, :object(Code(other_code)), now)) is none
 
     is_offered = model.notice(device, number) is some(line) and line.contains("CODE")
-    is_accepted = @change(state => state.object(who, number, Code(code), now)) is not none
+    is_accepted = @change(state => state.protest(who, number, :object(Code(code)), now)) is not none
     expect is_accepted == is_offered
     if is_offered { @note_objection(model, device, number) }
   }
@@ -337,7 +337,7 @@ fn Comparison.dispute(edit self, model: Model, device: Device, numbers: [Int]) {
   now = day(model.today)
   for number in numbers {
     is_full = model.notice(device, number) is some(line) and line.contains(" full ")
-    is_accepted = @change(state => state.dispute(who, number, now)) is not none
+    is_accepted = @change(state => state.protest(who, number, :dispute, now)) is not none
     expect is_accepted == is_full
     if is_full { @note_objection(model, device, number) }
   }

@@ -231,6 +231,11 @@ pub proof fn code_is_hidden(notice: Notice, standing: Standing, other: Code) {
   claim notice.line(standing) == Notice { ..notice, code: other }.line(standing)
 }
 
+// The two ways to object to a notice. Either is saved as an objection.
+pub type Protest =
+  | object(Code)  // A removed device gives the code that it was sent.
+  | dispute       // An established device needs none.
+
 pub fn Notice.check_objection(self, standing: Standing, code: Code) {
   // **Objections.** One is accepted exactly when its device is being offered that code.
   claim succeeds

@@ -2,6 +2,7 @@
 import time
 import ./details
 import ./events { Event, Number }
+import ./notices { Protest }
 import ./refusal { Refusal }
 import ./values { Code, Key, KeyHash, Name }
 
@@ -19,9 +20,6 @@ pub type Request =
   | history(account: Name, after: Number)
   | attempts(account: Name, after: Number)
   | objections(after: Int)
-
-// What a listening device may send about one of its notices.
-pub type Protest = object(notice: Number, code: Code) | dispute(notice: Number)
 
 pub fn parse_greeting(line: [u8]) -> Greeting {
   match words_of(line)[..] {
@@ -116,10 +114,11 @@ fn parse_record(words: [Str], at: Moment?) -> Request {
   :record(parse_name(words[1]), event, at)
 }
 
-pub fn parse_protest(line: [u8]) -> Protest {
+// All that a listening device may send. This returns the notice's number too.
+pub fn parse_protest(line: [u8]) -> (Number, Protest) {
   match words_of(line)[..] {
-    ["OBJECT", number, code] => :object(parse_number(number), Code(code))
-    ["DISPUTE", number] => :dispute(parse_number(number))
+    ["OBJECT", number, code] => (parse_number(number), :object(Code(code)))
+    ["DISPUTE", number] => (parse_number(number), :dispute)
     else => fail Refusal.unknown
   }
 }

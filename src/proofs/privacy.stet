@@ -22,12 +22,12 @@ fn view_of(state: State, who: SignedIn, number: Number, guess: Code, now: Moment
     },
     objection: reply_of(() => {
       // allow(lost-edit): Only the reply matters here.
-      draft.object(who, number, guess, now)
+      draft.protest(who, number, :object(guess), now)
       true
     }),
     dispute: reply_of(() => {
       // allow(lost-edit): Only the reply matters here.
-      other_draft.dispute(who, number, now)
+      other_draft.protest(who, number, :dispute, now)
       true
     }),
   }

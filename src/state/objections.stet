@@ -10,23 +10,6 @@ spec fn State.offers(self, who: SignedIn, event: Number, code: Code, now: Moment
     and @has_standing(who, now, :may_object)
 }
 
-// Saves a removed device's objection to its removal, or to an attempt.
-pub fn State.object(edit self, who: SignedIn, event: Number, code: Code, now: Moment) {
-  // **Objecting.** It works exactly when it's offered, and can only save that one objection.
-  claim if (old self).is_valid() { succeeds == (old self).offers(who, event, code, now) }
-  claim identical(self, State { ..old self, objections: @objections })
-  claim every id: Int {
-    @objections.row(id) == old @objections.row(id)
-      or (succeeds
-        and @objections.row(id)
-          == Objection { at: now, account: who.account, device: who.device, event })
-  }
-
-  notice = @notice(who, event) else fail Refusal.no_chance
-  notice.check_objection(@standing_of(who, now), code)
-  @save_objection(who, event, now)
-}
-
 // Whether this device has a notice of that event, which would be full if it were sent now.
 spec fn State.shows_details(self, who: SignedIn, event: Number, now: Moment) -> Bool {
   @notices.row((who.account, who.device, event))?.standing_at_event is some(:established)
@@ -34,10 +17,18 @@ spec fn State.shows_details(self, who: SignedIn, event: Number, now: Moment) -> 
     and @has_standing(who, now, :established)
 }
 
-// Saves an established device's objection to an attempt, which needs no code.
-pub fn State.dispute(edit self, who: SignedIn, event: Number, now: Moment) {
-  // **Disputing.** It works exactly when the notice is full, and can only save that one objection.
-  claim if (old self).is_valid() { succeeds == (old self).shows_details(who, event, now) }
+// Saves a device's objection to one of its notices. To repeat it changes nothing, so a retry is
+// safe.
+pub fn State.protest(edit self, who: SignedIn, event: Number, protest: Protest, now: Moment) {
+  // **Who may.** Objecting works exactly when it's offered, and disputing when the notice is full.
+  claim if (old self).is_valid() {
+    succeeds == match protest {
+      :object(code) => (old self).offers(who, event, code, now)
+      :dispute => (old self).shows_details(who, event, now)
+    }
+  }
+
+  // **Nothing else.** It can only save that one objection.
   claim identical(self, State { ..old self, objections: @objections })
   claim every id: Int {
     @objections.row(id) == old @objections.row(id)
@@ -47,12 +38,12 @@ pub fn State.dispute(edit self, who: SignedIn, event: Number, now: Moment) {
   }
 
   notice = @notice(who, event) else fail Refusal.no_chance
-  notice.check_dispute(@standing_of(who, now))
-  @save_objection(who, event, now)
-}
+  standing = @standing_of(who, now)
+  match protest {
+    :object(code) => notice.check_objection(standing, code)
+    :dispute => notice.check_dispute(standing)
+  }
 
-// To repeat an objection changes nothing, so a retry is safe.
-fn State.save_objection(edit self, who: SignedIn, event: Number, now: Moment) {
   if @objections.find(it => it.notice, (who.account, who.device, event)) is not none { return }
 
   objection = Objection { at: now, account: who.account, device: who.device, event }
