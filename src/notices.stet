@@ -5,29 +5,7 @@ import ./refusal { Refusal }
 import ./trust { Standing }
 import ./values { Code, Name }
 
-pub type Disclosure =
-  | full    // It has the attempt's contact and origin.
-  | object  // It has an objection code, and no contact details.
-  | bare    // It only says what kind of thing happened, and when.
-
-// A notice may be read long after its event, so it's limited by the device's standing at both
-// times. A thief gains nothing by reading late, whether it has settled or been found out since.
-pub table disclosure(at_event: Standing, at_reading: Standing) -> Disclosure {
-  :established                | :established => :full
-  :established or :may_object | :may_object  => :object
-  _                           | _            => :bare
-}
-
-// A grant's notice repeats its attempt's details, so it's limited by the standing at the attempt
-// too. That's none for a device that didn't hear of the attempt.
-pub table grant_disclosure(
-  at_attempt: Standing?,
-  at_grant: Standing,
-  at_reading: Standing,
-) -> Disclosure {
-  some(:established) | :established | :established => :full
-  _                  | _            | _            => :bare
-}
+// ## Who hears
 
 pub data Recipient { device: Name, standing: Standing }
 
@@ -83,134 +61,104 @@ fn everyone(account: Account, at: Moment) -> List<Recipient> {
   })
 }
 
-// What one device's notice of a grant needs from the attempt that was granted.
-pub data Granted { details: Attempt, standing_at_attempt: Standing? }
+// ## How much each is told
 
-// What a notice is about.
+// What a notice is about, which is the same for every device that hears of it.
 pub type Incident =
-  | recovery(Attempt)
+  | recovery(details: Attempt)
   | removal(remover: Name?)
-  | grant(attempt: Number, Granted)
+  | grant(attempt: Number, details: Attempt)
   | denial(attempt: Number)
 
-// All that one device could be told of one event. Only `line` decides how much of it is.
+pub type Disclosure =
+  | full    // It has the attempt's contact and origin.
+  | object  // It has an objection code, and no contact details.
+  | bare    // It only says what kind of thing happened, and when.
+
+// A notice may be read long after its event, so it's limited by the device's standing at both
+// times. A thief gains nothing by reading late, whether it has settled or been found out since.
+pub table disclosure(incident: Incident, then: Standing, at_reading: Standing) -> Disclosure {
+  :recovery(_) or :grant(..)  | :established                | :established => :full
+  :recovery(_) or :removal(_) | :established or :may_object | :may_object  => :object
+  _                           | _                           | _            => :bare
+}
+
+// All that one device could be told of one event. Only `line` gives any of it out.
 pub type Notice {
   pub readonly number: Number,
   at: Moment,
   incident: Incident,
-  standing_at_event: Standing,
+  standing_then: Standing,  // For a grant, `State.standing_then` takes in its attempt too.
   code: Code,
 }
 
-// Whether the notice has just this event's facts, with this standing and code.
-pub spec fn Notice.is_about(
+pub fn Notice.new(
+  number: Number,
+  at: Moment,
+  take incident: Incident,
+  standing_then: Standing,
+  take code: Code,
+) -> Notice {
+  Notice { number, at, incident, standing_then, code }
+}
+
+pub spec fn Notice.is_made_of(
   self,
-  number: Number,
-  entry: Entry,
-  standing_at_event: Standing,
+  at: Moment,
+  incident: Incident,
+  standing_then: Standing,
   code: Code,
-  granted: Granted?,
 ) -> Bool {
-  @number == number
-    and @at == entry.at
-    and @standing_at_event == standing_at_event
-    and @code == code
-    and match @incident {
-      :recovery(attempt) => entry.event == :recover(attempt)
-      :removal(remover) => entry.event is :remove(_, actual_remover) and actual_remover == remover
-      :grant(attempt, facts) => entry.event == :grant(attempt) and granted == facts
-      :denial(attempt) => entry.event == :deny(attempt)
-    }
+  @at == at and @incident == incident and @standing_then == standing_then and @code == code
 }
 
-// Returns none if it isn't the kind of event that devices hear of. Only a grant needs `granted`.
-pub fn Notice.about(
-  number: Number,
-  entry: Entry,
-  standing_at_event: Standing,
-  code: Code,
-  granted: Granted?,
-) -> Notice? {
-  claim (result is not none) == (entry.event is :recover(_) | :remove(..) | :grant(_) | :deny(_))
-  claim if result is some(notice) {
-    notice.is_about(number, entry, standing_at_event, code, granted)
-  }
-
-  incident: Incident = match entry.event {
-    :recover(attempt) => :recovery(attempt)
-    :remove(_, remover) => :removal(remover)
-    :grant(attempt) => :grant(attempt, granted else panic("a grant comes with its attempt"))
-    :deny(attempt) => :denial(attempt)
-    :open(..) | :add(..) | :vouch(..) | :confirm(_) | :suspect(_) | :lift(_) => return none
-  }
-
-  Notice { number, at: entry.at, incident, standing_at_event, code }
-}
-
-// The line that's sent to a device with this standing.
+// The line that's sent to a device that has this standing now.
 pub fn Notice.line(self, standing: Standing) -> Text {
-  // **Bare notices.** A device that's doubtful, or was then, gets a number, a time and a kind.
-  claim if standing is :doubtful | :gone or @standing_at_event is :doubtful | :gone {
-    result == "NOTICE {@number} {@at} recovery bare"
-      or result == "NOTICE {@number} {@at} removal bare"
-      or (@incident is :grant(attempt, _) and result == "NOTICE {@number} {@at} granted {attempt}")
-      or @incident is :denial(_)
+  spec is_trusted = @standing_then is :established and standing is :established
+  spec may_object = @standing_then is :established | :may_object and standing is :may_object
+
+  // **Attempts.** A trusted device gets the details, and one that may object gets its code.
+  claim if @incident is :recovery(details) {
+    if is_trusted {
+      result == "NOTICE {@number} {@at} recovery full {details.contact} {details.origin}"
+    } else if may_object {
+      result == "NOTICE {@number} {@at} recovery object {@code}"
+    } else {
+      result == "NOTICE {@number} {@at} recovery bare"
+    }
   }
 
-  // **Denials.** Every device gets the same line, which says only which attempt was denied.
-  claim if @incident is :denial(attempt) { result == "NOTICE {@number} {@at} denied {attempt}" }
+  // **Removals.** Only a device that may object gets its code, and learns who removed it.
+  claim if @incident is :removal(remover) {
+    if may_object {
+      result == "NOTICE {@number} {@at} removal object {@code}{events.by_phrase(remover)}"
+    } else {
+      result == "NOTICE {@number} {@at} removal bare"
+    }
+  }
 
-  // **Grants.** The details are added just for a device that's established at all three times.
-  claim if @incident is :grant(attempt, granted) {
-    if granted.standing_at_attempt is some(:established)
-        and @standing_at_event is :established
-        and standing is :established {
-      Attempt { contact, origin } = granted.details
-      result == "NOTICE {@number} {@at} granted {attempt} to {contact} {origin}"
+  // **Grants.** Every device learns which attempt was granted, and a trusted one gets its details.
+  claim if @incident is :grant(attempt, details) {
+    if is_trusted {
+      result == "NOTICE {@number} {@at} granted {attempt} to {details.contact} {details.origin}"
     } else {
       result == "NOTICE {@number} {@at} granted {attempt}"
     }
   }
 
-  // An established device gets the details, and one that may object gets its code.
-  claim if @incident is :recovery(attempt)
-      and @standing_at_event is :established
-      and standing is :established {
-    result == "NOTICE {@number} {@at} recovery full {attempt.contact} {attempt.origin}"
-  }
-
-  claim if @standing_at_event is :established | :may_object and standing is :may_object {
-    match @incident {
-      :recovery(_) => result == "NOTICE {@number} {@at} recovery object {@code}"
-      :removal(remover) =>
-        result == "NOTICE {@number} {@at} removal object {@code}{events.by_phrase(remover)}"
-      :grant(..) | :denial(_) => true
-    }
-  }
-
-  // What's left is bare, and each kind of notice says which it is.
-  claim if not (@standing_at_event is :established | :may_object and standing is :may_object) {
-    match @incident {
-      :recovery(_) => (@standing_at_event is :established and standing is :established)
-        or result == "NOTICE {@number} {@at} recovery bare"
-      :removal(_) => result == "NOTICE {@number} {@at} removal bare"
-      :grant(..) | :denial(_) => true
-    }
-  }
+  // **Denials.** Every device gets the same line, which says only which attempt was denied.
+  claim if @incident is :denial(attempt) { result == "NOTICE {@number} {@at} denied {attempt}" }
 
   heading = "NOTICE {@number} {@at}"
-  match (@incident, disclosure(@standing_at_event, standing)) {
-    (:recovery(attempt), :full) => "{heading} recovery full {attempt.contact} {attempt.origin}"
+  match (@incident, disclosure(@incident, @standing_then, standing)) {
+    (:recovery(details), :full) => "{heading} recovery full {details.contact} {details.origin}"
     (:recovery(_), :object) => "{heading} recovery object {@code}"
     (:recovery(_), :bare) => "{heading} recovery bare"
     (:removal(remover), :object) => "{heading} removal object {@code}{events.by_phrase(remover)}"
     (:removal(_), :full | :bare) => "{heading} removal bare"
-    (:grant(attempt, granted), _) => match grant_disclosure(
-      granted.standing_at_attempt, @standing_at_event, standing,
-    ) {
-      :full => "{heading} granted {attempt} to {granted.details.contact} {granted.details.origin}"
-      :object | :bare => "{heading} granted {attempt}"
-    }
+    (:grant(attempt, details), :full) =>
+      "{heading} granted {attempt} to {details.contact} {details.origin}"
+    (:grant(attempt, _), :object | :bare) => "{heading} granted {attempt}"
     (:denial(attempt), _) => "{heading} denied {attempt}"
   }
 }
@@ -219,7 +167,7 @@ pub fn Notice.line(self, standing: Standing) -> Text {
 // the same line whatever the attempt's details were.
 pub proof fn details_are_hidden(notice: Notice, standing: Standing, other: Attempt) {
   require notice.incident is :recovery(_)
-  require standing is not :established or notice.standing_at_event is not :established
+  require standing is not :established or notice.standing_then is not :established
 
   claim notice.line(standing) == Notice { ..notice, incident: :recovery(other) }.line(standing)
 }
@@ -231,6 +179,8 @@ pub proof fn code_is_hidden(notice: Notice, standing: Standing, other: Code) {
   claim notice.line(standing) == Notice { ..notice, code: other }.line(standing)
 }
 
+// ## Who may object
+
 // The two ways to object to a notice. Either is saved as an objection.
 pub type Protest =
   | object(Code)  // A removed device gives the code that it was sent.
@@ -241,21 +191,18 @@ pub fn Notice.check_objection(self, standing: Standing, code: Code) {
   claim succeeds
     == (@incident is :recovery(_) | :removal(_)
       and standing is :may_object
-      and @standing_at_event is :established | :may_object
+      and @standing_then is :established | :may_object
       and code == @code)
 
-  if @incident is :grant(..) | :denial(_) { fail Refusal.no_chance }
-  if disclosure(@standing_at_event, standing) is not :object { fail Refusal.no_chance }
+  if disclosure(@incident, @standing_then, standing) is not :object { fail Refusal.no_chance }
   if not values.is_same_code(code, @code) { fail Refusal.wrong_code }
 }
 
 pub fn Notice.check_dispute(self, standing: Standing) {
   // **Disputes.** One is accepted exactly when its device would be sent the attempt's details.
   claim succeeds
-    == (@incident is :recovery(_)
-      and @standing_at_event is :established
-      and standing is :established)
+    == (@incident is :recovery(_) and @standing_then is :established and standing is :established)
 
-  is_full = @incident is :recovery(_) and disclosure(@standing_at_event, standing) is :full
-  if not is_full { fail Refusal.no_chance }
+  if @incident is not :recovery(_) { fail Refusal.no_chance }
+  if disclosure(@incident, @standing_then, standing) is not :full { fail Refusal.no_chance }
 }

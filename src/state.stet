@@ -6,7 +6,7 @@ import server/saved_state
 import server/store
 import ./accounts { Account }
 import ./events { Entry, Event, Number, Outcome }
-import ./notices { Disclosure, Granted, Notice, Protest, Recipient }
+import ./notices { Disclosure, Incident, Notice, Protest, Recipient }
 import ./refusal { Refusal }
 import ./trust { Standing }
 import ./values { Code, KeyHash, Name }

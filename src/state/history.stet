@@ -114,26 +114,22 @@ pub fn State.record(
   save_notices(edit @notices, name, number, audience)
   @history.insert((name, number), entry)
   @accounts.put(name, account)
-  Recorded { number, audience: audience.map(recipient => @told(name, recipient, event)) }
+
+  incident = @incident(name, event) else return Recorded { number, audience: [] }
+  Recorded { number, audience: audience.map(recipient => @told(name, recipient, incident)) }
 }
 
-fn State.told(self, name: Name, recipient: Recipient, event: Event) -> Told {
+fn State.told(self, name: Name, recipient: Recipient, incident: Incident) -> Told {
   claim result.device == recipient.device
-  claim if event is :grant(attempt) {
+  claim if incident is :grant(attempt, _) {
     is_trusted =
       @was_established_at(name, recipient.device, attempt) and recipient.standing is :established
     if is_trusted { result.disclosure is :full } else { result.disclosure is :bare }
   }
 
   Recipient { device, standing } = recipient
-  disclosure: Disclosure = match event {
-    :grant(attempt) =>
-      notices.grant_disclosure(@standing_at_event(name, device, attempt), standing, standing)
-    :deny(_) => :bare
-    else => notices.disclosure(standing, standing)
-  }
-
-  Told { device, disclosure }
+  then = @standing_then(name, device, incident, standing)
+  Told { device, disclosure: notices.disclosure(incident, then, standing) }
 }
 
 fn save_notices(edit saved: Notices, name: Name, number: Number, audience: [Recipient]) {

@@ -4,33 +4,6 @@ part of state
 // A device that stops reading holds its page in memory, so that's smaller. See `talk.options`.
 const notice_page_size = 10
 
-// Whether it's made of what was saved for this device, and of that event in its own account.
-spec fn State.is_own_notice(self, who: SignedIn, notice: Notice) -> Bool {
-  @notices.row((who.account, who.device, notice.number)) is some(saved)
-    and @history.row((who.account, notice.number)) is some(entry)
-    and notice.is_about(
-      notice.number,
-      entry,
-      saved.standing_at_event,
-      saved.code,
-      @saved_facts_of_grant(who, entry.event),
-    )
-}
-
-// For a grant, these are the details of that very attempt, and this device's own standing at it.
-spec fn State.saved_facts_of_grant(self, who: SignedIn, event: Event) -> Granted? {
-  :grant(number) = event else return none
-  :recover(attempt) = (try @history.row((who.account, number))).event else return none
-  Granted {
-    details: attempt,
-    standing_at_attempt: @notices.row((who.account, who.device, number))?.standing_at_event,
-  }
-}
-
-spec fn State.was_established_at(self, name: Name, device: Name, event: Number) -> Bool {
-  @notices.row((name, device, event))?.standing_at_event is some(:established)
-}
-
 pub fn State.has_notice_after(self, who: SignedIn, after: Number) -> Bool {
   not @notice_numbers_after(who, after, 1).is_empty()
 }
@@ -68,25 +41,75 @@ fn State.notice_numbers_after(self, who: SignedIn, after: Number, limit: Int) ->
     .map(key => key.2)
 }
 
+// ## What one notice is made of
+
+// Whether it's made of what was saved for this device, and of that event in its own account.
+spec fn State.is_own_notice(self, who: SignedIn, notice: Notice) -> Bool {
+  saved = @notices.row((who.account, who.device, notice.number)) else return false
+  entry = @history.row((who.account, notice.number)) else return false
+  incident = @saved_incident(who.account, entry.event) else return false
+  then: Standing = match entry.event {
+    :grant(attempt) if not @was_established_at(who.account, who.device, attempt) => :doubtful
+    else => saved.standing_at_event
+  }
+
+  notice.is_made_of(entry.at, incident, then, saved.code)
+}
+
+// Just this event's facts. A grant's details are those of the very attempt that it granted.
+spec fn State.saved_incident(self, name: Name, event: Event) -> Incident? {
+  match event {
+    :recover(details) => :recovery(details)
+    :remove(_, remover) => :removal(remover)
+    :grant(attempt) if @history.row((name, attempt))?.event is some(:recover(details)) =>
+      :grant(attempt, details)
+    :deny(attempt) => :denial(attempt)
+    else => none
+  }
+}
+
+spec fn State.was_established_at(self, name: Name, device: Name, event: Number) -> Bool {
+  @notices.row((name, device, event))?.standing_at_event is some(:established)
+}
+
 fn State.notice(self, who: SignedIn, number: Number) -> Notice? {
   claim if result is some(notice) { notice.number == number and @is_own_notice(who, notice) }
 
   saved = try @notices.get((who.account, who.device, number))
   entry = @history.get((who.account, number)) else panic("a notice is saved with its event")
-  granted = if entry.event is :grant(attempt) { @granted(who, attempt) } else { none }
-  Notice.about(number, entry, saved.standing_at_event, saved.code, granted)
+  incident = try @incident(who.account, entry.event)
+  then = @standing_then(who.account, who.device, incident, saved.standing_at_event)
+  Notice(number, entry.at, incident, then, saved.code)
 }
 
-fn State.granted(self, who: SignedIn, number: Number) -> Granted {
-  some(:recover(attempt)) =
-    @history.get((who.account, number))?.event else panic("only an attempt can be granted")
-  Granted {
-    details: attempt,
-    standing_at_attempt: @standing_at_event(who.account, who.device, number),
+// Returns none if it isn't the kind of event that devices hear of.
+fn State.incident(self, name: Name, event: Event) -> Incident? {
+  claim (result is not none) == (event is :recover(_) | :remove(..) | :grant(_) | :deny(_))
+  claim result == @saved_incident(name, event)
+
+  match event {
+    :recover(details) => :recovery(details)
+    :remove(_, remover) => :removal(remover)
+    :grant(attempt) => {
+      some(:recover(details)) =
+        @history.get((name, attempt))?.event else panic("only an attempt can be granted")
+      :grant(attempt, details)
+    }
+    :deny(attempt) => :denial(attempt)
+    :open(..) | :add(..) | :vouch(..) | :confirm(_) | :suspect(_) | :lift(_) => none
   }
 }
 
-// Returns none if the device didn't hear of that event.
-fn State.standing_at_event(self, name: Name, device: Name, event: Number) -> Standing? {
-  @notices.get((name, device, event))?.standing_at_event
+// The past standing that limits a device's notice, given the one that it had at the event. A grant
+// repeats its attempt's details, so a device that wasn't established at that counts as doubtful.
+fn State.standing_then(
+  self,
+  name: Name,
+  device: Name,
+  incident: Incident,
+  at_event: Standing,
+) -> Standing {
+  :grant(attempt, _) = incident else return at_event
+  at_attempt = @notices.get((name, device, attempt))?.standing_at_event
+  if at_attempt is some(:established) { at_event } else { :doubtful }
 }
