@@ -163,22 +163,6 @@ pub fn Notice.line(self, standing: Standing) -> Text {
   }
 }
 
-// **Contact details.** Unless a device was established at an attempt and still is, it would be sent
-// the same line whatever the attempt's details were.
-pub proof fn details_are_hidden(notice: Notice, standing: Standing, other: Attempt) {
-  require notice.incident is :recovery(_)
-  require standing is not :established or notice.standing_then is not :established
-
-  claim notice.line(standing) == Notice { ..notice, incident: :recovery(other) }.line(standing)
-}
-
-// **Codes.** Unless a device may object, it would be sent the same line whatever the code was.
-pub proof fn code_is_hidden(notice: Notice, standing: Standing, other: Code) {
-  require standing is not :may_object
-
-  claim notice.line(standing) == Notice { ..notice, code: other }.line(standing)
-}
-
 // ## Who may object
 
 // The two ways to object to a notice. Either is saved as an objection.

@@ -5,7 +5,7 @@ part proofs/privacy
 import server/saved_state
 import server/store
 import ./accounts { Account }
-import ./events { Entry, Event, Number, Outcome }
+import ./events { Attempt, Entry, Event, Number, Outcome }
 import ./notices { Disclosure, Incident, Notice, Protest, Recipient }
 import ./refusal { Refusal }
 import ./trust { Standing }

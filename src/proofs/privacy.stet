@@ -2,6 +2,51 @@
 // code.
 part of state
 
+// ## One line, of any notice
+
+// **Contact details.** Unless a device was established then and still is, it would be sent the same
+// line for an attempt or its grant, whatever the details were.
+pub proof fn details_are_hidden(
+  number: Number,
+  at: Moment,
+  incident: Incident,
+  then: Standing,
+  code: Code,
+  standing: Standing,
+  other: Attempt,
+) {
+  require then is not :established or standing is not :established
+
+  claim Notice(number, at, incident, then, code).line(standing)
+    == Notice(number, at, with_details(incident, other), then, code).line(standing)
+}
+
+spec fn with_details(incident: Incident, details: Attempt) -> Incident {
+  match incident {
+    :recovery(_) => :recovery(details)
+    :grant(attempt, _) => :grant(attempt, details)
+    :removal(_) | :denial(_) => incident
+  }
+}
+
+// **Codes.** Unless a device may object, it would be sent the same line whatever the code was.
+pub proof fn code_is_hidden(
+  number: Number,
+  at: Moment,
+  incident: Incident,
+  then: Standing,
+  code: Code,
+  standing: Standing,
+  other: Code,
+) {
+  require standing is not :may_object
+
+  claim Notice(number, at, incident, then, code).line(standing)
+    == Notice(number, at, incident, then, other).line(standing)
+}
+
+// ## All that a device can learn from one State
+
 type Reply<T> = replied(T) | refused(Refusal)
 
 fn reply_of<T>(f: fn() -> T fails Refusal) -> Reply<T> {
