@@ -111,10 +111,35 @@ pub fn Status.describe(self) -> Text {
 
 // ## The team's rulings
 
-spec fn State.allows_ruling(self, name: Name, event: Event) -> Bool {
+// Does nothing if the entry isn't a ruling. `number` is its place in the account's history.
+fn State.apply_ruling(edit self, name: Name, number: Number, entry: Entry) {
+  match entry.event {
+    :grant(attempt) => {
+      against = @objections_to_removals(name) + @objections_to(name, attempt)
+      @grant(name, attempt, entry.at, against)
+    }
+    :deny(attempt) => @deny(name, attempt)
+    :lift(objection) => @lift(name, objection, number)
+    :open(..) | :add(..) | :vouch(..) | :remove(..) | :confirm(_) | :suspect(_) | :recover(_) => {}
+  }
+}
+
+// This leaves out holds, which `State.grant` has a claim on.
+spec fn State.allows_ruling(self, name: Name, event: Event, at: Moment) -> Bool {
   match event {
+    :grant(attempt) => @is_open(name, attempt) and @has_waited(name, attempt, at)
     :deny(attempt) => @is_open(name, attempt)
     :lift(id) => @objections.row(id) is some(it) and it.account == name and @lifts.row(id) is none
+    else => true
+  }
+}
+
+// Whether a ruling is saved as the team gave it, so that it can't be given again.
+spec fn State.has_saved_ruling(self, name: Name, event: Event) -> Bool {
+  match event {
+    :grant(attempt) => @outcomes.row((name, attempt)) is some(:granted)
+    :deny(attempt) => @outcomes.row((name, attempt)) is some(:denied)
+    :lift(id) => @lifts.row(id) is not none
     else => true
   }
 }

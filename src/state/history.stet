@@ -15,36 +15,17 @@ pub fn State.record(
   stated_time: Moment?,
   now: Moment,
 ) -> Recorded {
-  spec was = old @accounts.row(name) else Account()
-  spec expected = Entry { at: stated_time else now, event }
-
-  // **Recording.** An event is refused only for a listed reason. Otherwise it gets the next number
-  // in its account's history, and changes that account as it says, and no other.
-  claim if (old self).is_valid() and event is not :grant(_) {
-    succeeds
-      == ((event is :open(..) or old @accounts.row(name) is not none)
-        and (if stated_time is some(at) { was.allows_date(at, now) })
-        and accounts.accepts(was.devices, event)
-        and (old self).allows_ruling(name, event))
+  // **Refusals.** An event is taken exactly when it's allowed, unless an objection holds a grant.
+  claim if (old self).is_valid() {
+    is_allowed = (old self).allows(name, event, stated_time, now)
+    may_be_held = event is :grant(_) and any id: Int { (old self).stands(name, id) }
+    if succeeds { is_allowed } else { not is_allowed or may_be_held }
   }
 
-  // **Granting.** It takes an open attempt that's 72 hours old, and only an objection stops it
-  // then.
-  claim if (old self).is_valid() and event is :grant(attempt) {
-    is_due = old @accounts.row(name) is not none
-      and (if stated_time is some(at) { was.allows_date(at, now) })
-      and (old self).is_open(name, attempt)
-      and (old self).has_waited(name, attempt, expected.at)
-    if succeeds {
-      is_due
-    } else {
-      not is_due or any id: Int { (old self).stands(name, id) }
-    }
-  }
-
-  // Whatever dates the grant and earlier events have, the clock shows that the 72 hours are over.
-  claim if succeeds and event is :grant(attempt) {
-    old @history.row((name, attempt)) is some(made) and now - made.at >= 72h
+  // **Recording.** It's added to its account's history, and changes just what it says.
+  claim if succeeds {
+    @has_recorded(old self, name, result.number, Entry { at: stated_time else now, event })
+      and @has_saved_ruling(name, event)
   }
 
   // **No hiding.** Whoever is behind it, and whatever they did first, a device that's on an account
@@ -52,38 +33,15 @@ pub fn State.record(
   claim if (old self).is_valid()
       and stated_time is none
       and event is :remove(removed, _)
+      and old @accounts.row(name) is some(was)
       and was.devices.any(device => device.name == removed and device.removed_at is none) {
     succeeds and @notices.row((name, removed, result.number)) is not none
   }
 
-  claim if succeeds and (old self).is_valid() {
-    @accounts.row(name) is some(account)
-      and accounts.is_outcome(was.devices, expected, account.devices)
-      and account.latest_event_at == expected.at
-      and account.event_count == result.number
-  }
-
-  claim if succeeds {
-    result.number == was.event_count + 1
-      and @history.row((name, result.number)) == expected
-      and @history.differs_only_at(old @history, (name, result.number))
-      and @accounts.differs_only_at(old @accounts, name)
-  }
-
-  // **Rulings.** Each is saved as the team gave it, so it can't be given again.
-  claim if succeeds {
-    match event {
-      :grant(attempt) => @outcomes.row((name, attempt)) is some(:granted)
-      :deny(attempt) => @outcomes.row((name, attempt)) is some(:denied)
-      :lift(id) => @lifts.row(id) is not none
-      else => true
-    }
-  }
-
-  // **A grant's reply.** It lists a device as full exactly when that device was established at both
-  // the attempt and the grant, and otherwise as bare.
+  // **Grants.** Whatever dates the events have, the clock shows that the 72 hours are over. The
+  // reply lists a device as full if it was established at the attempt and the grant, or else bare.
   claim if succeeds and event is :grant(attempt) {
-    every it in result.audience {
+    (old self).has_waited(name, attempt, now) and every it in result.audience {
       is_trusted = @was_established_at(name, it.device, attempt)
         and @was_established_at(name, it.device, result.number)
       if is_trusted { it.disclosure is :full } else { it.disclosure is :bare }
@@ -100,15 +58,7 @@ pub fn State.record(
   account.apply(entry)
 
   number = account.event_count
-  match event {
-    :grant(attempt) => {
-      against = @objections_to_removals(name) + @objections_to(name, attempt)
-      @grant(name, attempt, entry.at, against)
-    }
-    :deny(attempt) => @deny(name, attempt)
-    :lift(objection) => @lift(name, objection, number)
-    :open(..) | :add(..) | :vouch(..) | :remove(..) | :confirm(_) | :suspect(_) | :recover(_) => {}
-  }
+  @apply_ruling(name, number, entry)
 
   audience = notices.audience(account, entry)
   save_notices(edit @notices, name, number, audience)
@@ -117,6 +67,31 @@ pub fn State.record(
 
   incident = @incident(name, event) else return Recorded { number, audience: [] }
   Recorded { number, audience: audience.map(recipient => @told(name, recipient, incident)) }
+}
+
+// Whether nothing but an objection could rule this event out.
+spec fn State.allows(self, name: Name, event: Event, stated_time: Moment?, now: Moment) -> Bool {
+  account = @accounts.row(name) else Account()
+  (event is :open(..) or @accounts.row(name) is not none)
+    and (if stated_time is some(at) { account.allows_date(at, now) })
+    and accounts.accepts(account.devices, event)
+    and @allows_ruling(name, event, stated_time else now)
+}
+
+// Whether the entry got its account's next number, and changed that account as it says, and no
+// other.
+spec fn State.has_recorded(self, before: State, name: Name, number: Number, entry: Entry) -> Bool {
+  was = before.accounts.row(name) else Account()
+  number == was.event_count + 1
+    and @history.row((name, number)) == entry
+    and @history.differs_only_at(before.history, (name, number))
+    and @accounts.differs_only_at(before.accounts, name)
+    and if before.is_valid() {
+      @accounts.row(name) is some(account)
+        and accounts.is_outcome(was.devices, entry, account.devices)
+        and account.latest_event_at == entry.at
+        and account.event_count == number
+    }
 }
 
 fn State.told(self, name: Name, recipient: Recipient, incident: Incident) -> Told {
