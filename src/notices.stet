@@ -77,6 +77,8 @@ pub type Disclosure =
 
 // A notice may be read long after its event, so it's limited by the device's standing at both
 // times. A thief gains nothing by reading late, whether it has settled or been found out since.
+// `then` is the standing at the event, except that for a grant it's doubtful unless the device was
+// established at the attempt. `State.standing_then` works it out.
 pub table disclosure(incident: Incident, then: Standing, at_reading: Standing) -> Disclosure {
   :recovery(_) or :grant(..)  | :established                | :established => :full
   :recovery(_) or :removal(_) | :established or :may_object | :may_object  => :object
@@ -88,7 +90,7 @@ pub type Notice {
   pub readonly number: Number,
   at: Moment,
   incident: Incident,
-  standing_then: Standing,  // For a grant, `State.standing_then` takes in its attempt too.
+  standing_then: Standing,
   code: Code,
 }
 
